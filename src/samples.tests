@@ -1,0 +1,7 @@
+// The files that several modules' tests share.
+import ./shop { Shop }
+
+const shop_bytes: [u8] = embed "../example/shop.json"
+
+pub fn shop_file() -> Text { shop_bytes.utf8_lossy() }
+pub fn example_shop() -> Shop { shop.parse(shop_bytes) }

@@ -1,0 +1,19 @@
+import ./samples { example_shop, shop_file }
+
+fn parse_changed(from: Str, to: Str) -> Shop { parse(shop_file().replace(from, to)) }
+
+test "the example is read" {
+  expect example_shop().machine.max_right_t == 75
+  expect example_shop().dies["V24"] == Die { opening_mm: 24, max_t_per_m: 100 }
+}
+
+test "a number that's out of range is refused" {
+  expect parse_changed(`"opening_mm": 12`, `"opening_mm": 0`) fails json.Error { .. }
+  expect parse_changed(`"max_left_t": 80`, `"max_left_t": -80`) fails json.Error { .. }
+  expect parse_changed("450", "0") fails json.Error { .. }
+}
+
+test "a misspelled field or a tool that's listed twice is refused" {
+  expect parse_changed("max_left_t", "max_lfet_t") fails json.Error { .. }
+  expect parse_changed("gooseneck", "straight") fails json.Error { .. }
+}
