@@ -7,7 +7,7 @@ pub type Tonnes = Decimal(2)
 pub type TonnesPerMetre = Decimal(2)
 
 pub type Length = Millimetres where 1 <= it <= 100_000
-pub type Thickness = Millimetres where 0.001 <= it <= 1000
+pub type Thickness = Millimetres where 0.001 <= it <= 200
 
 // From the middle of the bed to the middle of a bend. Left of it is negative.
 pub type Offset = Millimetres where -100_000 <= it <= 100_000
