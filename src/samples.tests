@@ -5,3 +5,7 @@ const shop_bytes: [u8] = embed "../example/shop.json"
 
 pub fn shop_file() -> Text { shop_bytes.utf8_lossy() }
 pub fn example_shop() -> Shop { shop.parse(shop_bytes) }
+
+// A program that passes in the example shop, and one whose first and third bends don't.
+pub const bracket: [u8] = embed "../example/bracket.bend"
+pub const chute: [u8] = embed "../example/chute.bend"

@@ -1,0 +1,104 @@
+// Checks one bend against the limits of the tooling and the machine.
+import ./loads { Force, Side, Tonnage }
+import ./programs { Bend, Program }
+import ./shop { Machine, Shop }
+import ./units { Rating, SideLimit, Tonnes }
+
+pub type RatedPart = punch | die | machine
+
+pub type Violation =
+  | unknown_material
+  | unknown_punch
+  | unknown_die
+  | off_the_bed
+  | over_rating(part: RatedPart, load: Tonnage, rating: Rating)
+  | over_side_limit(side: Side, load: Tonnes, limit: SideLimit)
+
+pub data Load { per_metre: Tonnage, force: Force, left: Tonnes, right: Tonnes }
+
+pub type Finding = passes(Load) | violates(List<Violation>)
+
+// What it takes for a bend to pass.
+pub spec fn is_within_limits(in_shop: Shop, program: Program, bend: Bend) -> Bool {
+  material = in_shop.materials.get(program.material) else return false
+  punch = in_shop.punches.get(bend.punch) else return false
+  die = in_shop.dies.get(bend.die) else return false
+  machine = in_shop.machine
+  per_metre = loads.tonnage(material.tensile_mpa, program.thickness_mm, die.opening_mm)
+  force = loads.whole_force(per_metre, bend.length_mm)
+  spacing = machine.cylinder_spacing_mm
+
+  per_metre <= min(punch.max_t_per_m, min(die.max_t_per_m, machine.max_t_per_m))
+    and loads.side_force(:left, force, bend.offset_mm, spacing) <= machine.max_left_t
+    and loads.side_force(:right, force, bend.offset_mm, spacing) <= machine.max_right_t
+    and -machine.bed_length_mm <= bend.offset_mm * 2 - bend.length_mm
+    and bend.offset_mm * 2 + bend.length_mm <= machine.bed_length_mm
+}
+
+pub fn check(in_shop: Shop, program: Program, bend: Bend) -> Finding {
+  claim (result is :passes(_)) == is_within_limits(in_shop, program, bend)
+  claim if result is :violates(violations) { not violations.is_empty() }
+
+  machine = in_shop.machine
+  material = in_shop.materials.get(program.material)
+  punch = in_shop.punches.get(bend.punch)
+  die = in_shop.dies.get(bend.die)
+
+  var violations = List<Violation>()
+  if material is none { violations.push(:unknown_material) }
+  if punch is none { violations.push(:unknown_punch) }
+  if die is none { violations.push(:unknown_die) }
+  if not is_on_the_bed(machine, bend) { violations.push(:off_the_bed) }
+
+  strength = material?.tensile_mpa else return :violates(violations)
+  opening = die?.opening_mm else return :violates(violations)
+  load = load_on(machine, bend, loads.tonnage(strength, program.thickness_mm, opening))
+
+  check_rating(edit violations, :punch, load.per_metre, punch?.max_t_per_m)
+  check_rating(edit violations, :die, load.per_metre, die?.max_t_per_m)
+  check_rating(edit violations, :machine, load.per_metre, machine.max_t_per_m)
+  check_side(edit violations, :left, load.left, machine.max_left_t)
+  check_side(edit violations, :right, load.right, machine.max_right_t)
+
+  if violations.is_empty() { :passes(load) } else { :violates(violations) }
+}
+
+fn is_on_the_bed(machine: Machine, bend: Bend) -> Bool {
+  bend.offset_mm.abs() * 2 + bend.length_mm <= machine.bed_length_mm
+}
+
+fn load_on(machine: Machine, bend: Bend, per_metre: Tonnage) -> Load {
+  force = loads.whole_force(per_metre, bend.length_mm)
+  Load {
+    per_metre,
+    force,
+    left: loads.side_force(:left, force, bend.offset_mm, machine.cylinder_spacing_mm),
+    right: loads.side_force(:right, force, bend.offset_mm, machine.cylinder_spacing_mm),
+  }
+}
+
+// An unknown tool has no rating, and is a violation of its own.
+fn check_rating(edit violations: List<Violation>, part: RatedPart, load: Tonnage, rating: Rating?) {
+  if rating is some(most) and load > most { violations.push(:over_rating(part, load, most)) }
+}
+
+fn check_side(edit violations: List<Violation>, side: Side, load: Tonnes, limit: SideLimit) {
+  if load > limit { violations.push(:over_side_limit(side, load, limit)) }
+}
+
+// The die is never given more than its rating by the exact formula, whatever was rounded.
+pub proof fn no_die_is_overloaded(in_shop: Shop, program: Program, bend: Bend) {
+  require check(in_shop, program, bend) is :passes(_)
+  claim in_shop.materials.get(program.material) is some(material)
+    and in_shop.dies.get(bend.die) is some(die)
+    and 14_200 * material.tensile_mpa * program.thickness_mm.units * program.thickness_mm.units
+      <= 980_665 * die.opening_mm.units * die.max_t_per_m.units
+}
+
+// Wherever a bend is placed, it never takes more than the two sides can give together.
+pub proof fn the_machine_is_never_overloaded(in_shop: Shop, program: Program, bend: Bend) {
+  claim if check(in_shop, program, bend) is :passes(load) {
+    load.per_metre.units * bend.length_mm.units
+      <= (in_shop.machine.max_left_t.units + in_shop.machine.max_right_t.units) * 1_000_000
+  }
+}
