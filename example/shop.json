@@ -4,7 +4,8 @@
     "cylinder_spacing_mm": 2600,
     "max_t_per_m": 120,
     "max_left_t": 80,
-    "max_right_t": 75
+    "max_right_t": 75,
+    "crowning": { "min_mm": 0, "max_mm": 0.8, "mm_per_100_t": 0.6 }
   },
   "materials": {
     "S235": { "tensile_mpa": 450 },

@@ -1,6 +1,7 @@
 // What the shop has: one machine, its tooling and its materials. Programs only name these, so a
 // programmer can't give a tool a higher rating than it has.
 import json { Json }
+import ./crowning { Crowning }
 import ./units { Length, Rating, SideLimit, TensileStrength }
 
 pub data Shop {
@@ -18,6 +19,7 @@ pub data Machine {
   max_t_per_m: Rating,
   max_left_t: SideLimit,
   max_right_t: SideLimit,
+  crowning: Crowning,
 }
 
 pub data Material { tensile_mpa: TensileStrength }

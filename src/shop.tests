@@ -13,6 +13,10 @@ test "a number that's out of range is refused" {
   expect parse_changed("450", "0") fails json.Error { .. }
 }
 
+test "a crowning range that's upside down is refused" {
+  expect parse_changed(`"min_mm": 0`, `"min_mm": 0.9`) fails json.Error { .. }
+}
+
 test "a misspelled field or a tool that's listed twice is refused" {
   expect parse_changed("max_left_t", "max_lfet_t") fails json.Error { .. }
   expect parse_changed("gooseneck", "straight") fails json.Error { .. }

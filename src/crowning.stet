@@ -1,0 +1,25 @@
+// How far to raise the middle of the bed, to make up for the way the machine bows under a load.
+import ./loads { Force }
+import ./units { Millimetres }
+
+pub type Height = Millimetres where -100 <= it <= 100
+pub type Bow = Millimetres where 0 <= it <= 100
+
+// The machine's adjustment range, and how much it bows for each 100 tonnes.
+pub data Crowning { min_mm: Height, max_mm: Height, mm_per_100_t: Bow }
+  where min_mm <= max_mm, "min_mm is above max_mm"
+
+pub fn Crowning.needed_for(self, force: Force) -> Millimetres {
+  // It's rounded to the nearest micrometre.
+  claim -5000 < result.units * 10_000 - force.units * @mm_per_100_t.units <= 5000
+
+  Millimetres.units((force.units * @mm_per_100_t.units + 5000) / 10_000)
+}
+
+// The closest that the machine can be set to what's needed.
+pub fn Crowning.setting_for(self, needed: Millimetres) -> Millimetres {
+  claim @min_mm <= result <= @max_mm
+  claim result == needed or needed < result == @min_mm or needed > result == @max_mm
+
+  needed.clamp(@min_mm, @max_mm)
+}

@@ -1,0 +1,50 @@
+// Decides on a whole program.
+import ./limits { Load, Violation }
+import ./programs { Bend, Program }
+import ./shop { Shop }
+import ./units { Millimetres }
+
+// Bends are numbered from 1, in the program's order.
+pub data PassedBend { number: Int, load: Load, needed_mm: Millimetres, crowning_mm: Millimetres }
+pub data ViolatedBend { number: Int, bend: Bend, violations: List<Violation> }
+
+pub type Verdict = accepted(List<PassedBend>) | rejected(List<ViolatedBend>)
+
+pub fn judge(in_shop: Shop, program: Program) -> Verdict {
+  claim (result is :accepted(_))
+    == every bend in program.bends { limits.is_within_limits(in_shop, program, bend) }
+
+  // Each bend has a crowning value, which the machine can be set to.
+  claim if result is :accepted(passed) {
+    passed.size == program.bends.size and every at, entry in passed {
+      entry.number == at + 1
+        and in_shop.machine.crowning.min_mm <= entry.crowning_mm <= in_shop.machine.crowning.max_mm
+    }
+  }
+
+  // A bend is listed if and only if it's violated, and always with a reason.
+  claim if result is :rejected(violated) {
+    every at, bend in program.bends {
+      limits.is_within_limits(in_shop, program, bend)
+        != violated.any(entry => entry.number == at + 1)
+    }
+  }
+
+  claim if result is :rejected(violated) {
+    every entry in violated { not entry.violations.is_empty() }
+  }
+
+  var passed = List<PassedBend>(), violated = List<ViolatedBend>()
+  for at, bend in program.bends {
+    match limits.check(in_shop, program, bend) {
+      :passes(load) => {
+        needed_mm = in_shop.machine.crowning.needed_for(load.force)
+        crowning_mm = in_shop.machine.crowning.setting_for(needed_mm)
+        passed.push(PassedBend { number: at + 1, load, needed_mm, crowning_mm })
+      }
+      :violates(violations) => violated.push(ViolatedBend { number: at + 1, bend, violations })
+    }
+  }
+
+  if violated.is_empty() { :accepted(passed) } else { :rejected(violated) }
+}
