@@ -1,0 +1,118 @@
+// Turns the bytes of a program into the text of its crowning file or its reasons file.
+import codec
+import json { Json }
+import scan
+import sha256
+import ./limits { Violation }
+import ./programs { Program }
+import ./shop { Shop }
+import ./units { Millimetres, Tonnes, TonnesPerMetre }
+import ./verdicts { PassedBend, ViolatedBend }
+
+pub type Report = crowning(text: Text, is_limited: Bool) | reasons(text: Text, is_broken_json: Bool)
+
+// The hash ties the values to one version of the program, which may be changed while no watcher is
+// running.
+pub data CrowningFile { program_sha256: Text, bends: List<CrowningRow> }
+
+pub CrowningFile is Json
+
+pub data CrowningRow {
+  bend: Int,
+  crowning_mm: Millimetres,
+  warning: Text?,
+  t_per_m: TonnesPerMetre,
+  left_t: Tonnes,
+  right_t: Tonnes,
+}
+
+pub fn report_on(in_shop: Shop, contents: [u8]) -> Report {
+  // A program gets a crowning file if and only if it can be read and all its bends pass.
+  claim (result is :crowning(_, _)) == any programs.parse(source) returned program {
+    source == contents
+      and every bend in program.bends { limits.is_within_limits(in_shop, program, bend) }
+  }
+
+  // The values that the file's text gives are within the machine's range.
+  claim if result is :crowning(text, _) {
+    json.try_decode<CrowningFile>(text) is some(file) and every row in file.bends {
+      in_shop.machine.crowning.min_mm <= row.crowning_mm <= in_shop.machine.crowning.max_mm
+    }
+  }
+
+  program = programs.parse(contents) catch e {
+    return :reasons(refusal(describe_mistake(contents, e)), e.cause is :not_json)
+  }
+
+  match verdicts.judge(in_shop, program) {
+    :accepted(passed) => {
+      file = CrowningFile {
+        program_sha256: codec.hex(sha256.sha256(contents)),
+        bends: passed.map(crowning_row),
+      }
+
+      :crowning(json.pretty(json.encode(file)) + "\n", passed.any(is_limited))
+    }
+    :rejected(violated) => :reasons(list_violations(program, violated), false)
+  }
+}
+
+// The reasons file for something that couldn't be checked bend by bend.
+pub fn refusal(why: Str) -> Text {
+  "Rejected: this can't be checked as a bend program.\n\n{why}\n"
+}
+
+fn describe_mistake(contents: [u8], mistake: json.Error) -> Text {
+  offset = mistake.offset else return "{mistake}"
+  text = contents.utf8() else return "{mistake}"
+  "Line {scan.position(text, offset).line}: {mistake}"
+}
+
+fn is_limited(passed: PassedBend) -> Bool { passed.crowning_mm != passed.needed_mm }
+
+fn crowning_row(passed: PassedBend) -> CrowningRow {
+  CrowningRow {
+    bend: passed.number,
+    crowning_mm: passed.crowning_mm,
+    warning: if is_limited(passed) {
+      "needs {passed.needed_mm} mm, which is outside the machine's range"
+    } else {
+      none
+    },
+    t_per_m: passed.load.per_metre,
+    left_t: passed.load.left,
+    right_t: passed.load.right,
+  }
+}
+
+fn list_violations(program: Program, violated: [ViolatedBend]) -> Text {
+  var text =
+    "Rejected: {violated.size} of {program.bends.size.with_noun("bend", "bends")} failed.\n"
+  for entry in violated {
+    text.add("\nBend {entry.number}:\n")
+    for violation in entry.violations { text.add("  {describe(program, entry.bend, violation)}\n") }
+  }
+
+  text
+}
+
+// Names are quoted, so that one with a line break in it can't pass for another reason.
+fn describe(program: Program, bend: programs.Bend, violation: Violation) -> Text {
+  match violation {
+    :unknown_material => "the shop has no material {json.quote(program.material)}"
+    :unknown_punch => "the shop has no punch {json.quote(bend.punch)}"
+    :unknown_die => "the shop has no die {json.quote(bend.die)}"
+    :off_the_bed => "it runs past the end of the bed"
+    :over_rating(part, load, rating) => {
+      rated = match part {
+        :punch => "punch {json.quote(bend.punch)}"
+        :die => "die {json.quote(bend.die)}"
+        :machine => "the machine"
+      }
+
+      "it takes {load} t/m, and {rated} is rated for {rating} t/m"
+    }
+    :over_side_limit(side, load, limit) =>
+      "it puts {load} t on the {side.name} side, whose limit is {limit} t"
+  }
+}
