@@ -1,0 +1,50 @@
+// The names of the files, as paths below the drop folder.
+import system
+
+pub const rejected_folder = "rejected"
+
+const program_suffix = ".bend"
+pub const crowning_suffix = ".crowning.json"
+pub const reasons_suffix = ".reasons.txt"
+
+// Linux allows this many bytes in one name.
+const max_name_bytes = 255
+
+// This leaves room for the suffixes and a number.
+const max_rejected_stem_bytes = 225
+
+// Editors and copying tools give their temporary files hidden names.
+pub fn is_ignored(path: Str) -> Bool {
+  path.cut('/').0 == rejected_folder or path.split('/').any(part => part.starts_with("."))
+}
+
+// The suffix may be in capitals, as some Windows tools write it.
+pub fn is_program(path: Str) -> Bool {
+  not is_ignored(path) and path.lower_ascii().ends_with(program_suffix)
+}
+
+// Returns the program that this file is, or that it's the crowning file of.
+pub fn program_behind(path: Str) -> Str? {
+  program = path.trim_suffix(crowning_suffix)
+  if is_program(program) { program } else { none }
+}
+
+pub fn crowning_file(program: Str) -> Text { program + crowning_suffix }
+pub fn reasons_file(rejected: Str) -> Text { rejected + reasons_suffix }
+
+pub fn has_room_for_crowning(program: Str) -> Bool {
+  system.raw_name_bytes(last_part(crowning_file(program))).size <= max_name_bytes
+}
+
+pub fn in_rejected(program: Str) -> Text { "{rejected_folder}/{program}" }
+
+// Returns a.bend for the first file of that name in a folder, a.2.bend for the second, and so on.
+pub fn numbered(program: Str, number: Int) -> Text {
+  file = last_part(program)
+  folder = program.trim_suffix(file)
+  (stem, some(extension)) = file.cut_last('.') else panic("a program's name ends in .bend")
+  mark = if number == 1 { "" } else { ".{number}" }
+  "{folder}{stem.first_bytes(max_rejected_stem_bytes)}{mark}.{extension}"
+}
+
+fn last_part(path: Str) -> Str { path.cut_last('/').1 else path }

@@ -1,0 +1,26 @@
+test "programs are known by their suffix, at any depth" {
+  expect is_program(
+    each("a.bend", "A.BEND", "job 7/a.b.bend", "job/rejected/a.bend", "rejected.bend")
+  )
+}
+
+test "hidden files, rejected programs and other files aren't programs" {
+  expect not is_program(
+    each("", ".bend", "._a.bend", ".trash/a.bend", "rejected/a.bend", "a.bend~")
+  )
+}
+
+expect program_behind("job/a.bend") == "job/a.bend"
+expect program_behind(crowning_file("job/a.bend")) == "job/a.bend"
+expect program_behind("a.crowning.json") is none
+
+expect numbered("job.1/a.bend", 1) == "job.1/a.bend"
+expect numbered("job.1/a.BEND", 12) == "job.1/a.12.BEND"
+
+test "the longest name leaves room for a reasons file once it's numbered" {
+  longest = "é".repeat(125) + ".bend"
+  expect reasons_file(numbered(longest, 1_000_000)).size <= 255
+}
+
+expect has_room_for_crowning("job/{"a".repeat(236)}.bend")
+expect not has_room_for_crowning("job/{"a".repeat(237)}.bend")
