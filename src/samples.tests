@@ -1,4 +1,5 @@
 // The files that several modules' tests share.
+import io
 import ./shop { Shop }
 
 const shop_bytes: [u8] = embed "../example/shop.json"
@@ -9,3 +10,9 @@ pub fn example_shop() -> Shop { shop.parse(shop_bytes) }
 // A program that passes in the example shop, and one whose first and third bends don't.
 pub const bracket: [u8] = embed "../example/bracket.bend"
 pub const chute: [u8] = embed "../example/chute.bend"
+
+// Every file below drop/, in order.
+pub fn dropped_files() -> List<Text> {
+  entries = io.walk("drop", _ => true)
+  entries.filter(entry => entry.stat.kind is not :folder).map(entry => entry.name).sorted()
+}

@@ -1,0 +1,106 @@
+// Brings the files of one program into line with its verdict. The files are the only state, and the
+// changes are made in an order that's safe to cut short and to start again.
+import io { Folder }
+import ./names
+import ./reports { Report }
+import ./shop { Shop }
+
+// A stray file mustn't use up the memory, and so stop every other program from being checked.
+const max_program_mib = 16
+
+pub type Outcome =
+  | accepted(is_limited: Bool)
+  | rejected(moved_to: Text)
+  | nothing_to_do
+  | not_a_file
+
+// What's at a program's name. A folder counts as nothing, and a link or a pipe is `special`.
+type Found = nothing | special | oversized | contents(List<u8>)
+
+pub fn settle(top: Folder, in_shop: Shop, name: Str) -> Outcome {
+  found = look(top, name) catch e {
+    withdraw_crowning(top, name)
+    fail e
+  }
+
+  report: Report = match found {
+    :nothing | :special => {
+      withdraw_crowning(top, name)
+      return if found is :special { :not_a_file } else { :nothing_to_do }
+    }
+    :oversized => :reasons(reports.refusal("It's larger than {max_program_mib} MiB."), false)
+    :contents(_) if not names.has_room_for_crowning(name) =>
+      :reasons(reports.refusal("Its name is too long to name a crowning file after."), false)
+    :contents(contents) => reports.report_on(in_shop, contents)
+  }
+
+  match report {
+    :crowning(text, is_limited) => if accept(top, name, text) {
+      :accepted(is_limited)
+    } else {
+      :nothing_to_do
+    }
+    :reasons(text, _) => :rejected(reject(top, name, text))
+  }
+}
+
+fn look(top: Folder, name: Str) -> Found {
+  contents = top.read(name, max_program_mib << 20) catch e {
+    return match e.reason {
+      :missing | :not_folder | :is_folder => :nothing
+      :link | :not_file => :special
+      :too_large => :oversized
+      else => fail e
+    }
+  }
+
+  :contents(contents)
+}
+
+// A crowning file tells the operator that a program is safe, so it goes as soon as that's in doubt.
+pub fn withdraw_crowning(top: Folder, name: Str) {
+  if names.has_room_for_crowning(name) { remove_if_there(top, names.crowning_file(name)) }
+}
+
+// Returns false if the program had this crowning file already.
+fn accept(top: Folder, name: Str, crowning: Str) -> Bool {
+  // There are reasons with no program beside them if this one was moved back from the rejected
+  // folder, or if its rejection was cut short.
+  remove_if_there(top, names.reasons_file(free_name(top, names.in_rejected(name))))
+
+  if holds(top, names.crowning_file(name), crowning) { return false }
+  withdraw_crowning(top, name)  // The old values mustn't stay if the save fails.
+  top.save(names.crowning_file(name), crowning)
+  true
+}
+
+// Returns where the program is now.
+fn reject(top: Folder, name: Str, reasons: Str) -> Text {
+  withdraw_crowning(top, name)
+  target = free_name(top, names.in_rejected(name))
+  top.make_folders(target.cut_last('/').0)
+  top.save(names.reasons_file(target), reasons)
+  top.rename_new(name, target)
+  target
+}
+
+// A rejection that was cut short gets the same name again, and replaces the reasons that it left.
+fn free_name(top: Folder, wanted: Str) -> Text {
+  var number = 1
+  while top.exists(names.numbered(wanted, number)) { number += 1 }
+  names.numbered(wanted, number)
+}
+
+fn holds(top: Folder, path: Str, text: Str) -> Bool {
+  saved = top.read(path, text.size) catch e {
+    if e.reason is :missing | :too_large | :link | :not_file | :denied { return false }
+    fail e
+  }
+
+  saved == text.bytes
+}
+
+// A removal syncs its folder even if there's nothing to remove, so this looks first.
+fn remove_if_there(top: Folder, path: Str) {
+  if top.exists(path) { top.remove(path) }
+}

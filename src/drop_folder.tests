@@ -1,0 +1,130 @@
+import file_details
+import system { FakeDisk }
+import ./samples { bracket, chute, dropped_files, example_shop }
+
+with Fs, Disk, FileInfo, FileControl = FakeDisk.new()
+
+fn put(name: Str, contents: [u8]) {
+  top = Folder.open_or_create("drop")
+  if name.cut_last('/') is (folder, some(_)) { top.make_folders(folder) }
+  top.save(name, contents)
+}
+
+fn run(name: Str, in_shop: Shop = example_shop()) -> Outcome {
+  settle(Folder.open_to_edit("drop"), in_shop, name)
+}
+
+fn text_of(name: Str) -> Text { Folder.open_to_read("drop").read_text(name) }
+
+test "a program that passes gets a crowning file beside it, once" {
+  put("job/a.bend", bracket)
+  expect run("job/a.bend") == :accepted(false)
+  expect dropped_files() == ["job/a.bend", "job/a.bend.crowning.json"]
+  expect text_of("job/a.bend.crowning.json").contains(`"crowning_mm": 0.367`)
+  expect run("job/a.bend") == :nothing_to_do
+}
+
+test "a program that fails is moved, and keeps its subfolder" {
+  put("job/a.bend", chute)
+  expect run("job/a.bend") == :rejected("rejected/job/a.bend")
+  expect dropped_files() == ["rejected/job/a.bend", "rejected/job/a.bend.reasons.txt"]
+  expect text_of("rejected/job/a.bend").bytes == chute
+  expect text_of("rejected/job/a.bend.reasons.txt").contains("2 of 3 bends failed")
+}
+
+// These are the calls to the system. A save opens a draft, and then publishes it under its name.
+test "the reasons are on the disk, and the crowning is gone, before the program is moved" {
+  Fs.files["drop/a.bend"] = copy chute
+  Fs.files["drop/a.bend.crowning.json"] = copy "for an earlier version".bytes
+  _ = run("a.bend")
+
+  expect FileControl.rename_new_in.calls.size == 1
+  expect before FileControl.rename_new_in(from: moved) {
+    moved == "a.bend".bytes
+      and Disk.draft(name: "a.bend.reasons.txt".bytes) called
+      and Disk.publish returned :done
+      and after Disk.publish returned _ { Disk.sync_yielding returned :done }
+  }
+
+  expect before Disk.publish {
+    FileControl.remove_in(name: "a.bend.crowning.json".bytes) returned :done
+  }
+}
+
+test "an earlier rejected program of the same name is kept" {
+  for contents in [chute, "second".bytes, "third".bytes] {
+    put("a.bend", contents)
+    _ = run("a.bend")
+  }
+
+  expect text_of("rejected/a.bend").bytes == chute
+  expect text_of("rejected/a.bend.reasons.txt").contains("Bend 3")
+  expect text_of("rejected/a.2.bend") == "second" and text_of("rejected/a.3.bend") == "third"
+  expect dropped_files().size == 6
+}
+
+test "a corrected program leaves the rejected version and its reasons alone" {
+  put("a.bend", chute)
+  _ = run("a.bend")
+  put("a.bend", bracket)
+  expect run("a.bend") == :accepted(false)
+  expect dropped_files()
+    == ["a.bend", "a.bend.crowning.json", "rejected/a.bend", "rejected/a.bend.reasons.txt"]
+}
+
+test "a program that's moved back and passes loses its reasons" {
+  var weak = example_shop()
+  weak.machine.max_t_per_m = 1
+  put("a.bend", bracket)
+  expect run("a.bend", weak) == :rejected("rejected/a.bend")
+  io.rename("drop/rejected/a.bend", "drop/a.bend")
+  expect run("a.bend") == :accepted(false)
+  expect dropped_files() == ["a.bend", "a.bend.crowning.json"]
+}
+
+test "a crowning file that's wrong is replaced, and one with no program is removed" {
+  put("a.bend", bracket)
+  put("a.bend.crowning.json", each("", "x".repeat(10_000)))
+  expect run("a.bend") == :accepted(false)
+  io.remove("drop/a.bend")
+  expect run("a.bend") == :nothing_to_do and dropped_files().is_empty()
+}
+
+test "a full disk leaves a program where it is, with no crowning file" {
+  put("a.bend", each(bracket, chute))
+  put("a.bend.crowning.json", "old")
+  Fs.free_bytes = 0
+  expect run("a.bend") fails io.Error { reason: :full, .. }
+  expect dropped_files() == ["a.bend"]
+}
+
+test "a program that can't be read loses its crowning file" {
+  put("a.bend", bracket)
+  _ = run("a.bend")
+  Fs.denied = ["drop/a.bend"]
+  expect run("a.bend") fails io.Error { reason: :denied, .. }
+  expect not Fs.files.has("drop/a.bend.crowning.json")
+}
+
+test "links are neither followed nor written through" {
+  put("a.bend", bracket)
+  io.save("outside", bracket)
+  file_details.make_symlink("../outside", "drop/a.bend.crowning.json")
+  file_details.make_symlink("../outside", "drop/link.bend")
+  expect run("a.bend") == :accepted(false) and run("link.bend") == :not_a_file
+  expect io.read("outside") == bracket
+  expect dropped_files() == ["a.bend", "a.bend.crowning.json", "link.bend"]
+}
+
+test "a name with no room for a crowning file is rejected" {
+  name = "{"a".repeat(250)}.bend"
+  put(name, bracket)
+  :rejected(target) = run(name) else panic("it should be rejected")
+  expect text_of(names.reasons_file(target)).contains("name is too long")
+}
+
+test "an oversized file is rejected" {
+  put("a.bend", List.filled((max_program_mib << 20) + 1, u8(' ')))
+  expect run("a.bend") == :rejected("rejected/a.bend")
+  expect text_of("rejected/a.bend.reasons.txt").contains("larger than 16 MiB")
+}
