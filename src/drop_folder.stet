@@ -18,6 +18,37 @@ pub type Outcome =
 type Found = nothing | special | oversized | contents(List<u8>)
 
 pub fn settle(top: Folder, in_shop: Shop, name: Str) -> Outcome {
+  // A program is only moved once its crowning file is withdrawn and its reasons are saved beside
+  // the place that it's going to.
+  claim before Folder.rename_new(_, from, to) {
+    from == name
+      and withdraw_crowning(_, name) returned _
+      and any Folder.save(_, path) returned _ { path == names.reasons_file(to) }
+  }
+
+  // One file is saved at most, so never both kinds. It's the reasons, or else the very text that
+  // the check gave as this program's crowning.
+  claim Folder.save.calls.size <= 1
+  claim before Folder.save(_, path, data) {
+    path.ends_with(names.reasons_suffix)
+      or (path == names.crowning_file(name) and any reports.report_on returned report {
+        report is :crowning(text, _) and data == text.bytes
+      })
+  }
+
+  // Nothing else is removed, and nothing is changed by another route.
+  claim before Folder.remove(_, path) {
+    path == names.crowning_file(name) or path.ends_with(names.reasons_suffix)
+  }
+
+  claim never uses files except [
+    files.read,
+    Folder.save,
+    Folder.remove,
+    Folder.rename_new,
+    Folder.make_folders,
+  ]
+
   found = look(top, name) catch e {
     withdraw_crowning(top, name)
     fail e

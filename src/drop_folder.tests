@@ -1,4 +1,5 @@
 import file_details
+import sim
 import system { FakeDisk }
 import ./samples { bracket, chute, dropped_files, example_shop }
 
@@ -127,4 +128,77 @@ test "an oversized file is rejected" {
   put("a.bend", List.filled((max_program_mib << 20) + 1, u8(' ')))
   expect run("a.bend") == :rejected("rejected/a.bend")
   expect text_of("rejected/a.bend.reasons.txt").contains("larger than 16 MiB")
+}
+
+fn file_at(name: Str) -> List<u8>? { Fs.files.get("drop/{name}") }
+
+// The program isn't lost. Once it's in the rejected folder, it has its reasons and no crowning.
+fn is_consistent(contents: [u8]) -> Bool {
+  if file_at("rejected/job/a.bend") is none { return file_at("job/a.bend") == contents }
+  file_at("rejected/job/a.bend") == contents
+    and file_at("job/a.bend.crowning.json") is none
+    and file_at("rejected/job/a.bend.reasons.txt") is some(text)
+    and text.ends_with("whose limit is 75.00 t\n")
+}
+
+fn visible_files() -> List<Text> { dropped_files().filter(name => not name.contains("/.")) }
+
+// A move syncs its two folders in turn, so a power cut between them may leave the program in both.
+// The one that's back in the drop folder is then rejected like any second copy.
+fn expect_rejected_after_restart() {
+  is_in_both = file_at("job/a.bend") is not none and file_at("rejected/job/a.bend") is not none
+  _ = run("job/a.bend")
+
+  var expected: List<Text> = ["rejected/job/a.bend", "rejected/job/a.bend.reasons.txt"]
+  if is_in_both {
+    expected += ["rejected/job/a.2.bend", "rejected/job/a.2.bend.reasons.txt"]
+  }
+
+  expect is_consistent(chute) and visible_files() == expected.sorted()
+}
+
+test "a rejection survives a power cut at any point" {
+  put("job/a.bend", chute)
+  put("job/a.bend.crowning.json", "for an earlier version")
+  changes = each(0..=20)
+  Disk.power_loss_after = changes
+  finished = (run("job/a.bend") catch _ { :nothing_to_do }) is :rejected(_)
+  if changes == 20 { expect finished }  // So no point was left out.
+  Disk.restart(each(0..8))
+  expect is_consistent(chute)
+  if finished { expect file_at("job/a.bend") is none }
+  expect_rejected_after_restart()
+}
+
+test "an acceptance survives a power cut at any point" {
+  put("job/a.bend", bracket)
+  put("rejected/job/a.bend.reasons.txt", "from before it was moved back")
+  changes = each(0..=20)
+  Disk.power_loss_after = changes
+  finished = (run("job/a.bend") catch _ { :nothing_to_do }) is :accepted(_)
+  if changes == 20 { expect finished }
+  Disk.restart(each(0..8))
+  expect file_at("job/a.bend.crowning.json") is none
+    or file_at("rejected/job/a.bend.reasons.txt") is none
+
+  _ = run("job/a.bend")
+  expect is_consistent(bracket)
+  expect visible_files() == ["job/a.bend", "job/a.bend.crowning.json"]
+  expect text_of("job/a.bend.crowning.json").contains(`"crowning_mm": 0.059`)
+}
+
+test "whatever fails, a rejected program has its reasons" {
+  put("job/a.bend", chute)
+  put("job/a.bend.crowning.json", "for an earlier version")
+  always(
+    () => is_consistent(chute),
+    () => {
+      simulate(() => sim.with_crashes(() => {
+        _ = run("job/a.bend") catch _ {}  // It may fail, but the rule still has to hold.
+      }))
+
+      Disk.restart(Sim.below(9))
+      expect_rejected_after_restart()
+    },
+  )
 }
