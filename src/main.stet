@@ -1,18 +1,51 @@
-// crownwatch --shop FILE
+// crownwatch --shop FILE FOLDER
 import cli
-import io
-import ./shop
+import io { Folder }
+import sockets
+import tasks
+import ./shop { Shop }
+import ./watcher
 
-// Checks the shop file.
+// Checks each bend program that's dropped into a folder. One that passes gets a crowning file, and
+// one that fails is moved to FOLDER/rejected with its reasons.
 data Options {
   shop_file: cli.File,  // the machine, the tooling and the materials
+  folder: cli.File,     // the folder to watch, with its subfolders
 }
 
-Options is cli.Cli { shop_file as "--shop FILE" }
+Options is cli.Cli { shop_file as "--shop FILE", folder as "FOLDER" }
+
+// How long the program in hand has to be settled, after a signal.
+const grace = 10s
+
+fn serve(path: Path, take in_shop: Shop) -> u8 {
+  top = Folder.open_to_edit(path) catch e { return io.report(2, "crownwatch: {e}") }
+
+  // The system releases the lock however this process ends, so it's never left stale.
+  _lock = top.lock(0s) catch e {
+    if e.reason is not :busy { return io.report(2, "crownwatch: {e}") }
+    return io.report(2, "crownwatch: another watcher is using {path.display()}")
+  }
+
+  watcher.run(path, top, in_shop) catch e {
+    // A signal also makes file calls fail, which isn't worth reporting.
+    if not tasks.is_canceled() { return io.report(1, "crownwatch: can't go on watching: {e}") }
+  }
+
+  0
+}
 
 fn main() -> u8 {
   options = cli.read<Options>("crownwatch") catch e { return cli.report(e) }
   contents = io.read(options.shop_file.path()) catch e { return io.report(2, "crownwatch: {e}") }
-  _ = shop.parse(contents) catch e { return io.report(2, "crownwatch: {options.shop_file}: {e}") }
-  0
+  in_shop = shop.parse(contents) catch e {
+    return io.report(2, "crownwatch: {options.shop_file}: {e}")
+  }
+
+  (exit_code, received) = sockets.until_signal([:int, :term, :hup], grace, () => {
+    serve(options.folder.path(), in_shop)
+  })
+
+  if received is some(signal) { Signals.exit_with_signal(signal) }
+  exit_code
 }

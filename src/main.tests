@@ -1,18 +1,140 @@
 // These tests run the real main on a simulated machine.
-import server/scenarios { CommandResult, run_command, write_file }
-import ./samples { shop_file }
+import server/scenarios {
+  CommandResult, HostProcess, main_host, read_file, run_command, start_command, wait, write_file,
+}
+import ./samples { bracket, chute, dropped_files, shop_file }
+
+const arguments = "--shop shop.json drop"
 
 fn in_shop(scene: fn()) {
-  scenarios.run(main, autostart: false, files: [("shop.json", shop_file().bytes)], scene)
+  scenarios.run(main, autostart: false, files: [("shop.json", shop_file().bytes)], () => {
+    as_programmer(() => io.make_folders("drop"))
+    scene()
+  })
 }
 
-test "a shop file that's missing or wrong stops the start" with scenarios {
+// Runs file calls on the watcher's machine, where its watch sees them.
+fn as_programmer<R, E>(f: fn() -> R fails E) -> R {
+  main_host().run_function(() => f() catch _ { panic("a file call of the test's failed") })
+}
+
+fn drop_in(name: Str, contents: [u8]) {
+  as_programmer(() => {
+    top = Folder.open_to_edit("drop")
+    if name.cut_last('/') is (folder, some(_)) { top.make_folders(folder) }
+    top.save(name, contents)
+  })
+}
+
+fn files() -> List<Text> { as_programmer(() => dropped_files()) }
+
+fn start_watcher() -> HostProcess {
+  process = start_command(arguments)
+  wait(2s)
+  process
+}
+
+fn stop(process: HostProcess) {
+  process.signal(:term)
+  expect process.wait_for_exit(1m) == 143
+}
+
+test "a shop file that's missing or wrong stops the start, and so does a missing folder"
+    with scenarios {
   in_shop(() => {
-    expect run_command("--shop x")
+    expect run_command("--shop x drop")
+      == CommandResult { exit_code: 2, stderr: "crownwatch: \"x\": no such file or folder\n" }
+    expect run_command("--shop shop.json x")
       == CommandResult { exit_code: 2, stderr: "crownwatch: \"x\": no such file or folder\n" }
 
     write_file("bad.json", shop_file().replace("450", "0"))
-    result = run_command("--shop bad.json")
+    result = run_command("--shop bad.json drop")
     expect result.exit_code == 2 and result.stderr.contains("must be 1 to 10000")
+  })
+}
+
+test "programs are settled whether they came before the start or after it" with scenarios {
+  in_shop(() => {
+    drop_in("early.bend", bracket)
+    drop_in("old/early.bend", chute)
+    process = start_watcher()
+    drop_in("new/job/late.bend", bracket)
+    drop_in("late.bend", chute)
+    drop_in("drawing.pdf", chute)
+    wait(2s)
+
+    expect files() == [
+      "drawing.pdf",
+      "early.bend",
+      "early.bend.crowning.json",
+      "new/job/late.bend",
+      "new/job/late.bend.crowning.json",
+      "rejected/late.bend",
+      "rejected/late.bend.reasons.txt",
+      "rejected/old/early.bend",
+      "rejected/old/early.bend.reasons.txt",
+    ]
+    wait(10m)
+    stop(process)
+    expect process.stderr().lines().sorted() == [
+      "accepted early.bend",
+      "accepted new/job/late.bend",
+      "rejected late.bend, see rejected/late.bend.reasons.txt",
+      "rejected old/early.bend, see rejected/old/early.bend.reasons.txt",
+      "watching drop",
+    ]
+  })
+}
+
+test "an accepted program that's overwritten loses its crowning at once" with scenarios {
+  in_shop(() => {
+    drop_in("a.bend", bracket)
+    _ = start_watcher()
+    drop_in("a.bend", chute)
+    wait(100ms)
+    expect files() == ["a.bend"]
+    wait(2s)
+    expect files() == ["rejected/a.bend", "rejected/a.bend.reasons.txt"]
+  })
+}
+
+test "a crowning file follows its program, and comes back if it's changed" with scenarios {
+  in_shop(() => {
+    drop_in("a.bend", bracket)
+    _ = start_watcher()
+    crowning = read_file("drop/a.bend.crowning.json")
+    as_programmer(() => io.rename("drop/a.bend", "drop/b.bend"))
+    wait(2s)
+    expect files() == ["b.bend", "b.bend.crowning.json"]
+
+    drop_in("b.bend.crowning.json", "edited by hand")
+    wait(2s)
+    expect read_file("drop/b.bend.crowning.json") == crowning
+  })
+}
+
+test "a restart checks the accepted programs against the new shop file" with scenarios {
+  in_shop(() => {
+    drop_in("a.bend", bracket)
+    stop(start_watcher())
+    write_file("shop.json", shop_file().replace(`"max_t_per_m": 40`, `"max_t_per_m": 20`))
+    _ = start_watcher()
+    expect files() == ["rejected/a.bend", "rejected/a.bend.reasons.txt"]
+  })
+}
+
+test "a second watcher refuses to start" with scenarios {
+  in_shop(() => {
+    _ = start_watcher()
+    expect run_command(arguments)
+      == CommandResult { exit_code: 2, stderr: "crownwatch: another watcher is using drop\n" }
+  })
+}
+
+test "the watcher stops if its folder is moved away" with scenarios {
+  in_shop(() => {
+    process = start_watcher()
+    as_programmer(() => io.rename("drop", "elsewhere"))
+    expect process.wait_for_exit(1m) == 1
   })
 }
