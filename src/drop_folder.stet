@@ -12,12 +12,14 @@ pub type Outcome =
   | accepted(is_limited: Bool)
   | rejected(moved_to: Text)
   | nothing_to_do
+  | not_ready
   | not_a_file
 
 // What's at a program's name. A folder counts as nothing, and a link or a pipe is `special`.
-type Found = nothing | special | oversized | contents(List<u8>)
+type Found = nothing | special | being_written | oversized | contents(List<u8>)
 
-pub fn settle(top: Folder, in_shop: Shop, name: Str) -> Outcome {
+// `is_fresh` says that the file changed so lately that more of it may be on its way.
+pub fn settle(top: Folder, in_shop: Shop, name: Str, is_fresh: Bool) -> Outcome {
   // A program is only moved once its crowning file is withdrawn and its reasons are saved beside
   // the place that it's going to.
   claim before Folder.rename_new(_, from, to) {
@@ -55,10 +57,9 @@ pub fn settle(top: Folder, in_shop: Shop, name: Str) -> Outcome {
   }
 
   report: Report = match found {
-    :nothing | :special => {
-      withdraw_crowning(top, name)
-      return if found is :special { :not_a_file } else { :nothing_to_do }
-    }
+    :nothing => return leave(top, name, :nothing_to_do)
+    :special => return leave(top, name, :not_a_file)
+    :being_written => return leave(top, name, :not_ready)
     :oversized => :reasons(reports.refusal("It's larger than {max_program_mib} MiB."), false)
     :contents(_) if not names.has_room_for_crowning(name) =>
       :reasons(reports.refusal("Its name is too long to name a crowning file after."), false)
@@ -71,8 +72,17 @@ pub fn settle(top: Folder, in_shop: Shop, name: Str) -> Outcome {
     } else {
       :nothing_to_do
     }
+    // The system can't always tell whether another user's file is open. Half a file is never valid
+    // JSON, so only a broken one has to be given time.
+    :reasons(_, true) if is_fresh and top.is_open_for_writing(name) != false =>
+      leave(top, name, :not_ready)
     :reasons(text, _) => :rejected(reject(top, name, text))
   }
+}
+
+fn leave(top: Folder, name: Str, outcome: Outcome) -> Outcome {
+  withdraw_crowning(top, name)
+  outcome
 }
 
 fn look(top: Folder, name: Str) -> Found {
@@ -85,7 +95,7 @@ fn look(top: Folder, name: Str) -> Found {
     }
   }
 
-  :contents(contents)
+  if top.is_open_for_writing(name) == true { :being_written } else { :contents(contents) }
 }
 
 // A crowning file tells the operator that a program is safe, so it goes as soon as that's in doubt.

@@ -12,7 +12,7 @@ fn put(name: Str, contents: [u8]) {
 }
 
 fn run(name: Str, in_shop: Shop = example_shop()) -> Outcome {
-  settle(Folder.open_to_edit("drop"), in_shop, name)
+  settle(Folder.open_to_edit("drop"), in_shop, name, is_fresh: false)
 }
 
 fn text_of(name: Str) -> Text { Folder.open_to_read("drop").read_text(name) }

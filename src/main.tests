@@ -138,3 +138,45 @@ test "the watcher stops if its folder is moved away" with scenarios {
     expect process.wait_for_exit(1m) == 1
   })
 }
+
+test "a program isn't checked while it's open for writing" with scenarios {
+  in_shop(() => {
+    _ = start_watcher()
+    as_programmer(() => {
+      file = io.open_to_write("drop/a.bend")
+      file.add(bracket[..each(0, 50, bracket.size)])
+      _ = tasks.sleep(10m)
+      expect dropped_files() == ["a.bend"]
+      file.write_at(0, bracket)
+    })
+
+    wait(2s)
+    expect files() == ["a.bend", "a.bend.crowning.json"]
+  })
+}
+
+test "a broken file that's known to be closed is rejected without delay" with scenarios {
+  in_shop(() => {
+    drop_in("a.bend", bracket[..50])
+    _ = start_watcher()
+    expect files() == ["rejected/a.bend", "rejected/a.bend.reasons.txt"]
+  })
+}
+
+test "half a file is given time when the system can't tell whether it's open" with scenarios {
+  in_shop(() => {
+    drop_in("stalled.bend", bracket[..50])
+    drop_in("broken.bend", bracket[..50])
+    main_host().edit_disk(disk => { disk.user = 1000 })  // So the files are another user's.
+    _ = start_watcher()
+    wait(25s)
+    expect files() == ["broken.bend", "stalled.bend"]
+
+    drop_in("stalled.bend", bracket)
+    wait(5s)
+    expect files() == [
+      "rejected/broken.bend", "rejected/broken.bend.reasons.txt", "stalled.bend",
+      "stalled.bend.crowning.json",
+    ]
+  })
+}

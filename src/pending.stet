@@ -1,23 +1,36 @@
 // The programs that have changed and haven't been settled since.
 
 // An editor's save or a copy is several changes in a row, which are best seen as one.
-pub const quiet_time = 1s
+const quiet_time = 1s
 
-pub type Pending { due: Map<Text, MonotonicTime> = Map() }
+// How long a copy over the network may stall before what has arrived is taken for the whole file.
+const stall_time = 30s
+
+type Entry { changed: MonotonicTime, due: MonotonicTime }
+
+pub type Pending { entries: Map<Text, Entry> = Map() }
 
 pub fn Pending.new() -> Pending { Pending {} }
 
 pub fn Pending.note_change(edit self, name: Str, now: MonotonicTime) {
-  @due[name] = now + quiet_time
+  @entries[name] = Entry { changed: now, due: now + quiet_time }
 }
 
-pub fn Pending.finish(edit self, name: Str) { _ = @due.swap_remove(name) }
+pub fn Pending.postpone(edit self, name: Str, now: MonotonicTime) {
+  if edit @entries.get(name) is some(entry) { entry.due = now + quiet_time }
+}
+
+pub fn Pending.is_fresh(self, name: Str, now: MonotonicTime) -> Bool {
+  @entries.get(name) is some(entry) and now - entry.changed < stall_time
+}
+
+pub fn Pending.finish(edit self, name: Str) { _ = @entries.swap_remove(name) }
 
 pub fn Pending.due_at(self, now: MonotonicTime, most: Size) -> List<Text> {
   var due = List<Text>()
-  for name, time in @due {
+  for name, entry in @entries {
     if due.size == most { break }
-    if time <= now { due.push(name) }
+    if entry.due <= now { due.push(name) }
   }
 
   due
@@ -26,9 +39,9 @@ pub fn Pending.due_at(self, now: MonotonicTime, most: Size) -> List<Text> {
 // How long the watcher may sleep.
 pub fn Pending.time_to_next(self, now: MonotonicTime) -> Duration {
   var least: Duration = forever
-  for _, time in @due {
-    if time <= now { return 0s }
-    least = min(least, time - now)
+  for _, entry in @entries {
+    if entry.due <= now { return 0s }
+    least = min(least, entry.due - now)
   }
 
   least

@@ -13,3 +13,12 @@ test "a program is due once it has been quiet" {
   pending.finish("b")
   expect pending.time_to_next(start + 1s) == 600ms
 }
+
+test "postponing a program doesn't keep it fresh" {
+  start = Clock.monotonic()
+  var pending = Pending.new()
+  pending.note_change("a", start)
+  pending.postpone("a", start + 29s)
+  expect pending.time_to_next(start + 29s) == 1s
+  expect pending.is_fresh("a", start + 29s) and not pending.is_fresh("a", start + 30s)
+}

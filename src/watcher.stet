@@ -71,10 +71,10 @@ fn Watcher.sweep(edit self) {
 }
 
 fn Watcher.settle(edit self, name: Str) {
-  @waiting.finish(name)
-  outcome = drop_folder.settle(@top, @in_shop, name) catch e {
+  is_fresh = @waiting.is_fresh(name, Clock.monotonic())
+  outcome = drop_folder.settle(@top, @in_shop, name, is_fresh) catch e {
     Log.line("can't settle {name}: {e}")
-    return
+    return @waiting.finish(name)
   }
 
   match outcome {
@@ -83,5 +83,8 @@ fn Watcher.settle(edit self, name: Str) {
     :rejected(moved_to) => Log.line("rejected {name}, see {names.reasons_file(moved_to)}")
     :not_a_file => Log.line("skipped {name}, which isn't a regular file")
     :nothing_to_do => {}
+    :not_ready => return @waiting.postpone(name, Clock.monotonic())
   }
+
+  @waiting.finish(name)
 }
