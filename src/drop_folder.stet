@@ -18,24 +18,39 @@ pub type Outcome =
 // What's at a program's name. A folder counts as nothing, and a link or a pipe is `special`.
 type Found = nothing | special | being_written | oversized | contents(List<u8>)
 
+spec fn is_crowning_for(in_shop: Shop, name: Str, data: [u8]) -> Bool {
+  any reports.report_on(checked_in, checked) returned report {
+    identical(checked_in, in_shop)
+      and any Folder.read(_, path) returned contents { path == name and contents == checked }
+      and report is :crowning(text, _)
+      and data == text.bytes
+  }
+}
+
 // `is_fresh` says that the file changed so lately that more of it may be on its way.
 pub fn settle(top: Folder, in_shop: Shop, name: Str, is_fresh: Bool) -> Outcome {
   // A program is only moved once its crowning file is withdrawn and its reasons are saved beside
-  // the place that it's going to.
+  // the place that it's going to. The only other move takes back the one just made.
   claim before Folder.rename_new(_, from, to) {
-    from == name
-      and withdraw_crowning(_, name) returned _
-      and any Folder.save(_, path) returned _ { path == names.reasons_file(to) }
+    if Folder.rename_new never called {
+      from == name
+        and withdraw_crowning(_, name) returned _
+        and any Folder.save(_, path) returned _ { path == names.reasons_file(to) }
+    } else {
+      Folder.rename_new(_, name, from) returned _
+    }
+  }
+
+  claim if succeeds and result is :rejected(moved_to) {
+    Folder.rename_new(_, name, moved_to) returned _
   }
 
   // One file is saved at most, so never both kinds. It's the reasons, or else the very text that
-  // the check gave as this program's crowning.
+  // the check of this program's bytes gave as its crowning.
   claim Folder.save.calls.size <= 1
   claim before Folder.save(_, path, data) {
     path.ends_with(names.reasons_suffix)
-      or (path == names.crowning_file(name) and any reports.report_on returned report {
-        report is :crowning(text, _) and data == text.bytes
-      })
+      or (path == names.crowning_file(name) and is_crowning_for(in_shop, name, data))
   }
 
   // Nothing else is removed, and nothing is changed by another route.
@@ -76,7 +91,7 @@ pub fn settle(top: Folder, in_shop: Shop, name: Str, is_fresh: Bool) -> Outcome 
     // JSON, so only a broken one has to be given time.
     :reasons(_, true) if is_fresh and top.is_open_for_writing(name) != false =>
       leave(top, name, :not_ready)
-    :reasons(text, _) => :rejected(reject(top, name, text))
+    :reasons(text, _) => reject(top, name, found, text)
   }
 }
 
@@ -115,14 +130,26 @@ fn accept(top: Folder, name: Str, crowning: Str) -> Bool {
   true
 }
 
-// Returns where the program is now.
-fn reject(top: Folder, name: Str, reasons: Str) -> Text {
+fn reject(top: Folder, name: Str, checked: Found, reasons: Str) -> Outcome {
   withdraw_crowning(top, name)
   target = free_name(top, names.in_rejected(name))
   top.make_folders(target.cut_last('/').0)
   top.save(names.reasons_file(target), reasons)
-  top.rename_new(name, target)
-  target
+  if move_if_unchanged(top, name, checked, target) { return :rejected(target) }
+
+  top.remove(names.reasons_file(target))
+  :not_ready
+}
+
+// A programmer may save a correction at any moment, and the reasons aren't about that.
+fn move_if_unchanged(top: Folder, name: Str, checked: Found, target: Str) -> Bool {
+  if look(top, name) != checked { return false }
+  top.rename_new(name, target) catch io.Error { reason: :missing, .. } { return false }
+  if look(top, target) == checked or not top.exists(target) { return true }
+
+  // It was replaced between the look and the move, so it goes back to have its own turn.
+  top.rename_new(target, if top.exists(name) { free_name(top, name) } else { name })
+  false
 }
 
 // A rejection that was cut short gets the same name again, and replaces the reasons that it left.

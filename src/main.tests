@@ -1,4 +1,5 @@
 // These tests run the real main on a simulated machine.
+import sim
 import server/scenarios {
   CommandResult, HostProcess, main_host, read_file, run_command, start_command, wait, write_file,
 }
@@ -178,5 +179,48 @@ test "half a file is given time when the system can't tell whether it's open" wi
       "rejected/broken.bend", "rejected/broken.bend.reasons.txt", "stalled.bend",
       "stalled.bend.crowning.json",
     ]
+  })
+}
+
+const file_operations = 90
+
+// Starts the watcher, and has a programmer act just before each of its file operations in turn.
+fn interrupt_watcher(act: concurrent fn()) {
+  operation = each(1..=file_operations)
+  (_, acted) = sim.pause_at_file_operation(operation, 1m, start_watcher, _ => act())
+  if operation == file_operations { expect acted is none }  // So no operation was left out.
+  if acted is none { act() }
+  wait(5s)
+}
+
+test "a correction that arrives during a rejection is accepted" with scenarios {
+  in_shop(() => {
+    drop_in("a.bend", chute)
+    interrupt_watcher(() => drop_in("a.bend", bracket))
+
+    var expected: List<Text> = ["a.bend", "a.bend.crowning.json"]
+    if read_file("drop/rejected/a.bend") is some(rejected) {
+      expect rejected.bytes == chute
+      expected += ["rejected/a.bend", "rejected/a.bend.reasons.txt"]
+    }
+
+    expect files() == expected
+  })
+}
+
+test "an overload that arrives during an acceptance is rejected" with scenarios {
+  in_shop(() => {
+    drop_in("a.bend", bracket)
+    interrupt_watcher(() => drop_in("a.bend", chute))
+    expect files() == ["rejected/a.bend", "rejected/a.bend.reasons.txt"]
+  })
+}
+
+test "a program that's taken away meanwhile leaves no crowning or reasons of its own"
+    with scenarios {
+  in_shop(() => {
+    drop_in("a.bend", each(bracket, chute))
+    interrupt_watcher(() => as_programmer(() => io.remove("drop/a.bend")))
+    expect files().is_empty() or files() == ["rejected/a.bend", "rejected/a.bend.reasons.txt"]
   })
 }
