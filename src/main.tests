@@ -1,7 +1,8 @@
 // These tests run the real main on a simulated machine.
 import sim
 import server/scenarios {
-  CommandResult, HostProcess, main_host, read_file, run_command, start_command, wait, write_file,
+  CommandResult, HostProcess, main_host, read_file, run_command, set_disk_fault, start_command,
+  wait, write_file,
 }
 import ./samples { bracket, chute, dropped_files, shop_file }
 
@@ -222,5 +223,88 @@ test "a program that's taken away meanwhile leaves no crowning or reasons of its
     drop_in("a.bend", each(bracket, chute))
     interrupt_watcher(() => as_programmer(() => io.remove("drop/a.bend")))
     expect files().is_empty() or files() == ["rejected/a.bend", "rejected/a.bend.reasons.txt"]
+  })
+}
+
+test "a change that the watch doesn't report is found within a minute" with scenarios {
+  in_shop(() => {
+    drop_in("a.bend", bracket)
+    _ = start_watcher()
+    wait(5s)  // The watcher looks at a program once more, when it sees its crowning file arrive.
+    main_host().edit_disk(disk => {
+      disk.files["drop/a.bend"] = copy chute
+      disk.files["drop/b.bend"] = copy bracket
+    })
+
+    wait(30s)
+    expect files() == ["a.bend", "a.bend.crowning.json", "b.bend"]
+    wait(25s)
+    expect files()
+      == ["b.bend", "b.bend.crowning.json", "rejected/a.bend", "rejected/a.bend.reasons.txt"]
+  })
+}
+
+test "programs are tried again after the disk was full" with scenarios {
+  in_shop(() => {
+    drop_in("a.bend", chute)
+    drop_in("b.bend", bracket)
+    set_disk_fault(:full)
+    process = start_watcher()
+    wait(3m)
+    expect files() == ["a.bend", "b.bend"]
+    expect process.stderr().contains("can't settle a.bend, and will try again")
+
+    set_disk_fault(:ok)
+    wait(62s)
+    expect files()
+      == ["b.bend", "b.bend.crowning.json", "rejected/a.bend", "rejected/a.bend.reasons.txt"]
+  })
+}
+
+test "running out of watches doesn't stop the checks" with scenarios {
+  in_shop(() => {
+    main_host().edit_disk(disk => { disk.max_watches = 1 })
+    process = start_watcher()
+    drop_in("job/a.bend", bracket)
+    wait(62s)
+    expect files() == ["job/a.bend", "job/a.bend.crowning.json"]
+    expect process.stderr().contains("can't watch for changes") and process.exit_code() is none
+  })
+}
+
+test "whatever fails, each program ends up accepted or rejected, and not both" with scenarios {
+  in_shop(() => {
+    drop_in("a.bend", chute)
+    drop_in("a.bend.crowning.json", "for an earlier version")
+    drop_in("b.bend", bracket)
+    simulate(() => {
+      process = start_watcher()
+      process.signal(:kill)
+    })
+
+    stop(start_watcher())
+
+    // A power cut during a move may leave a second copy, which is rejected too.
+    var expected: List<Text> = ["b.bend", "b.bend.crowning.json"]
+    if read_file("drop/rejected/a.2.bend") is some(second) {
+      expect second.bytes == chute
+      expected += ["rejected/a.2.bend", "rejected/a.2.bend.reasons.txt"]
+    }
+
+    expect files() == expected + ["rejected/a.bend", "rejected/a.bend.reasons.txt"]
+    expect read_file("drop/rejected/a.bend.reasons.txt") is some(text) and text.contains("Bend 3")
+    expect read_file("drop/b.bend.crowning.json") is some(values) and values.contains("0.059")
+  })
+}
+
+test "the watcher stops if another folder takes the place of its own" with scenarios {
+  in_shop(() => {
+    process = start_watcher()
+    as_programmer(() => {
+      io.remove("drop")
+      io.make_folders("drop")
+    })
+
+    expect process.wait_for_exit(1m) == 1
   })
 }

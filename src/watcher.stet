@@ -8,21 +8,39 @@ import ./drop_folder
 import ./names
 import ./pending { Pending }
 import ./shop { Shop }
+import ./sweeps { Sweeper }
 
 // Changes are read between batches, so that a long backlog doesn't hold up their handling.
 const batch_size = 20
 
-type Watcher { top: Folder, in_shop: Shop, waiting: Pending }
+const sweep_interval = 1m
+
+type Watcher {
+  path: Path,
+  top: Folder,
+  in_shop: Shop,
+  waiting: Pending,
+  sweeper: Sweeper,
+  next_sweep: MonotonicTime,
+}
 
 // Runs until the task is canceled, and fails if the drop folder is removed or moved.
 pub fn run(path: Path, take top: Folder, take in_shop: Shop) {
   // The watch begins before the first listing, so that no program can arrive unseen between them.
   var watch = file_watch.watch_tree(path, ["/{names.rejected_folder}"])
-  var watcher = Watcher { top, in_shop, waiting: Pending.new() }
+  var watcher = Watcher {
+    path,
+    top,
+    in_shop,
+    waiting: Pending.new(),
+    sweeper: Sweeper.new(),
+    next_sweep: Clock.monotonic(),
+  }
+
   Log.line("watching {path.display()}")
-  watcher.sweep()
 
   while not tasks.is_canceled() {
+    if Clock.monotonic() >= watcher.next_sweep { watcher.sweep() }
     for change in watcher.next_changes(edit watch) { watcher.handle(change) }
     for name in watcher.waiting.due_at(Clock.monotonic(), batch_size) {
       if tasks.is_canceled() { break }
@@ -32,16 +50,31 @@ pub fn run(path: Path, take top: Folder, take in_shop: Shop) {
 }
 
 fn Watcher.next_changes(self, edit watch: TreeWatch) -> List<unix.Change> {
+  now = Clock.monotonic()
+
   // With no time at all, the watch wouldn't be read.
-  time = max(@waiting.time_to_next(Clock.monotonic()), 1ms)
-  tasks.limit_waits(time, () => watch.next()) else []
+  time = max(min(@waiting.time_to_next(now), @next_sweep - now), 1ms)
+  changes = tasks.limit_waits(time, () => watch.next()) catch e {
+    if e.reason is :closed { fail e }
+
+    // The system may have run out of watches. Until it has some again, the sweeps find the
+    // programs.
+    Log.line("can't watch for changes: {e}")
+    _ = tasks.sleep(time)
+    none
+  }
+
+  changes else []
 }
 
 fn Watcher.handle(edit self, change: unix.Change) {
   path = system.decode_file_name(change.name)
   match change.kind {
-    :watch_ended => fail @top.error("", :missing)
-    :events_lost => @sweep()
+    :watch_ended => fail io.error(@path, :missing)
+    :events_lost => {
+      @sweeper = Sweeper.new()
+      @sweep()
+    }
     :unreadable => Log.line("can't read the folder {path}")
     :created | :written | :closed_after_write | :moved_here => {
       if names.is_program(path) { @withdraw_crowning(path) }
@@ -63,17 +96,25 @@ fn Watcher.withdraw_crowning(self, name: Str) {
 }
 
 fn Watcher.sweep(edit self) {
-  entries = @top.walk(
-    enter: folder => not names.is_ignored(folder),
-    on_failure: (_, e) => Log.line("can't look for programs: {e}"),
-  )
-  for entry in entries { @note_change(entry.name) }
+  // The watch misses a folder that's replaced while it's empty, or that's mounted over.
+  is_in_place =
+    io.stat(@path) is some(named) and @top.stat() is some(open) and named.is_same_file(open)
+  if not is_in_place { fail io.error(@path, :missing) }
+
+  changed = @sweeper.sweep(@top) catch e {
+    Log.line("can't look for programs: {e}")
+    []
+  }
+
+  for path in changed { @note_change(path) }
+  @next_sweep = Clock.monotonic() + sweep_interval
 }
 
 fn Watcher.settle(edit self, name: Str) {
   is_fresh = @waiting.is_fresh(name, Clock.monotonic())
   outcome = drop_folder.settle(@top, @in_shop, name, is_fresh) catch e {
-    Log.line("can't settle {name}: {e}")
+    Log.line("can't settle {name}, and will try again: {e}")
+    @sweeper.forget(name)
     return @waiting.finish(name)
   }
 

@@ -1,0 +1,27 @@
+import file_details
+import system { FakeDisk, FakeLog }
+
+with Fs, Disk, FileInfo, FileControl = FakeDisk.new(), Log = FakeLog.new()
+
+test "a sweep reports what has come, changed, gone or been forgotten" {
+  top = Folder.open_or_create("drop")
+  for name in ["a.bend", "b.bend", "c.bend", "d.bend", "other.txt"] { top.save(name, "") }
+  var sweeper = Sweeper.new()
+  expect sweeper.sweep(top) == ["a.bend", "b.bend", "c.bend", "d.bend"]
+  expect sweeper.sweep(top).is_empty()
+
+  top.save("a.bend", "longer")
+  top.remove("b.bend")
+  sweeper.forget("c.bend")
+  expect sweeper.sweep(top).sorted() == ["a.bend", "b.bend", "c.bend"]
+}
+
+test "a folder that can't be read is logged once, and doesn't hide the others" {
+  Fs.files["drop/private/a.bend"] = []
+  Fs.files["drop/public/a.bend"] = []
+  top = Folder.open_to_edit("drop")
+  file_details.set_metadata(top, "private", mode: 0)
+  var sweeper = Sweeper.new()
+  expect sweeper.sweep(top) == ["public/a.bend"]
+  expect sweeper.sweep(top).is_empty() and Log.lines.size == 1
+}
