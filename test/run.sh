@@ -1,5 +1,108 @@
 #!/bin/sh
-# Tests the built program, $PROGRAM. It runs in an empty folder.
+# Tests the built program, $PROGRAM, with real files and signals. It runs in an empty folder.
 set -eu
 
+example=$(dirname "$0")/../example
+
+# wait_for TEST...: waits up to a minute for the test to pass.
+wait_for() {
+  for _ in $(seq 600); do
+    if "$@"; then return; fi
+    sleep 0.1
+  done
+  echo "still not true: $*"
+  tail log
+  exit 1
+}
+
+expect_accepted() {
+  wait_for test -e "drop/$1.crowning.json"
+  grep -q "$(sha256sum < "drop/$1" | cut -d ' ' -f 1)" "drop/$1.crowning.json"
+}
+
+# expect_rejected NAME REASON
+expect_rejected() {
+  wait_for test -e "drop/rejected/$1"
+  grep -qF -- "$2" "drop/rejected/$1.reasons.txt"
+  test ! -e "drop/$1"
+  test ! -e "drop/$1.crowning.json"
+}
+
+# has_files PATTERN COUNT
+has_files() { test "$(find drop -path "$1" | wc -l)" = "$2"; }
+
 "$PROGRAM" --help | grep -q usage
+
+mkdir drop
+cp "$example/bracket.bend" drop/early.bend
+"$PROGRAM" --shop "$example/shop.json" drop 2> log &
+watcher=$!
+trap 'kill $watcher 2> /dev/null || true' EXIT
+expect_accepted early.bend
+
+status=0
+"$PROGRAM" --shop "$example/shop.json" drop 2> second || status=$?
+test $status = 2
+
+# A file that's still open is left alone, while those after it are settled.
+exec 3> drop/slow.bend
+head -c 50 "$example/bracket.bend" >&3
+
+mkdir -p 'drop/job 7/parts'
+cp "$example/chute.bend" 'drop/job 7/parts/chute.bend'
+cp "$example/chute.bend" drop/early.bend
+not_utf8=$(printf 'tr\344ger.bend')
+cp "$example/bracket.bend" "drop/$not_utf8"
+longest=$(printf '%0236d.bend' 0)
+cp "$example/bracket.bend" "drop/$longest"
+cp "$example/bracket.bend" "drop/0$longest"
+mkfifo drop/pipe.bend
+
+expect_rejected 'job 7/parts/chute.bend' 'Bend 3:'
+expect_rejected early.bend 'Bend 1:'
+expect_accepted "$not_utf8"
+expect_accepted "$longest"
+expect_rejected "$(printf '%0225d.bend' 0)" 'name is too long'
+wait_for grep -q 'skipped pipe.bend' log
+
+test -e drop/slow.bend
+tail -c +51 "$example/bracket.bend" >&3
+exec 3>&-
+expect_accepted slow.bend
+
+# Four programmers drop programs at the same time.
+writers=
+for programmer in 1 2 3 4; do
+  mkdir "drop/desk$programmer"
+  for part in $(seq 25); do
+    cp "$example/bracket.bend" "drop/desk$programmer/good$part.bend"
+    cp "$example/chute.bend" "drop/desk$programmer/bad$part.bend"
+  done &
+  writers="$writers $!"
+done
+wait $writers
+wait_for has_files 'drop/desk*/good*.crowning.json' 100
+wait_for has_files 'drop/rejected/desk*/bad*.bend' 100
+has_files 'drop/rejected/desk*/bad*.reasons.txt' 100
+has_files 'drop/desk*/bad*' 0
+
+# largest DIE: prints a program that's just under 16 MiB.
+largest() {
+  bend='{"length_mm":900,"offset_mm":0,"punch":"gooseneck","die":"'$1'"}'
+  echo '{"material":"S235","thickness_mm":3,"bends":['
+  yes "$bend," | head -n 257999
+  echo "$bend]}"
+}
+
+largest V24 > drop/large.bend
+largest V12 > drop/overload.bend
+truncate -s 17M drop/huge.bend
+expect_accepted large.bend
+expect_rejected overload.bend 'Bend 258000:'
+expect_rejected huge.bend 'larger than 16 MiB'
+
+kill -TERM $watcher
+status=0
+wait $watcher || status=$?
+trap - EXIT
+test $status = 143  # This is how the shell reports SIGTERM.
