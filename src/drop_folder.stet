@@ -115,6 +115,14 @@ fn look(top: Folder, name: Str) -> Found {
 
 // A crowning file tells the operator that a program is safe, so it goes as soon as that's in doubt.
 pub fn withdraw_crowning(top: Folder, name: Str) {
+  claim if succeeds and names.has_room_for_crowning(name) {
+    Folder.exists(_, names.crowning_file(name)) returned false
+      or Folder.remove(_, names.crowning_file(name)) returned _
+  }
+
+  claim before Folder.remove(_, path) { path == names.crowning_file(name) }
+  claim never uses files except [files.read, Folder.remove]
+
   if names.has_room_for_crowning(name) { remove_if_there(top, names.crowning_file(name)) }
 }
 

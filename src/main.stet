@@ -3,8 +3,21 @@ import cli
 import io { Folder }
 import sockets
 import tasks
+import ./drop_folder
 import ./shop { Shop }
 import ./watcher
+
+// No program, however odd, may crash the watcher and so leave the others unchecked.
+must only panic explicitly
+
+// So the claims on `settle` cover every change to a file, apart from withdrawing a crowning file.
+claim never uses files except [
+  files.read,
+  Folder.open_to_edit,
+  Folder.lock,
+  drop_folder.settle,
+  drop_folder.withdraw_crowning,
+]
 
 // Checks each bend program that's dropped into a folder. One that passes gets a crowning file, and
 // one that fails is moved to FOLDER/rejected with its reasons.
