@@ -24,7 +24,7 @@ test "nothing is guessed, skipped or rounded" {
 expect parse(`{"material": "S235", "thickness_mm": 3, "bends": []}`) fails json.Error { .. }
 
 test "a file that's cut short is never a program" {
-  whole = bracket.trim()
+  whole = bracket.trim().replace("Wall bracket", "Träger")  // So one cut splits a character.
   for size in 0..whole.size {
     expect parse(whole[..size]) fails json.Error { cause: :not_json, .. }
   }

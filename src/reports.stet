@@ -86,8 +86,7 @@ fn crowning_row(passed: PassedBend) -> CrowningRow {
 }
 
 fn list_violations(program: Program, violated: [ViolatedBend]) -> Text {
-  var text =
-    "Rejected: {violated.size} of {program.bends.size.with_noun("bend", "bends")} failed.\n"
+  var text = "Rejected: {violated.size.with_commas()} of {program.bends.size.with_noun("bend", "bends")} failed.\n"
   for entry in violated {
     text.add("\nBend {entry.number}:\n")
     for violation in entry.violations { text.add("  {describe(program, entry.bend, violation)}\n") }
