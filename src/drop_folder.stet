@@ -128,12 +128,12 @@ pub fn withdraw_crowning(top: Folder, name: Str) {
 
 // Returns false if the program had this crowning file already.
 fn accept(top: Folder, name: Str, crowning: Str) -> Bool {
+  if holds(top, names.crowning_file(name), crowning) { return false }
+  withdraw_crowning(top, name)  // The old values mustn't stay if a later step fails.
+
   // There are reasons with no program beside them if this one was moved back from the rejected
   // folder, or if its rejection was cut short.
   remove_if_there(top, names.reasons_file(free_name(top, names.in_rejected(name))))
-
-  if holds(top, names.crowning_file(name), crowning) { return false }
-  withdraw_crowning(top, name)  // The old values mustn't stay if the save fails.
   top.save(names.crowning_file(name), crowning)
   true
 }
@@ -167,12 +167,9 @@ fn free_name(top: Folder, wanted: Str) -> Text {
   names.numbered(wanted, number)
 }
 
+// A file that can't be read, for whatever reason, can't be vouched for and has to be replaced.
 fn holds(top: Folder, path: Str, text: Str) -> Bool {
-  saved = top.read(path, text.size) catch e {
-    if e.reason is :missing | :too_large | :link | :not_file | :denied { return false }
-    fail e
-  }
-
+  saved = top.read(path, text.size) catch _ { return false }
   saved == text.bytes
 }
 

@@ -99,6 +99,14 @@ test "a full disk leaves a program where it is, with no crowning file" {
   expect dropped_files() == ["a.bend"]
 }
 
+test "old crowning values don't stay when the rejected folder can't be looked at" {
+  put("a.bend", each(bracket, chute))
+  put("a.bend.crowning.json", "old")
+  file_details.make_symlink("../elsewhere", "drop/rejected")
+  expect run("a.bend") fails io.Error { reason: :link, .. }
+  expect dropped_files() == ["a.bend", "rejected"]
+}
+
 test "a program that can't be read loses its crowning file" {
   put("a.bend", bracket)
   _ = run("a.bend")
