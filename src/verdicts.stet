@@ -31,7 +31,9 @@ pub fn judge(in_shop: Shop, program: Program) -> Verdict {
   }
 
   claim if result is :rejected(violated) {
-    every entry in violated { not entry.violations.is_empty() }
+    every entry in violated {
+      1 <= entry.number <= program.bends.size and not entry.violations.is_empty()
+    }
   }
 
   var passed = List<PassedBend>(), violated = List<ViolatedBend>()
