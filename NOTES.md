@@ -8,6 +8,7 @@ SPEC.md is silent on these. Each has the answer that the program uses until the 
 3. **Does the machine's maker state its off-centre limit as a force on each side?** That's assumed, with a bend's force shared between the two cylinders by the lever rule.
 4. **How does this machine's crowning follow from the load?** It's taken as proportional to the bend's whole force, by a factor in the shop file, wherever the bend is on the bed. The factor needs to be set from test bends.
 5. **Should a bend that needs more or less crowning than the machine has be rejected?** It overloads nothing, so it passes. It gets the nearest value in the range, with a warning.
+6. **Is a file that's dropped again the same program?** Each drop counts as a program of its own. So an earlier copy stays in `rejected/` with its reasons, until someone removes it, even if a later one of that name is accepted.
 
 ## Rules that must always hold
 1. No bend passes with more tonnage per metre than its punch, its die or the machine is rated for.
@@ -16,3 +17,20 @@ SPEC.md is silent on these. Each has the answer that the program uses until the 
 4. Every crowning value is within the machine's adjustment range.
 5. A rejected program's reasons list every violated bend, and are written before the program is moved.
 6. The watcher never loses or overwrites a program, even if the power fails.
+
+## Other rules
+- `.bend` may be in capitals. Other files, and anything with a name or a folder that starts with a dot, are ignored.
+- A link or a pipe isn't a program. It's logged and left, and links to folders aren't followed.
+- A program is checked once it has gone a second without changing, and nobody has it open for writing.
+- If the system can't tell whether a file is open, as when it's another user's, one that isn't valid JSON is given 30 seconds from its last change before it's rejected.
+- A crowning file is removed as soon as its program is seen to be written to, and shortly after its program is removed. One that's edited or deleted by hand is written again.
+- The folder is also listed once a minute, which finds what other machines write to a network share. Until then, a program that was changed that way keeps its old crowning file.
+- A program that can't be read, moved or given its file stays where it is with no crowning file, and is logged and tried again each minute.
+- A second rejected `a.bend` becomes `a.2.bend`, and so on. A power cut in the middle of a move may leave such a second copy.
+- Nothing in `rejected/` is checked. It has to be a real folder on the same disk. A program that's moved back and passes loses its old reasons file.
+- A centred bend is held to the side limits too.
+- Names of materials and tools have to match the shop file exactly.
+- A program with no bends, or with a missing field or a number that's out of range, is rejected for that first mistake alone.
+- Millimetres have up to three decimal places, and tonnes two. Lengths and openings are 1 mm to 100 m, thickness is at most 200 mm, and tensile strength is a whole number up to 10,000 MPa.
+- A program over 16 MiB is rejected, and so is one whose name is too long to add `.crowning.json` to. In `rejected/`, the part of a name before `.bend` is cut to 225 bytes.
+- Only one watcher can use a folder at a time.

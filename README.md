@@ -1,3 +1,58 @@
 # Tonnage and Crowning Watcher
 
-Checks press brake bend programs as they are dropped into a folder.
+Watches a folder and its subfolders for press brake bend programs, on Linux. It checks each bend's tonnage per metre against the punch, the die and the machine, and its force on each side against that side's limit.
+
+- A program that passes, `job/a.bend`, gets `job/a.bend.crowning.json` beside it.
+- One that fails is moved to `rejected/job/a.bend`, where `a.bend.reasons.txt` lists every violated bend.
+
+**Run a program only if it has a crowning file.** The formulas below are for air bending. Check them against your machine's manual before you rely on them, and see the open questions in NOTES.md.
+
+## Running it
+Build it with `stet release -o out/crownwatch`. Then try it:
+
+    mkdir drop
+    out/crownwatch --shop example/shop.json drop &
+    cp example/bracket.bend example/chute.bend drop/
+    sleep 3
+    cat drop/bracket.bend.crowning.json drop/rejected/chute.bend.reasons.txt
+    kill $!
+
+It logs to standard error, and runs until it gets a signal. It exits with 2 if it can't start, and with 1 if it can't watch the folder, or the folder is removed or replaced.
+
+The shop file is read at the start, and every program outside `rejected/` is then checked again. So restart the watcher after you change that file. To resubmit a rejected program, move it back or drop a corrected one.
+
+## The files
+The **shop file** has the machine, and the materials, punches and dies by name. See [example/shop.json](example/shop.json), whose numbers are made up. Every field is required. Tonnes are metric, and `cylinder_spacing_mm` is from centre to centre.
+
+A **program** is a JSON file whose name ends in `.bend`. `offset_mm` is from the middle of the bed to the middle of the bend, and is negative to the left. The program and each bend may also have a `note`. Any other field gets the program rejected.
+
+    {
+      "material": "S235",
+      "thickness_mm": 3,
+      "bends": [{ "length_mm": 400, "offset_mm": -650, "punch": "gooseneck", "die": "V24" }]
+    }
+
+A **crowning file** has each bend's `crowning_mm` and loads. Its `program_sha256` is the hash of the program that was checked, which shows up one that was changed while the watcher was off.
+
+## The formulas
+| | |
+|-|-|
+| Tonnes per metre | 1.42 × tensile strength in MPa × thickness² ÷ die opening ÷ 9.80665 |
+| Force | tonnes per metre × the bend's length |
+| Force on the right | force × (½ + offset ÷ cylinder spacing), and with − on the left |
+| Crowning | force × `mm_per_100_t` ÷ 100 |
+
+Each load is rounded up to a hundredth. If the crowning is outside the machine's range, the bend gets the nearest value in it and a `warning`.
+
+## What's proved
+- The loads that are checked follow these formulas, and rounding never lowers one. The figures that are written in the files are only tested.
+- A program that has been read passes if and only if each of its bends names a material and tools that the shop has, lies on the bed, and is within the lowest of the three ratings and both side limits.
+- Every value in a crowning file is within the machine's range. That it's the right value for its bend is only tested.
+- A crowning file is only written from a passing check of the bytes that were read from its program.
+- The check finds each violated bend and no other. Which reasons it gives, and writing them into the file, are only tested.
+- A program is only moved to `rejected/` after its crowning file has been removed and its reasons file has been saved.
+- One check never writes both kinds of file. The watcher writes and removes no other kind, and its moves never replace a file.
+- The watcher's own arithmetic can't overflow unnoticed. That a side's force fits in a number is checked on every call.
+
+## What's only tested
+Reading the JSON, naming the files, noticing programs, and waiting for those that are half written. That each program ends up accepted or rejected, and not both, is tested on a simulated disk with kills, power cuts, a full disk and a programmer who saves at every possible moment. test/run.sh tries real files, up to the largest program.
