@@ -308,3 +308,135 @@ test "the watcher stops if another folder takes the place of its own" with scena
     expect process.wait_for_exit(1m) == 1
   })
 }
+
+// The example shop has the die V24, and neither V30 nor V99.
+fn one_bend(die: Str) -> List<u8> {
+  bend = `{"length_mm":1000,"offset_mm":0,"punch":"straight","die":"` + die + `"}`
+  concat([`{"material":"S235","thickness_mm":3,"bends":[`, bend, "]}"])
+}
+
+fn add_die_v30() {
+  v30 = `"V30": { "opening_mm": 30, "max_t_per_m": 100 }, "V50"`
+  write_file("shop.json", shop_file().replace(`"V50"`, v30))
+}
+
+fn move(from: Str, to: Str) {
+  as_programmer(() => Folder.open_to_edit("drop").rename(from, to))
+}
+
+fn move_with_reasons(from: Str, to: Str) {
+  move(from, to)
+  move("{from}.reasons.txt", "{to}.reasons.txt")
+}
+
+fn text_of(name: Str) -> Text {
+  as_programmer(() => Folder.open_to_read("drop").read_text(name))
+}
+
+fn expect_crowning(name: Str, t_per_m: Str, side_t: Str, crowning_mm: Str) {
+  text = text_of("{name}.crowning.json")
+  expect text.contains(`"t_per_m": ` + t_per_m) and text.contains(`"crowning_mm": ` + crowning_mm)
+  expect text.contains(`"left_t": ` + side_t) and text.contains(`"right_t": ` + side_t)
+}
+
+test "a program that's moved back with its reasons, and passes, has only its crowning file"
+    with scenarios {
+  in_shop(() => {
+    drop_in("job7/a.bend", one_bend("V30"))
+    stop(start_watcher())
+    expect files() == ["rejected/job7/a.bend", "rejected/job7/a.bend.reasons.txt"]
+    add_die_v30()
+    _ = start_watcher()
+
+    moves_folder = each(false, true)
+    if moves_folder {
+      as_programmer(() => io.remove("drop/job7"))
+      move("rejected/job7", "job7")
+    } else {
+      move_with_reasons("rejected/job7/a.bend", "job7/a.bend")
+    }
+
+    wait(2s)
+    expect files() == ["job7/a.bend", "job7/a.bend.crowning.json"]
+    expect_crowning("job7/a.bend", "19.55", "9.78", "0.117")
+  })
+}
+
+test "a program that's rejected again leaves no reasons where it was" with scenarios {
+  in_shop(() => {
+    drop_in("job7/b.bend", one_bend("V99"))
+    _ = start_watcher()
+    move_with_reasons("rejected/job7/b.bend", "job7/b.bend")
+    wait(2s)
+    expect files() == ["rejected/job7/b.bend", "rejected/job7/b.bend.reasons.txt"]
+    expect text_of("rejected/job7/b.bend.reasons.txt").contains(`the shop has no die "V99"`)
+  })
+}
+
+test "reasons that arrive beside an accepted program are removed" with scenarios {
+  in_shop(() => {
+    drop_in("a.bend", one_bend("V99"))
+    process = start_watcher()
+    drop_in("a.bend", one_bend("V24"))
+    wait(5s)
+    drop_in("a.bend.reasons.txt", text_of("rejected/a.bend.reasons.txt"))
+    wait(2s)
+    expect files()
+      == ["a.bend", "a.bend.crowning.json", "rejected/a.bend", "rejected/a.bend.reasons.txt"]
+    expect_crowning("a.bend", "24.44", "12.22", "0.147")
+    expect process.stderr().count("accepted a.bend") == 1
+  })
+}
+
+test "reasons that are beside an accepted program at the start are removed" with scenarios {
+  in_shop(() => {
+    drop_in("a.bend", one_bend("V24"))
+    stop(start_watcher())
+    drop_in("a.bend.reasons.txt", "old")
+    _ = start_watcher()
+    expect files() == ["a.bend", "a.bend.crowning.json"]
+  })
+}
+
+test "reasons are left alone until their program arrives, and other files for good" with scenarios {
+  in_shop(() => {
+    _ = start_watcher()
+    for name in ["c.bend.reasons.txt", "c.reasons.txt", "c.bend.notes.txt"] { drop_in(name, "old") }
+    wait(2m)
+    expect files() == ["c.bend.notes.txt", "c.bend.reasons.txt", "c.reasons.txt"]
+
+    drop_in("c.bend", one_bend("V24"))
+    wait(2s)
+    expect files() == ["c.bend", "c.bend.crowning.json", "c.bend.notes.txt", "c.reasons.txt"]
+  })
+}
+
+// A folder with something in it can't be removed, even by root.
+test "a program whose old reasons can't be removed has no crowning, and is tried again"
+    with scenarios {
+  in_shop(() => {
+    drop_in("accepted.bend", bracket)
+    process = start_watcher()
+    programs = ["accepted.bend", "failing.bend", "passing.bend"]
+    for name in programs { drop_in("{name}.reasons.txt/x", "") }
+    drop_in("failing.bend", chute)
+    drop_in("passing.bend", bracket)
+    wait(3m)
+    expect files() == [
+      "accepted.bend", "accepted.bend.reasons.txt/x", "failing.bend", "failing.bend.reasons.txt/x",
+      "passing.bend", "passing.bend.reasons.txt/x",
+    ]
+
+    for name in programs {
+      // That's about once a minute, so its own changes don't keep the watcher busy.
+      expect 3 <= process.stderr().count("can't settle {name}, and will try again") <= 5
+      as_programmer(() => io.remove("drop/{name}.reasons.txt/x"))
+    }
+
+    wait(62s)
+    expect files() == [
+      "accepted.bend", "accepted.bend.crowning.json", "passing.bend", "passing.bend.crowning.json",
+      "rejected/failing.bend", "rejected/failing.bend.reasons.txt",
+    ]
+  })
+}
