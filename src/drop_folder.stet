@@ -27,6 +27,14 @@ spec fn is_crowning_for(in_shop: Shop, name: Str, data: [u8]) -> Bool {
   }
 }
 
+spec fn is_gone(path: Str) -> Bool {
+  Folder.exists(_, path) returned false or Folder.remove(_, path) returned _
+}
+
+spec fn has_no_reasons(name: Str) -> Bool {
+  not names.has_room_for_reasons(name) or is_gone(names.reasons_file(name))
+}
+
 // `is_fresh` says that the file changed so lately that more of it may be on its way.
 pub fn settle(top: Folder, in_shop: Shop, name: Str, is_fresh: Bool) -> Outcome {
   // A program is only moved once its crowning file is withdrawn and its reasons are saved beside
@@ -52,6 +60,15 @@ pub fn settle(top: Folder, in_shop: Shop, name: Str, is_fresh: Bool) -> Outcome 
     path.ends_with(names.reasons_suffix)
       or (path == names.crowning_file(name) and is_crowning_for(in_shop, name, data))
   }
+
+  // A program is never left with both crowning values and reasons beside it, whoever put them
+  // there. That holds even if the check fails, unless the crowning file can't be removed.
+  claim has_no_reasons(name)
+    or withdraw_crowning(_, name) returned _
+    or (fails and withdraw_crowning(_, name) failed _)
+
+  // Old reasons are gone before the program gets a new file of either kind, and so before it moves.
+  claim before Folder.save(_, _, _) { has_no_reasons(name) }
 
   // Nothing else is removed, and nothing is changed by another route.
   claim before Folder.remove(_, path) {

@@ -210,3 +210,20 @@ test "whatever fails, a rejected program has its reasons" {
     },
   )
 }
+
+test "whichever call fails, old reasons aren't left beside a crowning file that can be removed" {
+  Fs.files["drop/a.bend"] = copy bracket
+  top = Folder.open_to_edit("drop")
+  _ = settle(top, example_shop(), "a.bend", is_fresh: false)
+  Fs.files["drop/a.bend"] = copy each(bracket, chute, bracket[..50])
+  Fs.files["drop/a.bend.reasons.txt"] = copy "old".bytes
+  calls = each(0..=70)
+  Fs.failing_calls = [calls]
+
+  _ = settle(top, example_shop(), "a.bend", is_fresh: true) catch io.Error(e) {
+    if e.path == "drop/a.bend.crowning.json" { return }
+  }
+
+  if calls == 70 { expect not Fs.failing_calls.is_empty() }  // So no call was left out.
+  expect file_at("a.bend.crowning.json") is none or file_at("a.bend.reasons.txt") is none
+}

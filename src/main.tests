@@ -440,3 +440,91 @@ test "a program whose old reasons can't be removed has no crowning, and is tried
     ]
   })
 }
+
+table Part | path: Str {
+  a        | "a.bend"
+  b        | "job/b.BEND"
+}
+
+type Act =
+  | drop_passing
+  | drop_failing
+  | drop_reasons
+  | drop_reasons_unseen  // as from another machine, which the watch doesn't report
+  | drop_other_files
+  | move_program_back
+  | move_reasons_back
+  | move_both_back
+  | remove_program
+
+data Round { is_watcher_off: Bool, acts: List<(Act, Part)> }
+type Rounds = List<Round> where it.size <= 6
+
+fn move_back(name: Str) {
+  if files().has("rejected/{name}") { move("rejected/{name}", name) }
+}
+
+fn perform(act: Act, name: Str) {
+  match act {
+    :drop_passing => drop_in(name, bracket)
+    :drop_failing => drop_in(name, chute)
+    :drop_reasons => drop_in("{name}.reasons.txt", "old")
+    :drop_reasons_unseen =>
+      main_host().edit_disk(disk => { disk.files["drop/{name}.reasons.txt"] = copy "old".bytes })
+    :drop_other_files => for suffix in [
+      "REASONS.TXT", "reasons.txt~", "crowning.json.reasons.txt",
+    ] {
+      drop_in("{name}.{suffix}", "other")
+    }
+    :move_program_back => move_back(name)
+    :move_reasons_back => move_back("{name}.reasons.txt")
+    :move_both_back => for file in ["{name}", "{name}.reasons.txt"] { move_back(file) }
+    :remove_program => as_programmer(() => Folder.open_to_edit("drop").remove(name))
+  }
+}
+
+fn snapshot() -> Map<Text, Text> { Map.of(files(), name => (copy name, text_of(name))) }
+
+// Compares the files that people left with those that are there once the watcher has settled them.
+fn expect_settled(left: Map<Text, Text>, now: Map<Text, Text>) {
+  var expected = Set.of(left.keys().filter(name => not name.starts_with("rejected/")))
+  for part in Part.all {
+    _ = expected.swap_remove("{part.path}.crowning.json")
+    program = left.get(part.path) else continue
+    _ = expected.swap_remove("{part.path}.reasons.txt")
+    if program.bytes == bracket {
+      expected.add("{part.path}.crowning.json")
+    } else {
+      _ = expected.swap_remove(part.path)
+    }
+  }
+
+  expect now.keys().filter(name => not name.starts_with("rejected/")) == expected.keys().sorted()
+
+  for name, _ in now {
+    if not name.starts_with("rejected/") or name.ends_with(".reasons.txt") { continue }
+    reasons = "{name}.reasons.txt"
+    if left.has(name) {
+      expect now.get(reasons) == left.get(reasons)
+    } else {
+      expect now.get(reasons) is some(text) and text.contains("Bend 3")
+    }
+  }
+}
+
+test "however programs and reasons are moved about, each program is shown in one way" (
+  rounds: Rounds,
+) with scenarios {
+  in_shop(() => {
+    for part in Part.all { drop_in(part.path, chute) }
+    var process = start_watcher()
+    for round in rounds {
+      if round.is_watcher_off { stop(process) }
+      for (act, part) in round.acts { perform(act, part.path) }
+      left = snapshot()
+      if round.is_watcher_off { process = start_watcher() }
+      wait(62s)
+      expect_settled(left, snapshot())
+    }
+  })
+}

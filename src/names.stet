@@ -30,10 +30,13 @@ pub fn program_behind(path: Str) -> Str? {
 }
 
 pub fn crowning_file(program: Str) -> Text { program + crowning_suffix }
-pub fn reasons_file(rejected: Str) -> Text { rejected + reasons_suffix }
+pub fn reasons_file(program: Str) -> Text { program + reasons_suffix }
 
-pub fn has_room_for_crowning(program: Str) -> Bool {
-  system.raw_name_bytes(last_part(crowning_file(program))).size <= max_name_bytes
+pub fn has_room_for_crowning(program: Str) -> Bool { fits(crowning_file(program)) }
+pub fn has_room_for_reasons(program: Str) -> Bool { fits(reasons_file(program)) }
+
+fn fits(path: Str) -> Bool {
+  system.raw_name_bytes(last_part(path)).size <= max_name_bytes
 }
 
 pub fn in_rejected(program: Str) -> Text { "{rejected_folder}/{program}" }

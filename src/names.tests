@@ -24,3 +24,5 @@ test "the longest name leaves room for a reasons file once it's numbered" {
 
 expect has_room_for_crowning("job/{"a".repeat(236)}.bend")
 expect not has_room_for_crowning("job/{"a".repeat(237)}.bend")
+expect has_room_for_reasons("job/{"a".repeat(238)}.bend")
+expect not has_room_for_reasons("job/{"a".repeat(239)}.bend")
