@@ -17,6 +17,7 @@ SPEC.md is silent on these. Each has the answer that the program uses until the 
 4. Every crowning value is within the machine's adjustment range.
 5. A rejected program's reasons list every violated bend, and are written before the program is moved.
 6. The watcher never loses or overwrites a program, even if the power fails.
+7. Once a program is settled, it never has both crowning values and reasons beside it, however it got there.
 
 ## Other rules
 - `.bend` may be in capitals. Other files, and anything with a name or a folder that starts with a dot, are ignored.
@@ -25,9 +26,11 @@ SPEC.md is silent on these. Each has the answer that the program uses until the 
 - If the system can't tell whether a file is open, as when it's another user's, one that isn't valid JSON is given 30 seconds from its last change before it's rejected.
 - A crowning file is removed as soon as its program is seen to be written to, and shortly after its program is removed. One that's edited or deleted by hand is written again.
 - The folder is also listed once a minute, which finds what other machines write to a network share. Until then, a program that was changed that way keeps its old crowning file.
-- A program that can't be read, moved or given its file stays where it is with no crowning file, and is logged and tried again each minute.
+- A reasons file has a program's exact name plus `.reasons.txt`. Outside `rejected/`, it's removed before its program gets a crowning file or is rejected again, and also if it turns up beside an accepted one. One with no program beside it is left alone, until a program of that name arrives.
+- A link or an empty folder with a reasons file's name is removed like one. A folder with something in it counts as reasons that can't be removed.
+- A program that can't be read, moved, given its file or rid of its old reasons stays where it is with no crowning file, and is logged and tried again each minute.
 - A second rejected `a.bend` becomes `a.2.bend`, and so on. A power cut in the middle of a move may leave such a second copy.
-- Nothing in `rejected/` is checked. It has to be a real folder on the same disk. A program that's moved back and passes loses its old reasons file.
+- Nothing in `rejected/` is checked. It has to be a real folder on the same disk. A program that's moved back and passes loses the reasons that it left there.
 - A centred bend is held to the side limits too.
 - Names of materials and tools have to match the shop file exactly.
 - A program with no bends, or with a missing field or a number that's out of range, is rejected for that first mistake alone.

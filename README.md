@@ -19,7 +19,7 @@ Build it with `stet release -o out/crownwatch`. Then try it:
 
 It logs to standard error, and runs until it gets a signal. It exits with 2 if it can't start, and with 1 if it can't watch the folder, or the folder is removed or replaced.
 
-The shop file is read at the start, and every program outside `rejected/` is then checked again. So restart the watcher after you change that file. To resubmit a rejected program, move it back or drop a corrected one.
+The shop file is read at the start, and every program outside `rejected/` is then checked again. So restart the watcher after you change that file. To resubmit a rejected program, move it back or drop a corrected one. If its old reasons come with it, the watcher removes them.
 
 ## The files
 The **shop file** has the machine, and the materials, punches and dies by name. See [example/shop.json](example/shop.json), whose numbers are made up. Every field is required. Tonnes are metric, and `cylinder_spacing_mm` is from centre to centre.
@@ -51,6 +51,7 @@ Each load is rounded up to a hundredth. If the crowning is outside the machine's
 - A crowning file is only written from a passing check of the bytes that were read from its program.
 - The check finds each violated bend and no other. Which reasons it gives, and writing them into the file, are only tested.
 - A program is only moved to `rejected/` after its crowning file has been removed and its reasons file has been saved.
+- Old reasons beside a program are removed before it's given a crowning file or moved. A check never leaves both beside it, even if it fails, unless the crowning file can't be removed. Noticing reasons that arrive later, and leaving alone those with no program, are only tested.
 - One check never writes both kinds of file. The watcher writes and removes no other kind, and its moves never replace a file.
 - The watcher's own arithmetic can't overflow unnoticed. That a side's force fits in a number is checked on every call.
 

@@ -104,11 +104,17 @@ pub fn settle(top: Folder, in_shop: Shop, name: Str, is_fresh: Bool) -> Outcome 
     } else {
       :nothing_to_do
     }
-    // The system can't always tell whether another user's file is open. Half a file is never valid
-    // JSON, so only a broken one has to be given time.
-    :reasons(_, true) if is_fresh and top.is_open_for_writing(name) != false =>
-      leave(top, name, :not_ready)
-    :reasons(text, _) => reject(top, name, found, text)
+    :reasons(text, is_broken_json) => {
+      withdraw_crowning(top, name)
+
+      // The system can't always tell whether another user's file is open. Half a file is never
+      // valid JSON, so only a broken one has to be given time.
+      if is_broken_json and is_fresh and top.is_open_for_writing(name) != false {
+        return :not_ready
+      }
+
+      reject(top, name, found, text)
+    }
   }
 }
 
@@ -143,10 +149,21 @@ pub fn withdraw_crowning(top: Folder, name: Str) {
   if names.has_room_for_crowning(name) { remove_if_there(top, names.crowning_file(name)) }
 }
 
+// Reasons come along when a program is moved back from the rejected folder.
+fn remove_old_reasons(top: Folder, name: Str) {
+  if names.has_room_for_reasons(name) { remove_if_there(top, names.reasons_file(name)) }
+}
+
 // Returns false if the program had this crowning file already.
 fn accept(top: Folder, name: Str, crowning: Str) -> Bool {
-  if holds(top, names.crowning_file(name), crowning) { return false }
-  withdraw_crowning(top, name)  // The old values mustn't stay if a later step fails.
+  had_it = holds(top, names.crowning_file(name), crowning)
+  if not had_it { withdraw_crowning(top, name) }  // Old values mustn't stay if a later step fails.
+  remove_old_reasons(top, name) catch e {
+    withdraw_crowning(top, name)
+    fail e
+  }
+
+  if had_it { return false }
 
   // There are reasons with no program beside them if this one was moved back from the rejected
   // folder, or if its rejection was cut short.
@@ -156,7 +173,7 @@ fn accept(top: Folder, name: Str, crowning: Str) -> Bool {
 }
 
 fn reject(top: Folder, name: Str, checked: Found, reasons: Str) -> Outcome {
-  withdraw_crowning(top, name)
+  remove_old_reasons(top, name)  // Once the program has gone, they'd be left alone for good.
   target = free_name(top, names.in_rejected(name))
   top.make_folders(target.cut_last('/').0)
   top.save(names.reasons_file(target), reasons)

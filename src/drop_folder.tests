@@ -132,6 +132,23 @@ test "a name with no room for a crowning file is rejected" {
   expect text_of(names.reasons_file(target)).contains("name is too long")
 }
 
+test "a name with room for reasons and none for a crowning file loses its old reasons" {
+  name = "{"a".repeat(238)}.bend"
+  put(name, bracket)
+  put("{name}.reasons.txt", "old")
+  :rejected(target) = run(name) else panic("it should be rejected")
+  expect dropped_files() == [target, "{target}.reasons.txt"]
+}
+
+test "reasons beside a link or a folder are left alone" {
+  put("folder.bend/x", "")
+  file_details.make_symlink("folder.bend/x", "drop/link.bend")
+  name = each("folder.bend", "link.bend")
+  put("{name}.reasons.txt", "old")
+  _ = run(name)
+  expect text_of("{name}.reasons.txt") == "old"
+}
+
 test "an oversized file is rejected" {
   put("a.bend", List.filled((max_program_mib << 20) + 1, u8(' ')))
   expect run("a.bend") == :rejected("rejected/a.bend")
@@ -168,6 +185,7 @@ fn expect_rejected_after_restart() {
 test "a rejection survives a power cut at any point" {
   put("job/a.bend", chute)
   put("job/a.bend.crowning.json", "for an earlier version")
+  if each(false, true) { put("job/a.bend.reasons.txt", "from an earlier rejection") }
   changes = each(0..=20)
   Disk.power_loss_after = changes
   finished = (run("job/a.bend") catch _ { :nothing_to_do }) is :rejected(_)
@@ -181,13 +199,15 @@ test "a rejection survives a power cut at any point" {
 test "an acceptance survives a power cut at any point" {
   put("job/a.bend", bracket)
   put("rejected/job/a.bend.reasons.txt", "from before it was moved back")
+  if each(false, true) { put("job/a.bend.reasons.txt", "moved back with it") }
   changes = each(0..=20)
   Disk.power_loss_after = changes
   finished = (run("job/a.bend") catch _ { :nothing_to_do }) is :accepted(_)
   if changes == 20 { expect finished }
   Disk.restart(each(0..8))
   expect file_at("job/a.bend.crowning.json") is none
-    or file_at("rejected/job/a.bend.reasons.txt") is none
+    or (file_at("rejected/job/a.bend.reasons.txt") is none
+      and file_at("job/a.bend.reasons.txt") is none)
 
   _ = run("job/a.bend")
   expect is_consistent(bracket)

@@ -217,6 +217,14 @@ test "an overload that arrives during an acceptance is rejected" with scenarios 
   })
 }
 
+test "reasons that arrive during an acceptance are removed" with scenarios {
+  in_shop(() => {
+    drop_in("a.bend", bracket)
+    interrupt_watcher(() => drop_in("a.bend.reasons.txt", "old"))
+    expect files() == ["a.bend", "a.bend.crowning.json"]
+  })
+}
+
 test "a program that's taken away meanwhile leaves no crowning or reasons of its own"
     with scenarios {
   in_shop(() => {
@@ -277,6 +285,10 @@ test "whatever fails, each program ends up accepted or rejected, and not both" w
     drop_in("a.bend", chute)
     drop_in("a.bend.crowning.json", "for an earlier version")
     drop_in("b.bend", bracket)
+    if each(false, true) {
+      for name in ["a.bend", "b.bend"] { drop_in("{name}.reasons.txt", "old") }
+    }
+
     simulate(() => {
       process = start_watcher()
       process.signal(:kill)

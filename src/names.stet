@@ -23,9 +23,9 @@ pub fn is_program(path: Str) -> Bool {
   not is_ignored(path) and path.lower_ascii().ends_with(program_suffix)
 }
 
-// Returns the program that this file is, or that it's the crowning file of.
+// Returns the program that this file is, or that it's the crowning file or the reasons file of.
 pub fn program_behind(path: Str) -> Str? {
-  program = path.trim_suffix(crowning_suffix)
+  program = path.strip_suffix(crowning_suffix) else path.trim_suffix(reasons_suffix)
   if is_program(program) { program } else { none }
 }
 

@@ -12,7 +12,11 @@ test "hidden files, rejected programs and other files aren't programs" {
 
 expect program_behind("job/a.bend") == "job/a.bend"
 expect program_behind(crowning_file("job/a.bend")) == "job/a.bend"
+expect program_behind("job/a.bend.reasons.txt") == "job/a.bend"
 expect program_behind("a.crowning.json") is none
+expect program_behind("a.reasons.txt") is none
+expect program_behind("a.bend.crowning.json.reasons.txt") is none
+expect program_behind("rejected/a.bend.reasons.txt") is none
 
 expect numbered("job.1/a.bend", 1) == "job.1/a.bend"
 expect numbered("job.1/a.BEND", 12) == "job.1/a.12.BEND"

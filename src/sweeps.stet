@@ -7,7 +7,8 @@ pub type Sweeper { seen: Map<Text, io.Stat> = Map(), unreadable: Set<Text> = Set
 
 pub fn Sweeper.new() -> Sweeper { Sweeper {} }
 
-// Returns the programs and crowning files that have come, gone or changed.
+// Returns the programs, crowning files and reasons files that have come, gone or changed, and the
+// programs that have reasons beside them.
 pub fn Sweeper.sweep(edit self, top: Folder) -> List<Text> {
   var unreadable = Set<Text>()
   entries = top.walk(enter: folder => not names.is_ignored(folder), on_failure: (folder, e) => {
@@ -20,6 +21,12 @@ pub fn Sweeper.sweep(edit self, top: Folder) -> List<Text> {
     if names.program_behind(entry.name) is none { continue }
     seen[entry.name] = entry.stat
     if @seen.swap_remove(entry.name) != entry.stat { changed.push(entry.name) }
+  }
+
+  // Reasons that were removed and then put back may look just as they did in the last listing.
+  for path, _ in seen {
+    program = path.strip_suffix(names.reasons_suffix) else continue
+    if seen.get(program)?.kind == :file { changed.push(program) }
   }
 
   gone = @seen.keys()

@@ -16,6 +16,18 @@ test "a sweep reports what has come, changed, gone or been forgotten" {
   expect sweeper.sweep(top).sorted() == ["a.bend", "b.bend", "c.bend"]
 }
 
+test "a sweep reports a program for as long as it has reasons beside it" {
+  top = Folder.open_or_create("drop")
+  for name in ["a.bend", "a.bend.reasons.txt", "b.bend.reasons.txt", "link.bend.reasons.txt"] {
+    top.save(name, "")
+  }
+
+  file_details.make_symlink("a.bend", "drop/link.bend")
+  var sweeper = Sweeper.new()
+  _ = sweeper.sweep(top)
+  expect sweeper.sweep(top) == ["a.bend"]
+}
+
 test "a folder that can't be read is logged once, and doesn't hide the others" {
   Fs.files["drop/private/a.bend"] = []
   Fs.files["drop/public/a.bend"] = []

@@ -18,6 +18,7 @@ wait_for() {
 expect_accepted() {
   wait_for test -e "drop/$1.crowning.json"
   grep -q "$(sha256sum < "drop/$1" | cut -d ' ' -f 1)" "drop/$1.crowning.json"
+  test ! -e "drop/$1.reasons.txt"
 }
 
 # expect_rejected NAME REASON
@@ -26,6 +27,7 @@ expect_rejected() {
   grep -qF -- "$2" "drop/rejected/$1.reasons.txt"
   test ! -e "drop/$1"
   test ! -e "drop/$1.crowning.json"
+  test ! -e "drop/$1.reasons.txt"
 }
 
 # has_files PATTERN COUNT
@@ -70,6 +72,19 @@ tail -c +51 "$example/bracket.bend" >&3
 exec 3>&-
 expect_accepted slow.bend
 
+# Programs that are moved back with their reasons lose them, whether they pass or fail again.
+mkdir drop/rejected/again
+cp "$example/bracket.bend" drop/rejected/again/good.bend
+cp "$example/chute.bend" drop/rejected/again/bad.bend
+for name in good bad; do echo old > drop/rejected/again/$name.bend.reasons.txt; done
+mv drop/rejected/again drop/again
+expect_accepted again/good.bend
+expect_rejected again/bad.bend 'Bend 3:'
+
+cp drop/rejected/early.bend.reasons.txt drop/slow.bend.reasons.txt
+wait_for test ! -e drop/slow.bend.reasons.txt
+expect_accepted slow.bend
+
 # Four programmers drop programs at the same time.
 writers=
 for programmer in 1 2 3 4; do
@@ -94,6 +109,7 @@ largest() {
   echo "$bend]}"
 }
 
+for name in large overload huge; do echo old > drop/$name.bend.reasons.txt; done
 largest V24 > drop/large.bend
 largest V12 > drop/overload.bend
 truncate -s 17M drop/huge.bend
