@@ -234,6 +234,19 @@ test "a program that's taken away meanwhile leaves no crowning or reasons of its
   })
 }
 
+test "a program that's put back in the rejected folder during its rejection keeps its reasons"
+    with scenarios {
+  in_shop(() => {
+    drop_in("a.bend", chute)
+    drop_in("rejected/a.bend.reasons.txt", "from before it was moved back")
+    interrupt_watcher(() => {
+      if files().has("a.bend") { move("a.bend", "rejected/a.bend") }
+    })
+
+    expect files() == ["rejected/a.bend", "rejected/a.bend.reasons.txt"]
+  })
+}
+
 test "a change that the watch doesn't report is found within a minute" with scenarios {
   in_shop(() => {
     drop_in("a.bend", bracket)
