@@ -35,6 +35,10 @@ spec fn has_no_reasons(name: Str) -> Bool {
   not names.has_room_for_reasons(name) or is_gone(names.reasons_file(name))
 }
 
+spec fn has_just_found_no_program_for(reasons: Str) -> Bool {
+  last Folder.exists(_, program) returned false and reasons == names.reasons_file(program)
+}
+
 // `is_fresh` says that the file changed so lately that more of it may be on its way.
 pub fn settle(top: Folder, in_shop: Shop, name: Str, is_fresh: Bool) -> Outcome {
   // A program is only moved once its crowning file is withdrawn and its reasons are saved beside
@@ -69,6 +73,19 @@ pub fn settle(top: Folder, in_shop: Shop, name: Str, is_fresh: Bool) -> Outcome 
 
   // Old reasons are gone before the program gets a new file of either kind, and so before it moves.
   claim before Folder.save(_, _, _) { has_no_reasons(name) }
+
+  // No other program loses its reasons. They're only replaced or removed where there's no program,
+  // and those at this name only if there is one.
+  claim before Folder.save(_, path, _) {
+    path == names.crowning_file(name) or has_just_found_no_program_for(path)
+  }
+
+  claim before Folder.remove(_, path) {
+    path == names.crowning_file(name)
+      or has_just_found_no_program_for(path)
+      or (path == names.reasons_file(name)
+        and any look(_, at) returned found { at == name and found is :contents(_) | :oversized })
+  }
 
   // Nothing else is removed, and nothing is changed by another route.
   claim before Folder.remove(_, path) {
