@@ -18,6 +18,7 @@ SPEC.md is silent on these. Each has the answer that the program uses until the 
 5. A rejected program's reasons list every violated bend, and are written before the program is moved.
 6. The watcher never loses or overwrites a program, even if the power fails.
 7. Once a program is settled, it never has both crowning values and reasons beside it, however it got there.
+8. A program in `rejected/` never loses its reasons to the watcher.
 
 ## Other rules
 - `.bend` may be in capitals. Other files, and anything with a name or a folder that starts with a dot, are ignored.

@@ -51,7 +51,8 @@ Each load is rounded up to a hundredth. If the crowning is outside the machine's
 - A crowning file is only written from a passing check of the bytes that were read from its program.
 - The check finds each violated bend and no other. Which reasons it gives, and writing them into the file, are only tested.
 - A program is only moved to `rejected/` after its crowning file has been removed and its reasons file has been saved.
-- Old reasons beside a program are removed before it's given a crowning file or moved. A check never leaves both beside it, even if it fails, unless the crowning file can't be removed. Noticing reasons that arrive later, and leaving alone those with no program, are only tested.
+- Old reasons beside a program are removed before it's given a crowning file or moved. A check never leaves both beside it, even if it fails, unless the crowning file can't be removed. Noticing reasons that arrive later is only tested.
+- A check only removes the reasons at its own name if it found a program there. It only removes or replaces any others, such as those in `rejected/`, if its last look found no program beside them. That nothing in `rejected/` is itself checked is only tested.
 - One check never writes both kinds of file. The watcher writes and removes no other kind, and its moves never replace a file.
 - The watcher's own arithmetic can't overflow unnoticed. That a side's force fits in a number is checked on every call.
 

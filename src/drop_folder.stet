@@ -171,6 +171,12 @@ fn remove_old_reasons(top: Folder, name: Str) {
   if names.has_room_for_reasons(name) { remove_if_there(top, names.reasons_file(name)) }
 }
 
+// Someone may move a program into the rejected folder at any moment, so that's looked for last.
+fn remove_stray_reasons(top: Folder, rejected: Str) {
+  reasons = names.reasons_file(rejected)
+  if top.exists(reasons) and not top.exists(rejected) { top.remove(reasons) }
+}
+
 // Returns false if the program had this crowning file already.
 fn accept(top: Folder, name: Str, crowning: Str) -> Bool {
   had_it = holds(top, names.crowning_file(name), crowning)
@@ -184,7 +190,7 @@ fn accept(top: Folder, name: Str, crowning: Str) -> Bool {
 
   // There are reasons with no program beside them if this one was moved back from the rejected
   // folder, or if its rejection was cut short.
-  remove_if_there(top, names.reasons_file(free_name(top, names.in_rejected(name))))
+  remove_stray_reasons(top, free_name(top, names.in_rejected(name)))
   top.save(names.crowning_file(name), crowning)
   true
 }
@@ -196,7 +202,7 @@ fn reject(top: Folder, name: Str, checked: Found, reasons: Str) -> Outcome {
   top.save(names.reasons_file(target), reasons)
   if move_if_unchanged(top, name, checked, target) { return :rejected(target) }
 
-  top.remove(names.reasons_file(target))
+  remove_stray_reasons(top, target)
   :not_ready
 }
 
