@@ -1,14 +1,7 @@
 # Notes
 
 ## Open questions
-SPEC.md is silent on these. Each has the answer that the program uses until the owner gives another.
-
-1. **Which file format do the programmers' tools write?** For now a program is a JSON file named `*.bend`. JSON was chosen because half of a file can never be mistaken for a shorter program.
-2. **Is every bend an air bend?** The force is taken as 1.42 × tensile strength × thickness² ÷ die opening. Bottoming and coining take several times that, and a program has no way to ask for them.
-3. **Does the machine's maker state its off-centre limit as a force on each side?** That's assumed, with a bend's force shared between the two cylinders by the lever rule.
-4. **How does this machine's crowning follow from the load?** It's taken as proportional to the bend's whole force, by a factor in the shop file, wherever the bend is on the bed. The factor needs to be set from test bends.
-5. **Should a bend that needs more or less crowning than the machine has be rejected?** It overloads nothing, so it passes. It gets the nearest value in the range, with a warning.
-6. **Is a file that's dropped again the same program?** Each drop counts as a program of its own. So an earlier copy stays in `rejected/` with its reasons, until someone removes it, even if a later one of that name is accepted.
+None.
 
 ## Rules that must always hold
 1. No bend passes with more tonnage per metre than its punch, its die or the machine is rated for.
@@ -21,6 +14,12 @@ SPEC.md is silent on these. Each has the answer that the program uses until the 
 8. A program in `rejected/` never loses its reasons to the watcher.
 
 ## Other rules
+- A program is a JSON file named `*.bend`.
+- Every bend is an air bend, whose force is 1.42 × tensile strength × thickness² ÷ die opening. Bottoming and coining take several times that, and a program has no way to ask for them.
+- The off-centre limit is a force on each side, with a bend's force shared between the two cylinders by the lever rule.
+- Crowning is proportional to the bend's whole force, wherever the bend is on the bed. The factor is in the shop file, and needs to be set from test bends.
+- A bend that needs more or less crowning than the machine has still passes. It gets the nearest value in the range, with a warning.
+- Each drop counts as a program of its own. So an earlier copy stays in `rejected/` with its reasons, until someone removes it, even if a later one of that name is accepted.
 - `.bend` may be in capitals. Other files, and anything with a name or a folder that starts with a dot, are ignored.
 - A link or a pipe isn't a program. It's logged and left, and links to folders aren't followed.
 - A program is checked once it has gone a second without changing, and nobody has it open for writing.

@@ -5,7 +5,7 @@ Watches a folder and its subfolders for press brake bend programs, on Linux. It 
 - A program that passes, `job/a.bend`, gets `job/a.bend.crowning.json` beside it.
 - One that fails is moved to `rejected/job/a.bend`, where `a.bend.reasons.txt` lists every violated bend.
 
-**Run a program only if it has a crowning file.** The formulas below are for air bending. Check them against your machine's manual before you rely on them, and see the open questions in NOTES.md.
+**Run a program only if it has a crowning file.** The formulas below are for air bending. Check them against your machine's manual before you rely on them. NOTES.md has the rest of the rules.
 
 ## Running it
 Build it with `stet release -o out/crownwatch`. Then try it:
