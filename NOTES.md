@@ -25,10 +25,10 @@ None.
 - A program is checked once it has gone a second without changing, and nobody has it open for writing.
 - If the system can't tell whether a file is open, as when it's another user's, one that isn't valid JSON is given 30 seconds from its last change before it's rejected.
 - A crowning file is removed as soon as its program is seen to be written to, and shortly after its program is removed. One that's edited or deleted by hand is written again.
-- The folder is also listed once a minute, which finds what other machines write to a network share. Until then, a program that was changed that way keeps its old crowning file.
+- The folder is also listed once a minute, which finds what other machines write to a network share. Until then, a program that was changed that way keeps its old crowning file, and reasons that came that way stay.
 - A reasons file has a program's exact name plus `.reasons.txt`. Outside `rejected/`, it's removed before its program gets a crowning file or is rejected again, and also if it turns up beside an accepted one. One with no program beside it is left alone, until a program of that name arrives.
 - A link or an empty folder with a reasons file's name is removed like one. A folder with something in it counts as reasons that can't be removed.
-- A program that can't be read, moved, given its file or rid of its old reasons stays where it is with no crowning file, and is logged and tried again each minute.
+- A program that can't be read, moved, given its file or rid of its old reasons stays where it is with no crowning file, and is logged and tried again each minute. If its crowning file can't be removed either, as in a read-only folder, that stays until it can be.
 - A second rejected `a.bend` becomes `a.2.bend`, and so on. A power cut in the middle of a move may leave such a second copy.
 - Nothing in `rejected/` is checked. It has to be a real folder on the same disk. A program that's moved back and passes loses the reasons that it left there.
 - A centred bend is held to the side limits too.

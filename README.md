@@ -57,4 +57,4 @@ Each load is rounded up to a hundredth. If the crowning is outside the machine's
 - The watcher's own arithmetic can't overflow unnoticed. That a side's force fits in a number is checked on every call.
 
 ## What's only tested
-Reading the JSON, naming the files, noticing programs, and waiting for those that are half written. That each program ends up accepted or rejected, and not both, is tested on a simulated disk with kills, power cuts, a full disk and a programmer who saves at every possible moment. test/run.sh tries real files, up to the largest program.
+Reading the JSON, naming the files, noticing programs, and waiting for those that are half written. That each program ends up accepted or rejected, and not both, is tested on a simulated disk with kills, power cuts, a full disk and a programmer who saves at every possible moment, and with random moves of programs and reasons while the watcher is on or off. test/run.sh tries real files, up to the largest program.
