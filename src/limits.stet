@@ -95,6 +95,75 @@ pub proof fn no_die_is_overloaded(in_shop: Shop, program: Program, bend: Bend) {
       <= 980_665 * die.opening_mm.units * die.max_t_per_m.units
 }
 
+// The same goes for the punch and the machine.
+pub proof fn no_punch_or_machine_is_overloaded(in_shop: Shop, program: Program, bend: Bend) {
+  require check(in_shop, program, bend) is :passes(_)
+  claim in_shop.materials.get(program.material) is some(material)
+    and in_shop.punches.get(bend.punch) is some(punch)
+    and in_shop.dies.get(bend.die) is some(die)
+    and 14_200 * material.tensile_mpa * program.thickness_mm.units * program.thickness_mm.units
+      <= 980_665 * die.opening_mm.units
+        * min(punch.max_t_per_m.units, in_shop.machine.max_t_per_m.units)
+}
+
+// Nor is either side given more than its limit, though its load is rounded three times. The exact
+// load is tonnage × length × lever ÷ (2 × spacing), and the claim has its divisors moved across.
+pub proof fn no_side_is_overloaded(in_shop: Shop, program: Program, bend: Bend, side: Side) {
+  require check(in_shop, program, bend) is :passes(_)
+
+  spec spacing = in_shop.machine.cylinder_spacing_mm.units
+  spec lever = spacing
+    + 2 * if side is :right { bend.offset_mm.units } else { -bend.offset_mm.units }
+  spec limit = if side is :right { in_shop.machine.max_right_t } else { in_shop.machine.max_left_t }
+  spec thickness = program.thickness_mm.units
+  claim in_shop.materials.get(program.material) is some(material)
+    and in_shop.dies.get(bend.die) is some(die)
+    and (14_200 * material.tensile_mpa * thickness * thickness) * bend.length_mm.units * lever
+      <= limit.units * (980_665 * die.opening_mm.units) * 1_000_000 * (2 * spacing)
+
+  if in_shop.materials.get(program.material) is some(material)
+      and in_shop.dies.get(bend.die) is some(die) {
+    per_metre = loads.tonnage(material.tensile_mpa, program.thickness_mm, die.opening_mm)
+    force = loads.whole_force(per_metre, bend.length_mm)
+    rounding_up_hides_no_overload(
+      14_200 * material.tensile_mpa * thickness * thickness,
+      980_665 * die.opening_mm.units,
+      per_metre.units,
+      bend.length_mm.units,
+      force.units,
+      lever,
+      2 * spacing,
+      limit.units,
+    )
+  }
+}
+
+// The exact tonnage is `numerator ÷ denominator`, and the side's share is `lever ÷ span`.
+proof fn rounding_up_hides_no_overload(
+  numerator: Int,
+  denominator: Int,
+  per_metre: Int,
+  length: Int,
+  force: Int,
+  lever: Int,
+  span: Int,
+  limit: Int,
+) {
+  require numerator >= 0, denominator > 0, length > 0, span > 0, limit > 0
+  require numerator <= per_metre * denominator
+  require per_metre * length <= force * 1_000_000
+  require force * lever <= limit * span
+  claim numerator * length * lever <= limit * denominator * 1_000_000 * span
+
+  // A side whose lever is negative is being lifted, and can't be overloaded.
+  if lever >= 0 {
+    mul_monotonic(numerator, per_metre * denominator, length)
+    mul_monotonic(per_metre * length, force * 1_000_000, denominator)
+    mul_monotonic(numerator * length, force * 1_000_000 * denominator, lever)
+    mul_monotonic(force * lever, limit * span, 1_000_000 * denominator)
+  }
+}
+
 // Wherever a bend is placed, it never takes more than the two sides can give together.
 pub proof fn the_machine_is_never_overloaded(in_shop: Shop, program: Program, bend: Bend) {
   claim if check(in_shop, program, bend) is :passes(load) {
