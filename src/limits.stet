@@ -35,9 +35,63 @@ pub spec fn is_within_limits(in_shop: Shop, program: Program, bend: Bend) -> Boo
     and bend.offset_mm * 2 + bend.length_mm <= machine.bed_length_mm
 }
 
+// The loads of a bend, which can't be known without its material and its die.
+pub spec fn load_of(in_shop: Shop, program: Program, bend: Bend) -> Load? {
+  material = try in_shop.materials.get(program.material)
+  die = try in_shop.dies.get(bend.die)
+  per_metre = loads.tonnage(material.tensile_mpa, program.thickness_mm, die.opening_mm)
+  force = loads.whole_force(per_metre, bend.length_mm)
+  spacing = in_shop.machine.cylinder_spacing_mm
+
+  Load {
+    per_metre,
+    force,
+    left: loads.side_force(:left, force, bend.offset_mm, spacing),
+    right: loads.side_force(:right, force, bend.offset_mm, spacing),
+  }
+}
+
+// Whether a reason is true of a bend, down to the figures that it gives.
+pub spec fn is_true_of(in_shop: Shop, program: Program, bend: Bend, reason: Violation) -> Bool {
+  machine = in_shop.machine
+  load = load_of(in_shop, program, bend)
+  match reason {
+    :unknown_material => not in_shop.materials.has(program.material)
+    :unknown_punch => not in_shop.punches.has(bend.punch)
+    :unknown_die => not in_shop.dies.has(bend.die)
+    :off_the_bed => bend.offset_mm * 2 - bend.length_mm < -machine.bed_length_mm
+      or bend.offset_mm * 2 + bend.length_mm > machine.bed_length_mm
+    :over_rating(part, per_metre, rating) => per_metre > rating
+      and load?.per_metre == per_metre
+      and match part {
+        :punch => in_shop.punches.get(bend.punch)?.max_t_per_m == rating
+        :die => in_shop.dies.get(bend.die)?.max_t_per_m == rating
+        :machine => machine.max_t_per_m == rating
+      }
+    :over_side_limit(side, force, limit) => force > limit and match side {
+      :left => load?.left == force and machine.max_left_t == limit
+      :right => load?.right == force and machine.max_right_t == limit
+    }
+  }
+}
+
+// Whether a list has every reason that's true of a bend, and no other.
+pub spec fn are_the_reasons(
+  in_shop: Shop,
+  program: Program,
+  bend: Bend,
+  reasons: [Violation],
+) -> Bool {
+  every reason: Violation {
+    reasons.has(reason) == is_true_of(in_shop, program, bend, reason)
+  }
+}
+
 pub fn check(in_shop: Shop, program: Program, bend: Bend) -> Finding {
   claim (result is :passes(_)) == is_within_limits(in_shop, program, bend)
+  claim if result is :passes(load) { load_of(in_shop, program, bend) == load }
   claim if result is :violates(violations) { not violations.is_empty() }
+  claim if result is :violates(violations) { are_the_reasons(in_shop, program, bend, violations) }
 
   machine = in_shop.machine
   material = in_shop.materials.get(program.material)

@@ -10,6 +10,23 @@ pub data ViolatedBend { number: Int, bend: Bend, violations: List<Violation> }
 
 pub type Verdict = accepted(List<PassedBend>) | rejected(List<ViolatedBend>)
 
+// Its loads are those of the bend with its number, and its value is the closest that the machine
+// has to what they need.
+pub spec fn has_its_own_values(in_shop: Shop, program: Program, entry: PassedBend) -> Bool {
+  opaque
+  program.bends.get(entry.number - 1) is some(bend)
+    and limits.load_of(in_shop, program, bend) == entry.load
+    and entry.needed_mm == in_shop.machine.crowning.needed_for(entry.load.force)
+    and entry.crowning_mm == in_shop.machine.crowning.setting_for(entry.needed_mm)
+}
+
+// It has every reason that's true of the bend with its number, and no other.
+pub spec fn has_its_own_reasons(in_shop: Shop, program: Program, entry: ViolatedBend) -> Bool {
+  opaque
+  program.bends.get(entry.number - 1) == entry.bend
+    and limits.are_the_reasons(in_shop, program, entry.bend, entry.violations)
+}
+
 pub fn judge(in_shop: Shop, program: Program) -> Verdict {
   claim (result is :accepted(_))
     == every bend in program.bends { limits.is_within_limits(in_shop, program, bend) }
@@ -20,6 +37,10 @@ pub fn judge(in_shop: Shop, program: Program) -> Verdict {
       entry.number == at + 1
         and in_shop.machine.crowning.min_mm <= entry.crowning_mm <= in_shop.machine.crowning.max_mm
     }
+  }
+
+  claim if result is :accepted(passed) {
+    every entry in passed { has_its_own_values(in_shop, program, entry) }
   }
 
   // A bend is listed if and only if it's violated, and always with a reason.
@@ -36,8 +57,22 @@ pub fn judge(in_shop: Shop, program: Program) -> Verdict {
     }
   }
 
+  // Each is listed once, in order, and with its own reasons.
+  claim if result is :rejected(violated) {
+    every at in 1..violated.size { violated[at - 1].number < violated[at].number }
+  }
+
+  claim if result is :rejected(violated) {
+    every entry in violated { has_its_own_reasons(in_shop, program, entry) }
+  }
+
   var passed = List<PassedBend>(), violated = List<ViolatedBend>()
   for at, bend in program.bends {
+    invariant every entry in passed { has_its_own_values(in_shop, program, entry) }
+    invariant every entry in violated { has_its_own_reasons(in_shop, program, entry) }
+    invariant every entry in violated { entry.number <= at }
+    invariant every i in 1..violated.size { violated[i - 1].number < violated[i].number }
+
     match limits.check(in_shop, program, bend) {
       :passes(load) => {
         needed_mm = in_shop.machine.crowning.needed_for(load.force)
