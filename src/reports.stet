@@ -26,6 +26,26 @@ pub data CrowningRow {
   right_t: Tonnes,
 }
 
+// The row has its bend's own loads, and the closest value that the machine has to what they need.
+// It warns, and says what's needed, if and only if that's outside the machine's range.
+spec fn is_right_row(in_shop: Shop, program: Program, row: CrowningRow) -> Bool {
+  opaque
+  bend = program.bends.get(row.bend - 1) else return false
+  load = limits.load_of(in_shop, program, bend) else return false
+  crowning = in_shop.machine.crowning
+  needed = crowning.needed_for(load.force)
+
+  row.t_per_m == load.per_metre
+    and row.left_t == load.left
+    and row.right_t == load.right
+    and row.crowning_mm == crowning.setting_for(needed)
+    and if crowning.min_mm <= needed <= crowning.max_mm {
+      row.warning is none
+    } else {
+      row.warning == range_warning(needed)
+    }
+}
+
 pub fn report_on(in_shop: Shop, contents: [u8]) -> Report {
   // A program gets a crowning file if and only if it can be read and all its bends pass.
   claim (result is :crowning(_, _)) == any programs.parse(source) returned program {
@@ -38,6 +58,19 @@ pub fn report_on(in_shop: Shop, contents: [u8]) -> Report {
     json.try_decode<CrowningFile>(text) is some(file) and every row in file.bends {
       in_shop.machine.crowning.min_mm <= row.crowning_mm <= in_shop.machine.crowning.max_mm
     }
+  }
+
+  // The text gives the hash of these bytes, and the right row for each of their bends, in order.
+  claim if result is :crowning(text, _) {
+    json.try_decode<CrowningFile>(text) is some(file)
+      and file.program_sha256 == codec.hex(sha256.sha256(contents))
+      and any programs.parse(source) returned program {
+        source == contents
+          and file.bends.size == program.bends.size
+          and every at, row in file.bends {
+            row.bend == at + 1 and is_right_row(in_shop, program, row)
+          }
+      }
   }
 
   program = programs.parse(contents) catch e {
@@ -74,15 +107,15 @@ fn crowning_row(passed: PassedBend) -> CrowningRow {
   CrowningRow {
     bend: passed.number,
     crowning_mm: passed.crowning_mm,
-    warning: if is_limited(passed) {
-      "needs {passed.needed_mm} mm, which is outside the machine's range"
-    } else {
-      none
-    },
+    warning: if is_limited(passed) { range_warning(passed.needed_mm) } else { none },
     t_per_m: passed.load.per_metre,
     left_t: passed.load.left,
     right_t: passed.load.right,
   }
+}
+
+fn range_warning(needed: Millimetres) -> Text {
+  "needs {needed} mm, which is outside the machine's range"
 }
 
 fn list_violations(program: Program, violated: [ViolatedBend]) -> Text {
