@@ -46,6 +46,12 @@ spec fn is_right_row(in_shop: Shop, program: Program, row: CrowningRow) -> Bool 
     }
 }
 
+spec fn names_each_violated_bend(in_shop: Shop, program: Program, text: [u8]) -> Bool {
+  every at, bend in program.bends {
+    limits.is_within_limits(in_shop, program, bend) or text.contains("\nBend {at + 1}:\n")
+  }
+}
+
 pub fn report_on(in_shop: Shop, contents: [u8]) -> Report {
   // A program gets a crowning file if and only if it can be read and all its bends pass.
   claim (result is :crowning(_, _)) == any programs.parse(source) returned program {
@@ -71,6 +77,26 @@ pub fn report_on(in_shop: Shop, contents: [u8]) -> Report {
             row.bend == at + 1 and is_right_row(in_shop, program, row)
           }
       }
+  }
+
+  // Reasons are only given for these bytes' own mistake, or else they list what `judge` found.
+  claim if result is :reasons(text, is_broken_json) {
+    (any programs.parse(source) failed mistake {
+      source == contents
+        and text == refusal(describe_mistake(contents, mistake))
+        and is_broken_json == (mistake.cause is :not_json)
+    })
+      or (any programs.parse(source) returned program {
+        source == contents
+          and verdicts.judge(in_shop, program) is :rejected(violated)
+          and text.bytes == listing(program, violated)
+          and not is_broken_json
+      })
+  }
+
+  // Whoever reads the reasons finds every violated bend in them.
+  claim if result is :reasons(text, _) {
+    every programs.parse(_) returned program { names_each_violated_bend(in_shop, program, text) }
   }
 
   program = programs.parse(contents) catch e {
@@ -118,8 +144,25 @@ fn range_warning(needed: Millimetres) -> Text {
   "needs {needed} mm, which is outside the machine's range"
 }
 
+// A bend's part of the reasons file: its number, and then a line for each reason.
+spec fn section(program: Program, entry: ViolatedBend) -> [u8] {
+  "\nBend {entry.number}:\n".bytes
+    + entry.violations.flat_map(reason => "  {describe(program, entry.bend, reason)}\n".bytes)
+}
+
+spec fn listing(program: Program, violated: [ViolatedBend]) -> [u8] {
+  summary(program, violated.size).bytes + violated.flat_map(entry => section(program, entry))
+}
+
+fn summary(program: Program, failed: Int) -> Text {
+  "Rejected: {failed.with_commas()} of {program.bends.size.with_noun("bend", "bends")} failed.\n"
+}
+
 fn list_violations(program: Program, violated: [ViolatedBend]) -> Text {
-  var text = "Rejected: {violated.size.with_commas()} of {program.bends.size.with_noun("bend", "bends")} failed.\n"
+  claim result.bytes == listing(program, violated)
+  claim every entry in violated { result.contains("\nBend {entry.number}:\n") }
+
+  var text = summary(program, violated.size)
   for entry in violated {
     text.add("\nBend {entry.number}:\n")
     for violation in entry.violations { text.add("  {describe(program, entry.bend, violation)}\n") }

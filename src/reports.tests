@@ -58,6 +58,19 @@ test "the reasons list every violation of every violated bend" {
     """
 }
 
+test "each side is named, with its own load and limit" {
+  program = `{"material": "304", "thickness_mm": 3, "bends": [{"length_mm": 2900, "offset_mm": -26, "punch": "straight", "die": "V12"}]}`
+  expect reasons_for(program) == """
+    Rejected: 1 of 1 bend failed.
+
+    Bend 1:
+      it takes 76.02 t/m, and die "V12" is rated for 60.00 t/m
+      it puts 112.44 t on the left side, whose limit is 80.00 t
+      it puts 108.03 t on the right side, whose limit is 75.00 t
+
+    """
+}
+
 test "unknown names are quoted" {
   program = `{"material": "a\nb", "thickness_mm": 1, "bends": [{"length_mm": 4000, "offset_mm": 0, "punch": "p", "die": ""}]}`
   expect reasons_for(program) == """
@@ -75,6 +88,10 @@ test "unknown names are quoted" {
 test "a mistake in the file is given with its line" {
   expect reasons_for(bracket.replace("400", "-400"))
     == refusal(`Line 7: "bends[1].length_mm": must be 1 to 100000`)
+}
+
+test "a file that isn't UTF-8 is rejected with its mistake" {
+  expect reasons_for(bracket.replace("Wall", [0xe4])) == refusal("must be JSON in UTF-8")
 }
 
 test "damaged input gets a report" (position: u16, new_byte: u8?) {
