@@ -27,6 +27,21 @@ spec fn is_crowning_for(in_shop: Shop, name: Str, data: [u8]) -> Bool {
   }
 }
 
+// Whether what was found fails its check, and `data` is the text that says why.
+spec fn is_reasons_for(in_shop: Shop, name: Str, found: Found, data: [u8]) -> Bool {
+  match found {
+    :nothing | :special | :being_written => false
+    :oversized => data == too_large_reasons().bytes
+    :contents(_) if not names.has_room_for_crowning(name) => data == long_name_reasons().bytes
+    :contents(contents) => any reports.report_on(checked_in, checked) returned report {
+      identical(checked_in, in_shop)
+        and checked == contents
+        and report is :reasons(text, _)
+        and data == text.bytes
+    }
+  }
+}
+
 spec fn is_gone(path: Str) -> Bool {
   Folder.exists(_, path) returned false or Folder.remove(_, path) returned _
 }
@@ -63,6 +78,29 @@ pub fn settle(top: Folder, in_shop: Shop, name: Str, is_fresh: Bool) -> Outcome 
   claim before Folder.save(_, path, data) {
     path.ends_with(names.reasons_suffix)
       or (path == names.crowning_file(name) and is_crowning_for(in_shop, name, data))
+  }
+
+  // Reasons are only saved for a program that fails, and they're that program's own.
+  claim before Folder.save(_, path, data) {
+    path == names.crowning_file(name)
+      or (last look(_, at) returned found
+        and at == name
+        and is_reasons_for(in_shop, name, found, data))
+  }
+
+  // So a program that passes isn't moved. A look after the save found the very one that the reasons
+  // are about, and they haven't been removed since.
+  claim before Folder.rename_new {
+    if Folder.rename_new never called {
+      last look(_, at) returned found
+        and at == name
+        and any Folder.save(_, _, data) returned _ { is_reasons_for(in_shop, name, found, data) }
+        and after Folder.save returned _ { look called and Folder.remove never called }
+    }
+  }
+
+  claim before Folder.rename_new(_, _, to) {
+    if Folder.rename_new never called { to.starts_with("rejected/") }
   }
 
   // A program is never left with both crowning values and reasons beside it, whoever put them
@@ -109,9 +147,8 @@ pub fn settle(top: Folder, in_shop: Shop, name: Str, is_fresh: Bool) -> Outcome 
     :nothing => return leave(top, name, :nothing_to_do)
     :special => return leave(top, name, :not_a_file)
     :being_written => return leave(top, name, :not_ready)
-    :oversized => :reasons(reports.refusal("It's larger than {max_program_mib} MiB."), false)
-    :contents(_) if not names.has_room_for_crowning(name) =>
-      :reasons(reports.refusal("Its name is too long to name a crowning file after."), false)
+    :oversized => :reasons(too_large_reasons(), false)
+    :contents(_) if not names.has_room_for_crowning(name) => :reasons(long_name_reasons(), false)
     :contents(contents) => reports.report_on(in_shop, contents)
   }
 
@@ -135,12 +172,38 @@ pub fn settle(top: Folder, in_shop: Shop, name: Str, is_fresh: Bool) -> Outcome 
   }
 }
 
+fn too_large_reasons() -> Text { reports.refusal("It's larger than {max_program_mib} MiB.") }
+
+fn long_name_reasons() -> Text {
+  reports.refusal("Its name is too long to name a crowning file after.")
+}
+
 fn leave(top: Folder, name: Str, outcome: Outcome) -> Outcome {
   withdraw_crowning(top, name)
   outcome
 }
 
 fn look(top: Folder, name: Str) -> Found {
+  // It only reports what the system said of this name.
+  claim if succeeds {
+    match result {
+      :nothing => any Folder.read(_, path) failed e {
+        path == name and e.reason is :missing | :not_folder | :is_folder
+      }
+      :special => any Folder.read(_, path) failed e {
+        path == name and e.reason is :link | :not_file
+      }
+      :oversized => any Folder.read(_, path, most) failed e {
+        path == name and most == 16 * 1024 * 1024 and e.reason is :too_large
+      }
+      :being_written => Folder.is_open_for_writing(_, name) returned some(true)
+      :contents(contents) => Folder.read(_, name) returned contents
+        and any Folder.is_open_for_writing(_, path) returned is_open {
+          path == name and is_open != true
+        }
+    }
+  }
+
   contents = top.read(name, max_program_mib << 20) catch e {
     return match e.reason {
       :missing | :not_folder | :is_folder => :nothing

@@ -43,6 +43,11 @@ pub fn in_rejected(program: Str) -> Text { "{rejected_folder}/{program}" }
 
 // Returns a.bend for the first file of that name in a folder, a.2.bend for the second, and so on.
 pub fn numbered(program: Str, number: Int) -> Text {
+  // It stays in the same folder.
+  claim every at in 0..program.size {
+    if program[at] == '/' { result.starts_with(program.bytes[..at + 1]) }
+  }
+
   file = last_part(program)
   folder = program.trim_suffix(file)
   (stem, some(extension)) = file.cut_last('.') else panic("a program's name ends in .bend")
