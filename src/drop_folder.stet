@@ -54,8 +54,79 @@ spec fn has_just_found_no_program_for(reasons: Str) -> Bool {
   last Folder.exists(_, program) returned false and reasons == names.reasons_file(program)
 }
 
+spec fn has_saved_crowning(name: Str) -> Bool {
+  Folder.save(_, names.crowning_file(name)) returned _
+    and after Folder.save returned _ { Folder.remove never called }
+}
+
+spec fn has_kept_crowning(in_shop: Shop, name: Str) -> Bool {
+  Folder.remove(_, names.crowning_file(name)) never called
+    and any Folder.read(_, path) returned data {
+      path == names.crowning_file(name) and is_crowning_for(in_shop, name, data)
+    }
+}
+
+// It was moved and not taken back, and the reasons that were saved for it are still there.
+spec fn has_moved_with_reasons() -> Bool {
+  Folder.rename_new.calls.size == 1 and after Folder.save returned _ { Folder.remove never called }
+}
+
+spec fn may_be_half_written(name: Str, is_fresh: Bool) -> Bool {
+  look(_, name) returned :being_written
+    or (is_fresh
+      and reports.report_on returned :reasons(_, true)
+      and any Folder.is_open_for_writing(_, path) returned is_open {
+        path == name and is_open != false
+      })
+}
+
+// A second look, at wherever the program was by then, found something else. Or it had gone.
+spec fn has_changed_meanwhile(name: Str) -> Bool {
+  Folder.rename_new(_, name) failed io.Error { reason: :missing, .. }
+    or (last look(_, place) returned now
+      and (Folder.rename_new(_, name, place) returned _
+        or (place == name and Folder.rename_new never called))
+      and any look(_, at) returned earlier { at == name and earlier != now })
+}
+
 // `is_fresh` says that the file changed so lately that more of it may be on its way.
 pub fn settle(top: Folder, in_shop: Shop, name: Str, is_fresh: Bool) -> Outcome {
+  // A check that doesn't fail leaves its program accepted or rejected, unless there's no program or
+  // it has to wait.
+  claim if succeeds {
+    match result {
+      :accepted(_) => has_saved_crowning(name)
+      :rejected(_) => has_moved_with_reasons()
+      :nothing_to_do => has_kept_crowning(in_shop, name) or look(_, name) returned :nothing
+      :not_a_file => look(_, name) returned :special
+      :not_ready => may_be_half_written(name, is_fresh) or has_changed_meanwhile(name)
+    }
+  }
+
+  // It only fails if a file call does.
+  claim if fails {
+    Folder.read failed _
+      or Folder.is_open_for_writing failed _
+      or Folder.exists failed _
+      or Folder.make_folders failed _
+      or Folder.save failed _
+      or Folder.remove failed _
+      or Folder.rename_new failed _
+  }
+
+  // A program that has to wait isn't left in the rejected folder.
+  claim if succeeds and result is not :rejected(_) {
+    after Folder.rename_new(_, from) returned _ { from != name or Folder.rename_new returned _ }
+  }
+
+  // Old crowning values are withdrawn, unless they're found to be right. If the check fails, that's
+  // at least tried.
+  claim if succeeds {
+    has_kept_crowning(in_shop, name) or withdraw_crowning(_, name) returned _
+  }
+
+  claim if fails { withdraw_crowning(_, name) called }
+
   // A program is only moved once its crowning file is withdrawn and its reasons are saved beside
   // the place that it's going to. The only other move takes back the one just made.
   claim before Folder.rename_new(_, from, to) {
@@ -129,6 +200,12 @@ pub fn settle(top: Folder, in_shop: Shop, name: Str, is_fresh: Bool) -> Outcome 
   claim before Folder.remove(_, path) {
     path == names.crowning_file(name) or path.ends_with(names.reasons_suffix)
   }
+
+  // Each change is on the disk before the next is made, so a power cut can't reorder them.
+  claim before Folder.save(durable: is_durable) { is_durable }
+  claim before Folder.remove(durable: is_durable) { is_durable }
+  claim before Folder.rename_new(durable: is_durable) { is_durable }
+  claim before Folder.make_folders(durable: is_durable) { is_durable }
 
   claim never uses files except [
     files.read,
