@@ -4,6 +4,7 @@ import io { Folder }
 import sockets
 import tasks
 import ./drop_folder
+import ./names
 import ./shop { Shop }
 import ./watcher
 
@@ -18,6 +19,16 @@ claim never uses files except [
   drop_folder.settle,
   drop_folder.withdraw_crowning,
 ]
+
+// Nothing in the rejected folder is checked, and no program is ever removed or overwritten.
+claim before drop_folder.settle(_, _, name) { not name.starts_with("rejected/") }
+claim before Folder.remove(_, path) { not names.has_program_suffix(path) }
+claim before Folder.save(_, path) { not names.has_program_suffix(path) }
+
+// Every check is against the shop file that was read at the start.
+claim before drop_folder.settle(_, in_shop) {
+  any shop.parse returned parsed { identical(parsed, in_shop) }
+}
 
 // Checks each bend program that's dropped into a folder. One that passes gets a crowning file, and
 // one that fails is moved to FOLDER/rejected with its reasons.

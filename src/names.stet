@@ -18,8 +18,18 @@ pub fn is_ignored(path: Str) -> Bool {
   path.cut('/').0 == rejected_folder or path.split('/').any(part => part.starts_with("."))
 }
 
+// Whether this could be a program's name, in the rejected folder or out of it.
+pub spec fn has_program_suffix(path: [u8]) -> Bool {
+  path.size >= 5
+    and every at, letter in ".bend".bytes { path[path.size - 5 + at].lower_ascii() == letter }
+}
+
 // The suffix may be in capitals, as some Windows tools write it.
 pub fn is_program(path: Str) -> Bool {
+  claim if result {
+    has_program_suffix(path) and not path.starts_with("rejected/")
+  }
+
   not is_ignored(path) and path.lower_ascii().ends_with(program_suffix)
 }
 

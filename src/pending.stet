@@ -1,4 +1,5 @@
 // The programs that have changed and haven't been settled since.
+import ./names
 
 // An editor's save or a copy is several changes in a row, which are best seen as one.
 const quiet_time = 1s
@@ -9,10 +10,13 @@ const stall_time = 30s
 type Entry { changed: MonotonicTime, due: MonotonicTime }
 
 pub type Pending { entries: Map<Text, Entry> = Map() }
+  claim every name, _ in @entries { names.is_program(name) }
 
 pub fn Pending.new() -> Pending { Pending {} }
 
 pub fn Pending.note_change(edit self, name: Str, now: MonotonicTime) {
+  proved require names.is_program(name)
+
   @entries[name] = Entry { changed: now, due: now + quiet_time }
 }
 
@@ -27,6 +31,8 @@ pub fn Pending.is_fresh(self, name: Str, now: MonotonicTime) -> Bool {
 pub fn Pending.finish(edit self, name: Str) { _ = @entries.swap_remove(name) }
 
 pub fn Pending.due_at(self, now: MonotonicTime, most: Size) -> List<Text> {
+  claim every name in result { names.is_program(name) }
+
   var due = List<Text>()
   for name, entry in @entries {
     if due.size == most { break }
