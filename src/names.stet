@@ -35,6 +35,8 @@ pub fn is_program(path: Str) -> Bool {
 
 // Returns the program that this file is, or that it's the crowning file or the reasons file of.
 pub fn program_behind(path: Str) -> Str? {
+  claim if is_program(path) { result == path }
+
   program = path.strip_suffix(crowning_suffix) else path.trim_suffix(reasons_suffix)
   if is_program(program) { program } else { none }
 }

@@ -14,8 +14,11 @@ pub type Pending { entries: Map<Text, Entry> = Map() }
 
 pub fn Pending.new() -> Pending { Pending {} }
 
+pub spec fn Pending.has(self, name: Str) -> Bool { @entries.has(name) }
+
 pub fn Pending.note_change(edit self, name: Str, now: MonotonicTime) {
   proved require names.is_program(name)
+  claim every other: Text { @has(other) == (other == name or (old self).has(other)) }
 
   @entries[name] = Entry { changed: now, due: now + quiet_time }
 }
@@ -32,6 +35,10 @@ pub fn Pending.finish(edit self, name: Str) { _ = @entries.swap_remove(name) }
 
 pub fn Pending.due_at(self, now: MonotonicTime, most: Size) -> List<Text> {
   claim every name in result { names.is_program(name) }
+
+  // It has just the programs that are due, and only leaves one out if there's no room for it.
+  claim every name in result { @entries.get(name) is some(entry) and entry.due <= now }
+  claim result.size == most or every name, entry in @entries { entry.due > now or result.has(name) }
 
   var due = List<Text>()
   for name, entry in @entries {

@@ -68,6 +68,18 @@ fn Watcher.next_changes(self, edit watch: TreeWatch) -> List<unix.Change> {
 }
 
 fn Watcher.handle(edit self, change: unix.Change) {
+  // A program that changes in any way is queued. If it's written, its crowning file goes at once.
+  spec changed = system.decode_file_name(change.name)
+  claim if names.is_program(changed)
+      and change.kind is not :watch_ended | :events_lost | :unreadable {
+    @waiting.has(changed)
+  }
+
+  claim if names.is_program(changed)
+      and change.kind is :created | :written | :closed_after_write | :moved_here {
+    drop_folder.withdraw_crowning(_, changed) called
+  }
+
   path = system.decode_file_name(change.name)
   match change.kind {
     :watch_ended => fail io.error(@path, :missing)
@@ -111,6 +123,18 @@ fn Watcher.sweep(edit self) {
 }
 
 fn Watcher.settle(edit self, name: Str) {
+  // A program that has to wait stays in the queue, and one whose check failed is left to the next
+  // sweep. No other program leaves the queue.
+  claim drop_folder.settle(name: name) called
+  claim if drop_folder.settle returned :not_ready and (old @waiting).has(name) {
+    @waiting.has(name)
+  }
+
+  claim drop_folder.settle never failed _ or Sweeper.forget(_, name) called
+  claim every other: Text {
+    other == name or @waiting.has(other) == (old @waiting).has(other)
+  }
+
   is_fresh = @waiting.is_fresh(name, Clock.monotonic())
   outcome = drop_folder.settle(@top, @in_shop, name, is_fresh) catch e {
     Log.line("can't settle {name}, and will try again: {e}")
