@@ -155,6 +155,57 @@ test "an oversized file is rejected" {
   expect text_of("rejected/a.bend.reasons.txt").contains("larger than 16 MiB")
 }
 
+// Saves one correction just before the program is moved, which no look can see in time, and
+// another just after.
+type HastyProgrammer {}
+
+fn correct(text: Str) { Fs.files["drop/a.bend"] = copy text.bytes }
+
+HastyProgrammer is FileControl {
+  fn rename_new_in(
+    self,
+    from_folder: system.OpenFile,
+    from: [u8],
+    to_folder: system.OpenFile,
+    to: [u8],
+  ) -> FileControl.rename_new_in {
+    is_first = not Fs.files.has("drop/rejected/a.bend")
+    if is_first { correct("first correction") }
+    moved = FileControl.rename_new_in(from_folder, from, to_folder, to)
+    if is_first { correct("second correction") }
+    moved
+  }
+
+  forward reopen,
+    check_write_access_in,
+    open_append,
+    append,
+    set_crash_log,
+    set_crash_file,
+    make_pipe_in,
+    remove_in,
+    remove_folder_in,
+    swap_in,
+    link_in,
+    symlink_in,
+    any_link_in,
+    chmod_in,
+    chown_in,
+    set_times_in,
+    flock,
+    sync_filesystem,
+    send_to_drive,
+    set_attribute,
+    clone_file
+}
+
+test "a correction that was moved by mistake goes back beside a later one, and neither is lost" {
+  put("a.bend", chute)
+  with FileControl = HastyProgrammer {} { expect run("a.bend") == :not_ready }
+  expect dropped_files() == ["a.2.bend", "a.bend"]
+  expect text_of("a.2.bend") == "first correction" and text_of("a.bend") == "second correction"
+}
+
 fn file_at(name: Str) -> List<u8>? { Fs.files.get("drop/{name}") }
 
 // The program isn't lost. Once it's in the rejected folder, it has its reasons and no crowning.
@@ -171,7 +222,8 @@ fn visible_files() -> List<Text> { dropped_files().filter(name => not name.conta
 // A move syncs its two folders in turn, so a power cut between them may leave the program in both.
 // The one that's back in the drop folder is then rejected like any second copy.
 fn expect_rejected_after_restart() {
-  is_in_both = file_at("job/a.bend") is not none and file_at("rejected/job/a.bend") is not none
+  // `Fs.files` would show a file that has two links under only one of its names.
+  is_in_both = io.exists("drop/job/a.bend") and io.exists("drop/rejected/job/a.bend")
   _ = run("job/a.bend")
 
   var expected: List<Text> = ["rejected/job/a.bend", "rejected/job/a.bend.reasons.txt"]
@@ -183,6 +235,7 @@ fn expect_rejected_after_restart() {
 }
 
 test "a rejection survives a power cut at any point" {
+  Fs.supports_new_renames = each(true, false)  // On NFS, a move is a link and then a removal.
   put("job/a.bend", chute)
   put("job/a.bend.crowning.json", "for an earlier version")
   if each(false, true) { put("job/a.bend.reasons.txt", "from an earlier rejection") }

@@ -510,6 +510,10 @@ fn perform(act: Act, name: Str) {
 
 fn snapshot() -> Map<Text, Text> { Map.of(files(), name => (copy name, text_of(name))) }
 
+fn copies_of(program: [u8], among: Map<Text, Text>) -> Int {
+  among.count((_, contents) => contents.bytes == program)
+}
+
 // Compares the files that people left with those that are there once the watcher has settled them.
 fn expect_settled(left: Map<Text, Text>, now: Map<Text, Text>) {
   var expected = Set.of(left.keys().filter(name => not name.starts_with("rejected/")))
@@ -525,6 +529,15 @@ fn expect_settled(left: Map<Text, Text>, now: Map<Text, Text>) {
   }
 
   expect now.keys().filter(name => not name.starts_with("rejected/")) == expected.keys().sorted()
+
+  // No program is lost or changed, and each one that fails turns up among the rejected, once.
+  for name, contents in left {
+    if name.starts_with("rejected/") and not name.ends_with(".reasons.txt") {
+      expect now.get(name) == contents
+    }
+  }
+
+  for program in [bracket, chute] { expect copies_of(program, now) == copies_of(program, left) }
 
   for name, _ in now {
     if not name.starts_with("rejected/") or name.ends_with(".reasons.txt") { continue }

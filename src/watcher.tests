@@ -1,0 +1,63 @@
+import file_details
+import system { FakeDisk, FakeLog }
+import ./samples { bracket, dropped_files, example_shop }
+
+with Fs, Disk, FileInfo, FileControl = FakeDisk.new(), Log = FakeLog.new()
+
+fn new_watcher() -> Watcher {
+  Watcher {
+    path: "drop",
+    top: Folder.open_or_create("drop"),
+    in_shop: example_shop(),
+    waiting: Pending.new(),
+    sweeper: Sweeper.new(),
+    next_sweep: Clock.monotonic(),
+  }
+}
+
+fn change(kind: unix.ChangeKind, name: Str) -> unix.Change {
+  unix.Change { id: 0, kind, is_folder: false, move_id: 0, name: copy name.bytes }
+}
+
+fn Watcher.take_due(edit self) -> List<Text> {
+  due = @waiting.due_at(Clock.monotonic() + 1s, batch_size)
+  for name in due { @waiting.finish(name) }
+  due.sorted()
+}
+
+test "when changes were missed, every program is checked again, even if it looks the same" {
+  var watcher = new_watcher()
+  watcher.top.save("seen.bend", bracket)
+  watcher.sweep()
+  expect watcher.take_due() == ["seen.bend"]
+
+  watcher.top.save("missed.bend", bracket)
+  watcher.handle(change(:events_lost, ""))
+  expect watcher.take_due() == ["missed.bend", "seen.bend"]
+}
+
+test "a crowning file that can't be withdrawn is logged, and its program is still queued" {
+  var watcher = new_watcher()
+  Fs.files["drop/a.bend.crowning.json/x"] = []
+  watcher.handle(change(:written, "a.bend"))
+  expect Log.lines.size == 1
+    and Log.lines[0].contains("can't remove the old crowning file of a.bend")
+  expect watcher.take_due() == ["a.bend"]
+}
+
+test "the log tells of limited crowning, a link and a folder that can't be read" {
+  var watcher = new_watcher()
+  watcher.in_shop.machine.crowning.max_mm = 0.1
+  watcher.top.save("a.bend", bracket)
+  file_details.make_symlink("a.bend", "drop/link.bend")
+  watcher.settle("a.bend")
+  watcher.settle("link.bend")
+  watcher.handle(change(:unreadable, "private"))
+
+  expect dropped_files() == ["a.bend", "a.bend.crowning.json", "link.bend"]
+  expect Log.lines == [
+    "accepted a.bend, which needs crowning outside the range",
+    "skipped link.bend, which isn't a regular file",
+    "can't read the folder private",
+  ]
+}
