@@ -20,8 +20,12 @@ claim never uses files except [
   drop_folder.withdraw_crowning,
 ]
 
-// Nothing in the rejected folder is checked, and no program is ever removed or overwritten.
-claim before drop_folder.settle(_, _, name) { not name.starts_with("rejected/") }
+// Nothing in the rejected folder is checked, however its name is spelled.
+claim before drop_folder.settle(_, _, name) {
+  not name.starts_with("rejected/") and last watcher.is_among_the_rejected(_, name) returned false
+}
+
+// No program is ever removed or overwritten.
 claim before Folder.remove(_, path) { not names.has_program_suffix(path) }
 claim before Folder.save(_, path) { not names.has_program_suffix(path) }
 

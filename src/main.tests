@@ -334,6 +334,35 @@ test "the watcher stops if another folder takes the place of its own" with scena
   })
 }
 
+test "on a disk that ignores capitals, a folder named Rejected is the rejected folder"
+    with scenarios {
+  in_shop(() => {
+    main_host().edit_disk(disk => { disk.ignores_case = true })
+    as_programmer(() => io.make_folders("drop/Rejected"))
+    drop_in("a.bend", chute)
+    drop_in("Rejected/b.bend", bracket)
+    drop_in("Rejected/b.bend.reasons.txt", "from an earlier shop file")
+    _ = start_watcher()
+    wait(3m)
+    expect files() == [
+      "Rejected/a.bend", "Rejected/a.bend.reasons.txt", "Rejected/b.bend",
+      "Rejected/b.bend.reasons.txt",
+    ]
+  })
+}
+
+test "on other disks, it's an ordinary folder" with scenarios {
+  in_shop(() => {
+    drop_in("Rejected/a.bend", chute)
+    drop_in("Rejected/b.bend", bracket)
+    _ = start_watcher()
+    expect files() == [
+      "Rejected/b.bend", "Rejected/b.bend.crowning.json", "rejected/Rejected/a.bend",
+      "rejected/Rejected/a.bend.reasons.txt",
+    ]
+  })
+}
+
 // The example shop has the die V24, and neither V30 nor V99.
 fn one_bend(die: Str) -> List<u8> {
   bend = `{"length_mm":1000,"offset_mm":0,"punch":"straight","die":"` + die + `"}`

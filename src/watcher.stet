@@ -126,17 +126,19 @@ fn Watcher.settle(edit self, name: Str) {
   // A program that has to wait stays in the queue, and one whose check failed is left to the next
   // sweep. No other program leaves the queue.
   claim drop_folder.settle(name: name) called
+    or is_among_the_rejected(_, name) returned true
+    or is_among_the_rejected failed _
   claim if drop_folder.settle returned :not_ready and (old @waiting).has(name) {
     @waiting.has(name)
   }
 
-  claim drop_folder.settle never failed _ or Sweeper.forget(_, name) called
+  claim (drop_folder.settle never failed _ and is_among_the_rejected never failed _)
+    or Sweeper.forget(_, name) called
   claim every other: Text {
     other == name or @waiting.has(other) == (old @waiting).has(other)
   }
 
-  is_fresh = @waiting.is_fresh(name, Clock.monotonic())
-  outcome = drop_folder.settle(@top, @in_shop, name, is_fresh) catch e {
+  outcome = @check(name) catch e {
     Log.line("can't settle {name}, and will try again: {e}")
     @sweeper.forget(name)
     return @waiting.finish(name)
@@ -152,4 +154,21 @@ fn Watcher.settle(edit self, name: Str) {
   }
 
   @waiting.finish(name)
+}
+
+fn Watcher.check(self, name: Str) -> drop_folder.Outcome {
+  if is_among_the_rejected(@top, name) { return :nothing_to_do }
+  drop_folder.settle(@top, @in_shop, name, @waiting.is_fresh(name, Clock.monotonic()))
+}
+
+// On a disk that ignores capitals, such as a Windows share, the rejected folder may be listed as
+// `Rejected`. On any other disk, that's an ordinary folder.
+fn is_among_the_rejected(top: Folder, name: Str) -> Bool {
+  claim if succeeds and result { name.cut('/').0.equals_no_case_ascii("rejected") }
+
+  folder = name.cut('/').0
+  folder.equals_no_case_ascii(names.rejected_folder)
+    and top.stat(folder) is some(named)
+    and top.stat(names.rejected_folder) is some(rejected)
+    and named.is_same_file(rejected)
 }
