@@ -44,6 +44,8 @@ pub fn side_force(side: Side, force: Force, offset: Offset, spacing: Length) -> 
     2 * spacing.units,
   )
 
+  claim never panics
+
   toward_side = match side {
     :left => -offset
     :right => offset
