@@ -30,6 +30,7 @@ None.
 - A link or an empty folder with a reasons file's name is removed like one. A folder with something in it counts as reasons that can't be removed.
 - A program that can't be read, moved, given its file or rid of its old reasons stays where it is with no crowning file, and is logged and tried again each minute. If its crowning file can't be removed either, as in a read-only folder, that stays until it can be.
 - A second rejected `a.bend` becomes `a.2.bend`, and so on. A power cut in the middle of a move may leave such a second copy.
+- A correction that's saved just as its program is moved is moved back. If another has taken its name by then, it comes back as `a.2.bend`.
 - Nothing in `rejected/` is checked. It has to be a real folder on the same disk. A program that's moved back and passes loses the reasons that it left there.
 - On a disk that ignores capitals, a top folder named `Rejected` is that same folder. On any other disk, it's an ordinary one.
 - A centred bend is held to the side limits too.

@@ -45,16 +45,27 @@ A **crowning file** has each bend's `crowning_mm` and loads. Its `program_sha256
 Each load is rounded up to a hundredth. If the crowning is outside the machine's range, the bend gets the nearest value in it and a `warning`.
 
 ## What's proved
-- The loads that are checked follow these formulas, and rounding never lowers one. The figures that are written in the files are only tested.
-- A program that has been read passes if and only if each of its bends names a material and tools that the shop has, lies on the bed, and is within the lowest of the three ratings and both side limits.
-- Every value in a crowning file is within the machine's range. That it's the right value for its bend is only tested.
-- A crowning file is only written from a passing check of the bytes that were read from its program.
-- The check finds each violated bend and no other. Which reasons it gives, and writing them into the file, are only tested.
-- A program is only moved to `rejected/` after its crowning file has been removed and its reasons file has been saved.
+**The check.** These start from the program and the shop file as they were read.
+- The loads follow these formulas, and rounding never lowers one. So by the exact formulas too, no bend that passes is over the rating of its punch, its die or the machine, or over either side's limit.
+- A program passes if and only if each of its bends names a material and tools that the shop has, lies on the bed, and is within the lowest of the three ratings and both side limits.
+- A crowning file has the hash of the bytes that were checked, and one row for each bend, in order. A row has that bend's own loads, and the closest value in the machine's range to what it needs. It has a warning if and only if what it needs is outside that range.
+- The reasons for a program that could be read list each violated bend once, in order, and no other. Under each is a line for every reason that's true of it, and for no other. The wording of those lines, including how their figures are printed, is only tested.
+
+**The files.** These are about the calls that the watcher makes, and what the system answers.
+- A check that ends without a failure leaves its program with the right crowning file, or moved to `rejected/` with its reasons. The only other endings are that there's no regular file, that it may be half written, or that it changed or went away meanwhile. A check only fails if a file call does.
+- A crowning file is only written from a passing check of the bytes that were read from its program, against the shop file that was read at the start. A check removes any other crowning file, or if it fails, at least tries to.
+- A program is only moved to `rejected/` if it fails its check, is too large or has too long a name. Before that, its crowning file is removed, its own reasons are saved, and another look finds it unchanged. Each of those changes is synced to the disk. Which names are too long is only tested.
 - Old reasons beside a program are removed before it's given a crowning file or moved. A check never leaves both beside it, even if it fails, unless the crowning file can't be removed. Noticing reasons that arrive later is only tested.
-- A check only removes the reasons at its own name if it found a program there. It only removes or replaces any others, such as those in `rejected/`, if its last look found no program beside them. That nothing in `rejected/` is itself checked is only tested.
-- One check never writes both kinds of file. The watcher writes and removes no other kind, and its moves never replace a file.
-- The watcher's own arithmetic can't overflow unnoticed. That a side's force fits in a number is checked on every call.
+- A check only removes the reasons at its own name if it found a program there. It only removes or replaces any others, such as those in `rejected/`, if its last look found no program beside them.
+- Nothing in `rejected/` is checked. Recognizing that folder under another spelling, on a disk that ignores capitals, is only tested.
+- One check never writes both kinds of file. The watcher writes and removes no other kind, so never a program, and its moves never replace a file.
+- When the watcher handles the news that a program has changed, it queues that program, and tries to remove its crowning file if it was written to. A check that has to wait leaves it in the queue. That the news arrives and its turn comes is only tested.
+- The watcher's own arithmetic can't overflow unnoticed.
+
+A look and the change after it are separate calls, and no proof covers what someone else does between them. A correction that's saved in that instant is moved by mistake, and then moved back. If the power or the disk fails just then, it stays in `rejected/` with the reasons for the version before it.
+
+## What's checked as it runs
+Each number in the shop file and in a program is checked against its range as it's read.
 
 ## What's only tested
-Reading the JSON, naming the files, noticing programs, and waiting for those that are half written. That each program ends up accepted or rejected, and not both, is tested on a simulated disk with kills, power cuts, a full disk and a programmer who saves at every possible moment, and with random moves of programs and reasons while the watcher is on or off. test/run.sh tries real files, up to the largest program.
+Reading the JSON, naming the files, noticing programs, the timing of the waits, and trying again after a failure. That each program ends up accepted or rejected, and not both, over a whole run is tested on a simulated disk with kills, power cuts, a full disk and a programmer who saves at every possible moment, and with random moves of programs and reasons while the watcher is on or off. test/run.sh tries real files, up to the largest program.
