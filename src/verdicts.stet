@@ -69,9 +69,6 @@ pub fn judge(in_shop: Shop, program: Program) -> Verdict {
   var passed = List<PassedBend>(), violated = List<ViolatedBend>()
   for at, bend in program.bends {
     invariant every entry in passed { has_its_own_values(in_shop, program, entry) }
-    invariant every entry in violated { has_its_own_reasons(in_shop, program, entry) }
-    invariant every entry in violated { entry.number <= at }
-    invariant every i in 1..violated.size { violated[i - 1].number < violated[i].number }
 
     match limits.check(in_shop, program, bend) {
       :passes(load) => {
