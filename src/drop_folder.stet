@@ -105,7 +105,7 @@ pub fn settle(top: Folder, in_shop: Shop, name: Str, is_fresh: Bool) -> Outcome 
 
   // It only fails if a file call does.
   claim if fails {
-    Folder.read failed _
+    look failed _
       or Folder.is_open_for_writing failed _
       or Folder.exists failed _
       or Folder.make_folders failed _
@@ -279,6 +279,13 @@ fn look(top: Folder, name: Str) -> Found {
           path == name and is_open != true
         }
     }
+  }
+
+  claim if fails {
+    Folder.is_open_for_writing failed _
+      or any Folder.read failed e {
+        e.reason is not :missing | :not_folder | :is_folder | :link | :not_file | :too_large
+      }
   }
 
   contents = top.read(name, max_program_mib << 20) catch e {
