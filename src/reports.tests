@@ -103,3 +103,18 @@ test "damaged input gets a report" (position: u16, new_byte: u8?) {
     :reasons(text, _) => expect text.starts_with("Rejected: ")
   }
 }
+
+test "a long material isn't repeated in full for every bend" {
+  bends = List.filled(1000, `{"length_mm":9,"offset_mm":0,"punch":"straight","die":"V24"}`)
+  material = "x".repeat(10_000)
+  text = reasons_for(concat([
+    `{"material":"`,
+    material,
+    `","thickness_mm":3,"bends":[`,
+    bends.join(","),
+    "]}",
+  ]))
+
+  expect text.count("the shop has no material") == 1000
+  expect text.size < 200_000
+}
