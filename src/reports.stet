@@ -173,6 +173,9 @@ fn list_violations(program: Program, violated: [ViolatedBend]) -> Text {
 
 // Names are quoted, so that one with a line break in it can't pass for another reason.
 fn describe(program: Program, bend: programs.Bend, violation: Violation) -> Text {
+  // However much a program holds, a reason is short, so the text grows only with its bends.
+  claim result.size <= 400
+
   match violation {
     :unknown_material => "the shop has no material {json.quote(program.material)}"
     :unknown_punch => "the shop has no punch {json.quote(bend.punch)}"
