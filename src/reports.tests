@@ -115,6 +115,6 @@ test "a long material isn't repeated in full for every bend" {
     "]}",
   ]))
 
-  expect text.count("the shop has no material") == 1000
+  expect text.count("the shop has no material \"{material[..99]}…\"\n") == 1000
   expect text.size < 200_000
 }
