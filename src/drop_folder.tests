@@ -64,6 +64,21 @@ test "an earlier rejected program of the same name is kept" {
   expect dropped_files().size == 6
 }
 
+test "a program isn't rejected to a name that has an old crowning file" {
+  put("job/a.bend", bracket)
+  _ = run("job/a.bend")
+
+  // Someone pulls the job by hand, and a programmer takes the program back to change it.
+  io.make_folders("drop/rejected")
+  io.rename("drop/job", "drop/rejected/job")
+  io.remove("drop/rejected/job/a.bend")
+  put("job/a.bend", chute)
+
+  :rejected(target) = run("job/a.bend") else panic("it should be rejected")
+  expect dropped_files().has(target) and dropped_files().has("{target}.reasons.txt")
+  expect not dropped_files().has("{target}.crowning.json")
+}
+
 test "a corrected program leaves the rejected version and its reasons alone" {
   put("a.bend", chute)
   _ = run("a.bend")
