@@ -174,6 +174,11 @@ pub fn settle(top: Folder, in_shop: Shop, name: Str, is_fresh: Bool) -> Outcome 
     if Folder.rename_new never called { to.starts_with("rejected/") }
   }
 
+  // It doesn't come upon someone else's crowning file there, which would seem to approve it.
+  claim before Folder.rename_new(_, _, to) {
+    if Folder.rename_new never called { is_gone(names.crowning_file(to)) }
+  }
+
   // A program is never left with both crowning values and reasons beside it, whoever put them
   // there. That holds even if the check fails, unless the crowning file can't be removed.
   claim has_no_reasons(name)
