@@ -29,7 +29,7 @@ None.
 - A reasons file has a program's exact name plus `.reasons.txt`. Outside `rejected/`, it's removed before its program gets a crowning file or is rejected again, and also if it turns up beside an accepted one. One with no program beside it is left alone, until a program of that name arrives.
 - A link or an empty folder with a reasons file's name is removed like one. A folder with something in it counts as reasons that can't be removed.
 - A program that can't be read, moved, given its file or rid of its old reasons stays where it is with no crowning file, and is logged and tried again each minute. If its crowning file can't be removed either, as in a read-only folder, that stays until it can be.
-- A second rejected `a.bend` becomes `a.2.bend`, and so on. A power cut in the middle of a move may leave such a second copy.
+- A second rejected `a.bend` becomes `a.2.bend`, and so on. A name is also passed over if someone has left a crowning file for it there. A power cut in the middle of a move may leave such a second copy.
 - A correction that's saved just as its program is moved is moved back. If another has taken its name by then, it comes back as `a.2.bend`.
 - Nothing in `rejected/` is checked. It has to be a real folder on the same disk. A program that's moved back and passes loses the reasons that it left there.
 - On a disk that ignores capitals, a top folder named `Rejected` is that same folder. On any other disk, it's an ordinary one.

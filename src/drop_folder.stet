@@ -372,8 +372,13 @@ fn move_if_unchanged(top: Folder, name: Str, checked: Found, target: Str) -> Boo
 // A rejection that was cut short gets the same name again, and replaces the reasons that it left.
 fn free_name(top: Folder, wanted: Str) -> Text {
   var number = 1
-  while top.exists(names.numbered(wanted, number)) { number += 1 }
+  while is_taken(top, names.numbered(wanted, number)) { number += 1 }
   names.numbered(wanted, number)
+}
+
+// A crowning file that someone left in the rejected folder would seem to approve a newcomer.
+fn is_taken(top: Folder, name: Str) -> Bool {
+  top.exists(names.crowning_file(name)) or top.exists(name)
 }
 
 // A file that can't be read, for whatever reason, can't be vouched for and has to be replaced.
