@@ -170,6 +170,12 @@ test "an oversized file is rejected" {
   expect text_of("rejected/a.bend.reasons.txt").contains("larger than 16 MiB")
 }
 
+test "an oversized file isn't moved while it's open for writing" {
+  put("a.bend", List.filled((max_program_mib << 20) + 1, u8(' ')))
+  _file = io.open_to_write("drop/a.bend")
+  expect run("a.bend") == :not_ready and dropped_files() == ["a.bend"]
+}
+
 // Saves one correction just before the program is moved, which no look can see in time, and
 // another just after.
 type HastyProgrammer {}
