@@ -71,6 +71,10 @@ spec fn has_moved_with_reasons() -> Bool {
   Folder.rename_new.calls.size == 1 and after Folder.save returned _ { Folder.remove never called }
 }
 
+spec fn has_no_known_writer(name: Str) -> Bool {
+  any Folder.is_open_for_writing(_, path) returned is_open { path == name and is_open != true }
+}
+
 spec fn may_be_half_written(name: Str, is_fresh: Bool) -> Bool {
   look(_, name) returned :being_written
     or (is_fresh
@@ -142,6 +146,9 @@ pub fn settle(top: Folder, in_shop: Shop, name: Str, is_fresh: Bool) -> Outcome 
   claim if succeeds and result is :rejected(moved_to) {
     Folder.rename_new(_, name, moved_to) returned _
   }
+
+  // No program is given a file, and so none is moved, without asking whether it's being written.
+  claim before Folder.save { has_no_known_writer(name) }
 
   // One file is saved at most, so never both kinds. It's the reasons, or else the very text that
   // the check of this program's bytes gave as its crowning.
