@@ -287,11 +287,10 @@ fn look(top: Folder, name: Str) -> Found {
       }
       :being_written => Folder.is_open_for_writing(_, name) returned some(true)
       :contents(contents) => Folder.read(_, name) returned contents
-        and any Folder.is_open_for_writing(_, path) returned is_open {
-          path == name and is_open != true
-        }
     }
   }
+
+  claim if succeeds and result is :contents(_) | :oversized { has_no_known_writer(name) }
 
   claim if fails {
     Folder.is_open_for_writing failed _
@@ -300,16 +299,16 @@ fn look(top: Folder, name: Str) -> Found {
       }
   }
 
-  contents = top.read(name, max_program_mib << 20) catch e {
-    return match e.reason {
-      :missing | :not_folder | :is_folder => :nothing
-      :link | :not_file => :special
-      :too_large => :oversized
+  found = Found.contents(top.read(name, max_program_mib << 20)) catch e {
+    match e.reason {
+      :missing | :not_folder | :is_folder => return :nothing
+      :link | :not_file => return :special
+      :too_large => Found.oversized
       else => fail e
     }
   }
 
-  if top.is_open_for_writing(name) == true { :being_written } else { :contents(contents) }
+  if top.is_open_for_writing(name) == true { :being_written } else { found }
 }
 
 // A crowning file tells the operator that a program is safe, so it goes as soon as that's in doubt.
