@@ -30,3 +30,9 @@ expect has_room_for_crowning("job/{"a".repeat(236)}.bend")
 expect not has_room_for_crowning("job/{"a".repeat(237)}.bend")
 expect has_room_for_reasons("job/{"a".repeat(238)}.bend")
 expect not has_room_for_reasons("job/{"a".repeat(239)}.bend")
+
+test "a name that isn't UTF-8 isn't cut while it has room" {
+  // This is 70 Cyrillic letters, as Windows-1251 writes them.
+  name = system.decode_file_name(concat([List.filled(70, u8(0xe0)), "-left.bend"]))
+  expect numbered(name, 1) == name
+}
