@@ -36,3 +36,17 @@ test "a name that isn't UTF-8 isn't cut while it has room" {
   name = system.decode_file_name(concat([List.filled(70, u8(0xe0)), "-left.bend"]))
   expect numbered(name, 1) == name
 }
+
+test "whatever its bytes, a name loses only what's past the first 225, or a character across them" (
+  piece: List<u8>,
+  size: u8,
+) {
+  letters = piece.filter(byte => byte != '/') + [u8(each(0x61, 0xe0))]
+  stem = List.filled_by(Int(size), at => letters[at % letters.size])
+  name = numbered(system.decode_file_name(concat([stem, ".bend"])), 1)
+  raw = system.encode_file_name(name) else panic("no file could have this name")
+  kept = raw.strip_suffix(".bend") else panic("it lost its suffix")
+
+  expect stem.starts_with(kept)
+  expect if stem.size <= 225 { kept == stem } else { 222 <= kept.size <= 225 }
+}
