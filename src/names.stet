@@ -64,7 +64,14 @@ pub fn numbered(program: Str, number: Int) -> Text {
   folder = program.trim_suffix(file)
   (stem, some(extension)) = file.cut_last('.') else panic("a program's name ends in .bend")
   mark = if number == 1 { "" } else { ".{number}" }
-  "{folder}{stem.first_bytes(max_rejected_stem_bytes)}{mark}.{extension}"
+  "{folder}{shortened(stem)}{mark}.{extension}"
+}
+
+// This counts bytes as the disk does. One that isn't UTF-8 takes more room in a text.
+fn shortened(stem: Str) -> Text {
+  var kept = copy stem
+  while system.raw_name_bytes(kept).size > max_rejected_stem_bytes { _ = kept.pop() }
+  kept
 }
 
 fn last_part(path: Str) -> Str { path.cut_last('/').1 else path }
