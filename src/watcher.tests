@@ -1,6 +1,6 @@
 import file_details
 import system { FakeDisk, FakeLog }
-import ./samples { bracket, dropped_files, example_shop }
+import ./samples { bracket, chute, dropped_files, example_shop }
 
 with Fs, Disk, FileInfo, FileControl = FakeDisk.new(), Log = FakeLog.new()
 
@@ -60,4 +60,29 @@ test "the log tells of limited crowning, a link and a folder that can't be read"
     "skipped link.bend, which isn't a regular file",
     "can't read the folder private",
   ]
+}
+
+// With no watch, only the sweeps find a change, as when another machine writes to a network share.
+fn Watcher.sweep_and_settle(edit self) {
+  @sweep()
+  _ = tasks.sleep(1s)
+  for name in @waiting.due_at(Clock.monotonic(), batch_size) { @settle(name) }
+}
+
+test "a crowning file that's deleted before any sweep has seen it is written again" {
+  var watcher = new_watcher()
+  watcher.top.save("a.bend", bracket)
+  watcher.sweep_and_settle()
+  watcher.top.remove("a.bend.crowning.json")
+  watcher.sweep_and_settle()
+  expect dropped_files() == ["a.bend", "a.bend.crowning.json"]
+}
+
+test "a program that's moved back before any sweep has missed it is checked again" {
+  var watcher = new_watcher()
+  watcher.top.save("a.bend", chute)
+  watcher.sweep_and_settle()
+  watcher.top.rename("rejected/a.bend", "a.bend")
+  watcher.sweep_and_settle()
+  expect dropped_files() == ["rejected/a.bend", "rejected/a.bend.reasons.txt"]
 }
