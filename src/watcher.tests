@@ -86,3 +86,54 @@ test "a program that's moved back before any sweep has missed it is checked agai
   watcher.sweep_and_settle()
   expect dropped_files() == ["rejected/a.bend", "rejected/a.bend.reasons.txt"]
 }
+
+type Step =
+  | write_passing
+  | write_failing
+  | remove_program
+  | move_back
+  | remove_crowning
+  | edit_crowning
+  | add_reasons
+  | sweep
+
+fn overwrite(name: Path, contents: [u8]) {
+  file = io.open_to_write(name)
+  file.resize(0)
+  file.add(contents)
+}
+
+// The same size as the bracket, and three times as thick.
+fn overload() -> List<u8> { bracket.replace(`"thickness_mm": 3`, `"thickness_mm": 9`) }
+
+fn Watcher.perform(edit self, step: Step) {
+  _ = tasks.sleep(1s)
+  match step {
+    :write_passing => overwrite("drop/a.bend", bracket)
+    :write_failing => overwrite("drop/a.bend", overload())
+    :remove_program => @top.remove("a.bend")
+    :move_back => if @top.exists("rejected/a.bend") { @top.rename("rejected/a.bend", "a.bend") }
+    :remove_crowning => @top.remove("a.bend.crowning.json")
+    :edit_crowning => overwrite("drop/a.bend.crowning.json", "edited")
+    :add_reasons => overwrite("drop/a.bend.reasons.txt", "old")
+    :sweep => @sweep_and_settle()
+  }
+}
+
+test "whatever the watch misses, each sweep leaves the program accepted or rejected" (
+  steps: List<Step>,
+) {
+  var watcher = new_watcher()
+  for step in steps + [:sweep] {
+    passes = watcher.top.exists("a.bend") and watcher.top.read("a.bend") == bracket
+    watcher.perform(step)
+    if step is not :sweep { continue }
+
+    expect watcher.top.exists("a.bend") == passes
+    expect watcher.top.exists("a.bend.crowning.json") == passes
+    if passes {
+      expect watcher.top.read_text("a.bend.crowning.json").contains(`"crowning_mm": 0.367`)
+      expect not watcher.top.exists("a.bend.reasons.txt")
+    }
+  }
+}
