@@ -8,7 +8,7 @@ pub type Sweeper { seen: Map<Text, io.Stat> = Map(), unreadable: Set<Text> = Set
 pub fn Sweeper.new() -> Sweeper { Sweeper {} }
 
 // Returns the programs, crowning files and reasons files that have come, gone or changed, and the
-// programs that have reasons beside them.
+// programs that aren't settled.
 pub fn Sweeper.sweep(edit self, top: Folder) -> List<Text> {
   var unreadable = Set<Text>()
   entries = top.walk(enter: folder => not names.is_ignored(folder), on_failure: (folder, e) => {
@@ -16,22 +16,23 @@ pub fn Sweeper.sweep(edit self, top: Folder) -> List<Text> {
     if not @unreadable.has(folder) { Log.line("can't look for programs: {e}") }
   })
 
-  var seen = Map<Text, io.Stat>(), changed = List<Text>()
+  var seen = Map<Text, io.Stat>(), changed = Set<Text>()
   for entry in entries {
     if names.program_behind(entry.name) is none { continue }
     seen[entry.name] = entry.stat
-    if @seen.swap_remove(entry.name) != entry.stat { changed.push(entry.name) }
+    if @seen.swap_remove(entry.name) != entry.stat { changed.add(entry.name) }
   }
 
-  // Reasons that were removed and then put back may look just as they did in the last listing.
-  for path, _ in seen {
-    program = path.strip_suffix(names.reasons_suffix) else continue
-    if seen.get(program)?.kind == :file { changed.push(program) }
+  // If someone undoes what the watcher did, the folder may look just as it did in the last listing.
+  for path, stat in seen {
+    if stat.kind is not :file or not names.is_program(path) { continue }
+    is_settled = seen.has(names.crowning_file(path)) and not seen.has(names.reasons_file(path))
+    if not is_settled { changed.add(path) }
   }
 
   gone = @seen.keys()
   self = Sweeper { seen, unreadable }
-  changed + gone
+  changed.keys() + gone
 }
 
 // Makes the next sweep report this program again, if it or its crowning file is still there.

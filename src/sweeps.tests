@@ -5,35 +5,41 @@ with Fs, Disk, FileInfo, FileControl = FakeDisk.new(), Log = FakeLog.new()
 
 test "a sweep reports what has come, changed, gone or been forgotten" {
   top = Folder.open_or_create("drop")
-  for name in ["a.bend", "b.bend", "c.bend", "d.bend", "other.txt"] { top.save(name, "") }
+  programs = ["a.bend", "b.bend", "c.bend", "d.bend"]
+  files = programs.flat_map(name => [copy name, names.crowning_file(name)])
+  for name in files + ["other.txt"] { top.save(name, "") }
   var sweeper = Sweeper.new()
-  expect sweeper.sweep(top) == ["a.bend", "b.bend", "c.bend", "d.bend"]
+  expect sweeper.sweep(top) == files
   expect sweeper.sweep(top).is_empty()
 
   top.save("a.bend", "longer")
   top.remove("b.bend")
   sweeper.forget("c.bend")
-  expect sweeper.sweep(top).sorted() == ["a.bend", "b.bend", "c.bend"]
+  expect sweeper.sweep(top).sorted() == ["a.bend", "b.bend", "c.bend", "c.bend.crowning.json"]
 }
 
-test "a sweep reports a program for as long as it has reasons beside it" {
+test "a sweep reports a program for as long as it has reasons beside it, or no crowning file" {
   top = Folder.open_or_create("drop")
-  for name in ["a.bend", "a.bend.reasons.txt", "b.bend.reasons.txt", "link.bend.reasons.txt"] {
+  for name in [
+    "a.bend", "a.bend.crowning.json", "a.bend.reasons.txt", "b.bend.reasons.txt", "c.bend",
+    "link.bend.reasons.txt",
+  ] {
     top.save(name, "")
   }
 
   file_details.make_symlink("a.bend", "drop/link.bend")
   var sweeper = Sweeper.new()
   _ = sweeper.sweep(top)
-  expect sweeper.sweep(top) == ["a.bend"]
+  expect sweeper.sweep(top) == ["a.bend", "c.bend"]
 }
 
 test "a folder that can't be read is logged once, and doesn't hide the others" {
   Fs.files["drop/private/a.bend"] = []
   Fs.files["drop/public/a.bend"] = []
+  Fs.files["drop/public/a.bend.crowning.json"] = []
   top = Folder.open_to_edit("drop")
   file_details.set_metadata(top, "private", mode: 0)
   var sweeper = Sweeper.new()
-  expect sweeper.sweep(top) == ["public/a.bend"]
+  expect sweeper.sweep(top) == ["public/a.bend", "public/a.bend.crowning.json"]
   expect sweeper.sweep(top).is_empty() and Log.lines.size == 1
 }

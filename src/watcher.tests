@@ -28,6 +28,7 @@ fn Watcher.take_due(edit self) -> List<Text> {
 test "when changes were missed, every program is checked again, even if it looks the same" {
   var watcher = new_watcher()
   watcher.top.save("seen.bend", bracket)
+  watcher.settle("seen.bend")
   watcher.sweep()
   expect watcher.take_due() == ["seen.bend"]
 
