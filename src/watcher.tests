@@ -88,6 +88,27 @@ test "a program that's moved back before any sweep has missed it is checked agai
   expect dropped_files() == ["rejected/a.bend", "rejected/a.bend.reasons.txt"]
 }
 
+fn overwrite(name: Path, contents: [u8]) {
+  file = io.open_to_write(name)
+  file.resize(0)
+  file.add(contents)
+}
+
+// The same size as the bracket, and three times as thick.
+fn overload() -> List<u8> { bracket.replace(`"thickness_mm": 3`, `"thickness_mm": 9`) }
+
+test "an overload that's copied over a program with its size and time is rejected" {
+  var watcher = new_watcher()
+  overwrite("drop/a.bend", bracket)
+  for _ in 0..2 { watcher.sweep_and_settle() }
+
+  earlier = io.stat("drop/a.bend") else panic("it's accepted")
+  overwrite("drop/a.bend", overload())
+  file_details.set_metadata(watcher.top, "a.bend", modified: earlier.modified)
+  watcher.sweep_and_settle()
+  expect dropped_files() == ["rejected/a.bend", "rejected/a.bend.reasons.txt"]
+}
+
 type Step =
   | write_passing
   | write_failing
@@ -97,15 +118,6 @@ type Step =
   | edit_crowning
   | add_reasons
   | sweep
-
-fn overwrite(name: Path, contents: [u8]) {
-  file = io.open_to_write(name)
-  file.resize(0)
-  file.add(contents)
-}
-
-// The same size as the bracket, and three times as thick.
-fn overload() -> List<u8> { bracket.replace(`"thickness_mm": 3`, `"thickness_mm": 9`) }
 
 fn Watcher.perform(edit self, step: Step) {
   _ = tasks.sleep(1s)
