@@ -112,6 +112,8 @@ test "an overload that's copied over a program with its size and time is rejecte
 type Step =
   | write_passing
   | write_failing
+  | unpack_passing
+  | unpack_failing
   | remove_program
   | move_back
   | remove_crowning
@@ -119,11 +121,20 @@ type Step =
   | add_reasons
   | sweep
 
+// Writes a file as `cp -p` would, from an archive whose files all have the same time.
+fn unpack(name: Path, contents: [u8]) {
+  overwrite(name, contents)
+  packed = system.FileTime.from_seconds(1_700_000_000)
+  file_details.set_times(name, packed, packed)
+}
+
 fn Watcher.perform(edit self, step: Step) {
   _ = tasks.sleep(1s)
   match step {
     :write_passing => overwrite("drop/a.bend", bracket)
     :write_failing => overwrite("drop/a.bend", overload())
+    :unpack_passing => unpack("drop/a.bend", bracket)
+    :unpack_failing => unpack("drop/a.bend", overload())
     :remove_program => @top.remove("a.bend")
     :move_back => if @top.exists("rejected/a.bend") { @top.rename("rejected/a.bend", "a.bend") }
     :remove_crowning => @top.remove("a.bend.crowning.json")
@@ -137,7 +148,8 @@ test "whatever the watch misses, each sweep leaves the program accepted or rejec
   steps: List<Step>,
 ) {
   var watcher = new_watcher()
-  for step in steps + [:sweep] {
+  start: List<Step> = each([], [:unpack_passing, :sweep, :sweep])
+  for step in start + steps + [:sweep] {
     passes = watcher.top.exists("a.bend") and watcher.top.read("a.bend") == bracket
     watcher.perform(step)
     if step is not :sweep { continue }
