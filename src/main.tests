@@ -183,6 +183,27 @@ test "half a file is given time when the system can't tell whether it's open" wi
   })
 }
 
+// Writes as another machine does on a network share: the watch doesn't report it.
+fn write_unseen(name: Str, contents: [u8]) {
+  main_host().edit_disk(disk => disk.write_file("drop/{name}", contents))
+}
+
+test "a slow copy from another machine isn't rejected while it's growing" with scenarios {
+  in_shop(() => {
+    drop_in("a.bend", bracket[..50])
+    main_host().edit_disk(disk => { disk.user = 1000 })  // So the system can't tell if it's open.
+    _ = start_watcher()
+    wait(20s)
+    write_unseen("a.bend", bracket[..100])
+    wait(20s)
+    expect files() == ["a.bend"]
+
+    write_unseen("a.bend", bracket)
+    wait(2s)
+    expect files() == ["a.bend", "a.bend.crowning.json"]
+  })
+}
+
 const file_operations = 90
 
 // Starts the watcher, and has a programmer act just before each of its file operations in turn.
