@@ -204,6 +204,27 @@ test "a slow copy from another machine isn't rejected while it's growing" with s
   })
 }
 
+type Pause = Int where 0 <= it < 30
+type Pauses = List<Pause> where it.size <= 8
+
+test "half a file is left while it never stalls for 30 seconds, and rejected once it's given up" (
+  pauses: Pauses,
+) with scenarios {
+  in_shop(() => {
+    drop_in("a.bend", bracket[..1])
+    main_host().edit_disk(disk => { disk.user = 1000 })
+    _ = start_watcher()
+    for at, pause in pauses + [29] {
+      write_unseen("a.bend", bracket[..at + 2])
+      wait(Duration.from_seconds(pause))
+      expect files() == ["a.bend"]
+    }
+
+    wait(35s)  // A sweep may start the 30 seconds again.
+    expect files() == ["rejected/a.bend", "rejected/a.bend.reasons.txt"]
+  })
+}
+
 const file_operations = 90
 
 // Starts the watcher, and has a programmer act just before each of its file operations in turn.
