@@ -23,7 +23,7 @@ None.
 - `.bend` may be in capitals. Other files, and anything with a name or a folder that starts with a dot, are ignored.
 - A link or a pipe isn't a program. It's logged and left, and links to folders aren't followed.
 - A program is checked once it has gone a second without changing, and nobody has it open for writing.
-- If the system can't tell whether a file is open, as when it's another user's, one that isn't valid JSON is given 30 seconds from its last change before it's rejected.
+- If the system can't tell whether a file is open, as when it's another user's or on a network share, one that isn't valid JSON is given 30 to 60 seconds from its last change before it's rejected.
 - A crowning file is removed as soon as its program is seen to be written to, and shortly after its program is removed. One that's edited or deleted by hand is written again.
 - The folder is also listed once a minute, which finds what other machines write to a network share. Until then, a program that was changed that way keeps its old crowning file, and reasons that came that way stay.
 - A reasons file has a program's exact name plus `.reasons.txt`. Outside `rejected/`, it's removed before its program gets a crowning file or is rejected again, and also if it turns up beside an accepted one. One with no program beside it is left alone, until a program of that name arrives.

@@ -1,4 +1,5 @@
 // The programs that have changed and haven't been settled since.
+import io
 import ./names
 
 // An editor's save or a copy is several changes in a row, which are best seen as one.
@@ -7,7 +8,7 @@ const quiet_time = 1s
 // How long a copy over the network may stall before what has arrived is taken for the whole file.
 const stall_time = 30s
 
-type Entry { changed: MonotonicTime, due: MonotonicTime }
+type Entry { changed: MonotonicTime, due: MonotonicTime, stat: io.Stat? = none }
 
 pub type Pending { entries: Map<Text, Entry> = Map() }
   claim every name, _ in @entries { names.is_program(name) }
@@ -21,6 +22,14 @@ pub fn Pending.note_change(edit self, name: Str, now: MonotonicTime) {
   claim every other: Text { @has(other) == (other == name or (old self).has(other)) }
 
   @entries[name] = Entry { changed: now, due: now + quiet_time }
+}
+
+// Nobody reports what another machine writes, so a file that looks different has changed too.
+pub fn Pending.note_look(edit self, name: Str, stat: io.Stat?, now: MonotonicTime) {
+  if edit @entries.get(name) is some(entry) and entry.stat != stat {
+    entry.stat = stat
+    entry.changed = now
+  }
 }
 
 pub fn Pending.postpone(edit self, name: Str, now: MonotonicTime) {

@@ -138,6 +138,9 @@ fn Watcher.settle(edit self, name: Str) {
     other == name or @waiting.has(other) == (old @waiting).has(other)
   }
 
+  stat = @top.stat(name) catch _ { none }  // The check says what's wrong, if this fails.
+  @waiting.note_look(name, stat, Clock.monotonic())
+
   outcome = @check(name) catch e {
     Log.line("can't settle {name}, and will try again: {e}")
     @sweeper.forget(name)
