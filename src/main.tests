@@ -133,6 +133,26 @@ test "a second watcher refuses to start" with scenarios {
   })
 }
 
+// This machine can't bend the bracket.
+fn start_weak_watcher(folder: Str) -> HostProcess {
+  write_file("weak.json", shop_file().replace(`"max_t_per_m": 120`, `"max_t_per_m": 10`))
+  as_programmer(() => Folder.open_to_edit("drop").make_folders(folder))
+  process = start_command("--shop weak.json drop/{folder}")
+  wait(2s)
+  process
+}
+
+test "a program that a subfolder's own watcher rejects isn't accepted by the one above"
+    with scenarios {
+  in_shop(() => {
+    _ = start_watcher()
+    _ = start_weak_watcher("small")
+    drop_in("small/a.bend", bracket)
+    wait(5s)
+    expect files() == ["small/rejected/a.bend", "small/rejected/a.bend.reasons.txt"]
+  })
+}
+
 test "the watcher stops if its folder is moved away" with scenarios {
   in_shop(() => {
     process = start_watcher()
