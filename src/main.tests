@@ -153,6 +153,33 @@ test "a program that a subfolder's own watcher rejects isn't accepted by the one
   })
 }
 
+test "wherever a second watcher is, each program is settled by the nearest one alone"
+    with scenarios {
+  in_shop(() => {
+    inner = each("job", "job/small")
+    is_outer_first = each(true, false)
+    if is_outer_first { _ = start_watcher() }
+    _ = start_weak_watcher(inner)
+    if not is_outer_first { _ = start_watcher() }
+
+    light = bracket.replace(`"thickness_mm": 3`, `"thickness_mm": 1`)
+    for folder in [inner, "{inner}/parts", "{inner}2"] {
+      drop_in("{folder}/heavy.bend", bracket)
+      drop_in("{folder}/light.bend", light)
+    }
+
+    by_inner = [
+      "light.bend", "light.bend.crowning.json", "parts/light.bend",
+      "parts/light.bend.crowning.json", "rejected/heavy.bend", "rejected/heavy.bend.reasons.txt",
+      "rejected/parts/heavy.bend", "rejected/parts/heavy.bend.reasons.txt",
+    ]
+    by_outer = ["heavy.bend", "heavy.bend.crowning.json", "light.bend", "light.bend.crowning.json"]
+    wait(2m)
+    expect files()
+      == by_inner.map(name => "{inner}/{name}") + by_outer.map(name => "{inner}2/{name}")
+  })
+}
+
 test "the watcher stops if its folder is moved away" with scenarios {
   in_shop(() => {
     process = start_watcher()
