@@ -38,4 +38,4 @@ None.
 - A program with no bends, or with a missing field or a number that's out of range, is rejected for that first mistake alone.
 - Millimetres have up to three decimal places, and tonnes two. Lengths and openings are 1 mm to 100 m, thickness is at most 200 mm, and tensile strength is a whole number up to 10,000 MPa.
 - A program over 16 MiB is rejected, and so is one whose name is too long to add `.crowning.json` to. In `rejected/`, the part of a name before `.bend` is cut to 225 bytes.
-- Only one watcher can use a folder at a time.
+- Only one watcher can use a folder at a time. While a subfolder has its own, the one above leaves the programs there alone, and logs them each minute. Watchers on different computers can't see each other.

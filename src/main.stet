@@ -49,8 +49,9 @@ const grace = 10s
 fn serve(path: Path, take in_shop: Shop) -> u8 {
   top = Folder.open_to_edit(path) catch e { return io.report(2, "crownwatch: {e}") }
 
-  // The system releases the lock however this process ends, so it's never left stale.
-  _lock = top.lock(0s) catch e {
+  // The system releases the lock however this process ends, so it's never left stale. A watcher
+  // on a folder above takes it for a moment, to see whether it's free.
+  _lock = top.lock(1s) catch e {
     if e.reason is not :busy { return io.report(2, "crownwatch: {e}") }
     return io.report(2, "crownwatch: another watcher is using {path.display()}")
   }

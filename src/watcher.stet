@@ -1,4 +1,5 @@
 // The event loop. It notes which programs change, and settles each one when it has gone quiet.
+import error
 import file_watch { TreeWatch }
 import io { Folder }
 import system
@@ -128,11 +129,14 @@ fn Watcher.settle(edit self, name: Str) {
   claim drop_folder.settle(name: name) called
     or is_among_the_rejected(_, name) returned true
     or is_among_the_rejected failed _
+    or refuse_anothers_folder(_, name) failed _
   claim if drop_folder.settle returned :not_ready and (old @waiting).has(name) {
     @waiting.has(name)
   }
 
-  claim (drop_folder.settle never failed _ and is_among_the_rejected never failed _)
+  claim (drop_folder.settle never failed _
+      and is_among_the_rejected never failed _
+      and refuse_anothers_folder never failed _)
     or Sweeper.forget(_, name) called
   claim every other: Text {
     other == name or @waiting.has(other) == (old @waiting).has(other)
@@ -161,7 +165,26 @@ fn Watcher.settle(edit self, name: Str) {
 
 fn Watcher.check(self, name: Str) -> drop_folder.Outcome {
   if is_among_the_rejected(@top, name) { return :nothing_to_do }
+  refuse_anothers_folder(@top, name)
   drop_folder.settle(@top, @in_shop, name, @waiting.is_fresh(name, Clock.monotonic()))
+}
+
+// A subfolder may have a watcher of its own, for another machine. That one holds its folder's lock.
+fn refuse_anothers_folder(top: Folder, name: Str) {
+  claim if fails { Folder.lock failed io.Error { reason: :busy, .. } }
+
+  for at, byte in name.bytes {
+    if byte == '/' and is_locked(top, name[..at]) {
+      fail error.other("another watcher is using {name[..at]}")
+    }
+  }
+}
+
+// If the folder can't be opened, the check has to go ahead, and withdraw the crowning file.
+fn is_locked(top: Folder, folder: Str) -> Bool {
+  subfolder = top.subfolder(folder) catch _ { return false }
+  _lock = subfolder.lock(0s, shared: true) catch e { return e.reason is :busy }
+  false
 }
 
 // On a disk that ignores capitals, such as a Windows share, the rejected folder may be listed as
