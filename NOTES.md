@@ -1,7 +1,13 @@
 # Notes
 
 ## Open questions
-None.
+Each says what the program does until the owner decides otherwise.
+
+1. **Is the drop folder on NFS, as the watcher sees it?** There, a move takes two calls, and a correction that's saved between them is lost, which breaks rule 6. On any disk, one that's saved just before the move stays in `rejected/`, with the earlier version's reasons, if the power or the disk fails before it's moved back. To close both, programs would be moved by way of a holding folder, which each start would have to clear up. Running the watcher on the file server avoids the first.
+2. **Can the press brake check `program_sha256` before it runs a program?** A changed program keeps its old crowning file while the watcher is off, until its turn after a start or a flood of changes, for a minute or so if another machine changed it, and for as long as its folder is read-only to the watcher. Nothing but that check can cover all of those.
+3. **Will one watcher's folder ever be inside another's?** While the inner one is stopped, the outer one checks its programs, even the rejected ones, against its own shop file. It could instead pass over every folder that has a `rejected/`, but then any job with a subfolder of that name would go unchecked. For now, give each machine a folder beside the others.
+4. **Should a change to the shop file take effect without a restart?** Until the restart, programs still pass against a rating that has been lowered. The watcher could read the file again each minute.
+5. **Should a program with a mistake in it also have its other bends checked?** It's rejected for its first mistake alone, such as a length of 0 or a thickness of 1.5875 mm, so its overloaded bends aren't listed until that's corrected.
 
 ## Rules that must always hold
 1. No bend passes with more tonnage per metre than its punch, its die or the machine is rated for.
@@ -25,10 +31,10 @@ None.
 - A program is checked once it has gone a second without changing, and nobody has it open for writing.
 - If the system can't tell whether a file is open, as when it's another user's or on a network share, one that isn't valid JSON is given 30 to 60 seconds from its last change before it's rejected.
 - A crowning file is removed as soon as its program is seen to be written to, and shortly after its program is removed. One that's edited or deleted by hand is written again.
-- The folder is also listed once a minute, which finds what other machines write to a network share. Until then, a program that was changed that way keeps its old crowning file, and reasons that came that way stay.
+- The folder is also listed once a minute, which finds what other machines write to a network share, and anything else that the system didn't report. A program that was changed that way keeps its old crowning file until it's checked, and reasons that came that way stay until then.
 - A reasons file has a program's exact name plus `.reasons.txt`. Outside `rejected/`, it's removed before its program gets a crowning file or is rejected again, and also if it turns up beside an accepted one. One with no program beside it is left alone, until a program of that name arrives.
 - A link or an empty folder with a reasons file's name is removed like one. A folder with something in it counts as reasons that can't be removed.
-- A program that can't be read, moved, given its file or rid of its old reasons stays where it is with no crowning file, and is logged and tried again each minute. If its crowning file can't be removed either, as in a read-only folder, that stays until it can be.
+- A program that can't be read, moved, given its file or rid of its old reasons stays where it is with no crowning file, and is logged and tried again each minute. If its crowning file can't be removed either, as in a read-only folder, that stays until it can be. A program can't be moved while a file in `rejected/` has the name of its folder.
 - A second rejected `a.bend` becomes `a.2.bend`, and so on. A name is also passed over if someone has left a crowning file for it there. A power cut in the middle of a move may leave such a second copy.
 - A correction that's saved just as its program is moved is moved back. If another has taken its name by then, it comes back as `a.2.bend`.
 - Nothing in `rejected/` is checked. It has to be a real folder on the same disk. A program that's moved back and passes loses the reasons that it left there.
