@@ -40,7 +40,7 @@ Each says what the program does until the owner decides otherwise.
 - Nothing in `rejected/` is checked. It has to be a real folder on the same disk. A program that's moved back and passes loses the reasons that it left there.
 - On a disk that ignores capitals, a top folder named `Rejected` is that same folder. On any other disk, it's an ordinary one.
 - A centred bend is held to the side limits too.
-- Names of materials and tools have to match the shop file exactly. The reasons show about the first 100 bytes of one.
+- Names of materials and tools have to match the shop file exactly. One over 200 bytes is a mistake, in either file.
 - A program with no bends, or with a missing field or a number that's out of range, is rejected for that first mistake alone.
 - Millimetres have up to three decimal places, and tonnes two. Lengths and openings are 1 mm to 100 m, thickness is at most 200 mm, and tensile strength is a whole number up to 10,000 MPa.
 - A program over 16 MiB is rejected, and so is one whose name is too long to add `.crowning.json` to. In `rejected/`, the part of a name before `.bend` is cut to 225 bytes.

@@ -49,7 +49,7 @@ Each load is rounded up to a hundredth. If the crowning is outside the machine's
 - The loads follow these formulas, and rounding never lowers one. So by the exact formulas too, no bend that passes is over the rating of its punch, its die or the machine, or over either side's limit.
 - A program passes if and only if each of its bends names a material and tools that the shop has, lies on the bed, and is within the lowest of the three ratings and both side limits.
 - A crowning file has the hash of the bytes that were checked, and one row for each bend, in order. A row has that bend's own loads, and the closest value in the machine's range to what it needs. It has a warning if and only if what it needs is outside that range.
-- The reasons for a program that could be read list each violated bend once, in order, and no other. Under each is a line for every reason that's true of it, and for no other. No reason is over 400 bytes. The wording of those lines, including how their figures are printed, is only tested.
+- The reasons for a program that could be read list each violated bend once, in order, and no other. Under each is a line for every reason that's true of it, and for no other. The wording of those lines, including how their figures are printed, is only tested.
 
 **The files.** These are about the calls that the watcher makes, and what the system answers.
 - A check that ends without a failure leaves its program with the right crowning file, or moved to `rejected/` with its reasons. The only other endings are that there's no regular file, that it may be half written, or that it changed or went away meanwhile. A check only fails if a file call does.
@@ -66,7 +66,7 @@ Each load is rounded up to a hundredth. If the crowning is outside the machine's
 A look and the change after it are separate calls, and no proof covers what someone else does between them. A correction that's saved in that instant is moved by mistake, and then moved back. If the power or the disk fails just then, it stays in `rejected/` with the reasons for the version before it. On NFS the move itself is two calls, and a correction that's saved between them is lost.
 
 ## What's checked as it runs
-Each number in the shop file and in a program is checked against its range as it's read.
+Each number in the shop file and in a program is checked against its range as it's read, and each name against its longest length.
 
 ## What's only tested
 Reading the JSON, naming the files, noticing programs, keeping out of another watcher's folder, the timing of the waits, and trying again after a failure. That each program ends up accepted or rejected, and not both, over a whole run is tested on a simulated disk with kills, power cuts, a full disk and a programmer who saves at every possible moment, and with random moves of programs and reasons while the watcher is on or off. test/run.sh tries real files, up to the largest program.

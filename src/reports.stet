@@ -9,9 +9,6 @@ import ./shop { Shop }
 import ./units { Millimetres, Tonnes, TonnesPerMetre }
 import ./verdicts { PassedBend, ViolatedBend }
 
-// An unknown material is named under every bend, so a long one could use up the memory.
-const max_quoted_bytes = 100
-
 pub type Report = crowning(text: Text, is_limited: Bool) | reasons(text: Text, is_broken_json: Bool)
 
 // The hash ties the values to one version of the program, which may be changed while no watcher is
@@ -174,19 +171,17 @@ fn list_violations(program: Program, violated: [ViolatedBend]) -> Text {
   text
 }
 
+// Names are quoted, so that one with a line break in it can't pass for another reason.
 fn describe(program: Program, bend: programs.Bend, violation: Violation) -> Text {
-  // However much a program holds, a reason is short, so the text grows only with its bends.
-  claim result.size <= 400
-
   match violation {
-    :unknown_material => "the shop has no material {quote(program.material)}"
-    :unknown_punch => "the shop has no punch {quote(bend.punch)}"
-    :unknown_die => "the shop has no die {quote(bend.die)}"
+    :unknown_material => "the shop has no material {json.quote(program.material)}"
+    :unknown_punch => "the shop has no punch {json.quote(bend.punch)}"
+    :unknown_die => "the shop has no die {json.quote(bend.die)}"
     :off_the_bed => "it runs past the end of the bed"
     :over_rating(part, load, rating) => {
       rated = match part {
-        :punch => "punch {quote(bend.punch)}"
-        :die => "die {quote(bend.die)}"
+        :punch => "punch {json.quote(bend.punch)}"
+        :die => "die {json.quote(bend.die)}"
         :machine => "the machine"
       }
 
@@ -195,10 +190,4 @@ fn describe(program: Program, bend: programs.Bend, violation: Violation) -> Text
     :over_side_limit(side, load, limit) =>
       "it puts {load} t on the {side.name} side, whose limit is {limit} t"
   }
-}
-
-// Names are quoted, so that one with a line break in it can't pass for another reason.
-fn quote(name: Str) -> Text {
-  quoted = json.quote(name)
-  if quoted.size <= max_quoted_bytes { quoted } else { "{quoted.first_bytes(max_quoted_bytes)}…\"" }
 }

@@ -115,6 +115,11 @@ test "a long material isn't repeated in full for every bend" {
     "]}",
   ]))
 
-  expect text.count("the shop has no material \"{material[..99]}…\"\n") == 1000
-  expect text.size < 200_000
+  expect text == refusal(`Line 1: "material": must be at most 200 bytes`)
+}
+
+test "the longest name is given in full" {
+  longest = "x".repeat(200)
+  text = reasons_for(bracket.replace(each("S235", "gooseneck", "V24"), longest))
+  expect text.contains(json.quote(longest))
 }

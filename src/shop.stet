@@ -4,11 +4,15 @@ import json { Json }
 import ./crowning { Crowning }
 import ./units { Length, Rating, SideLimit, TensileStrength }
 
+// A program's material is looked up for every bend, and named under each if it's unknown. With no
+// limit, one long name could keep the watcher busy for minutes, or use up the memory.
+pub type Name = Text where it.size <= 200, "must be at most 200 bytes"
+
 pub data Shop {
   machine: Machine,
-  materials: Map<Text, Material>,
-  punches: Map<Text, Punch>,
-  dies: Map<Text, Die>,
+  materials: Map<Name, Material>,
+  punches: Map<Name, Punch>,
+  dies: Map<Name, Die>,
 }
 
 pub Shop is Json

@@ -21,3 +21,9 @@ test "a misspelled field or a tool that's listed twice is refused" {
   expect parse_changed("max_left_t", "max_lfet_t") fails json.Error { .. }
   expect parse_changed("gooseneck", "straight") fails json.Error { .. }
 }
+
+test "a name that's too long for a program to use is refused" {
+  name = each("S235", "gooseneck", "V24")
+  _ = parse_changed(name, "x".repeat(200))
+  expect parse_changed(name, "x".repeat(201)) fails json.Error { .. }
+}

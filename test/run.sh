@@ -117,13 +117,12 @@ expect_accepted large.bend
 expect_rejected overload.bend 'Bend 258000:'
 expect_rejected huge.bend 'larger than 16 MiB'
 
-# Half of this one is the name of a material, which is unknown to each of its bends.
+# Half of this one is the name of a material, which mustn't be gone through for each bend.
 {
   printf '{"material":"%08000000d","thickness_mm":3,"bends":[' 0
   largest V24 | tail -n 130000
 } > drop/wordy.bend
-expect_rejected wordy.bend 'Bend 130000:'
-test "$(wc -c < drop/rejected/wordy.bend.reasons.txt)" -lt 20000000
+expect_rejected wordy.bend 'must be at most 200 bytes'
 
 kill -TERM $watcher
 status=0
