@@ -227,6 +227,58 @@ test "a correction that was moved by mistake goes back beside a later one, and n
   expect text_of("a.2.bend") == "first correction" and text_of("a.bend") == "second correction"
 }
 
+// Moves a file as NFS does, by a link and then a removal. An editor saves between the two.
+type CorrectedMidMove {}
+
+CorrectedMidMove is FileControl {
+  fn rename_new_in(
+    self,
+    from_folder: system.OpenFile,
+    from: [u8],
+    to_folder: system.OpenFile,
+    to: [u8],
+  ) -> FileControl.rename_new_in {
+    if FileControl.link_in(from_folder, from, to_folder, to) is :failed(e) { return :failed(e) }
+    _ = Fs.rename(:path("drop/.draft"), :path("drop/a.bend"))
+    if FileControl.remove_in(from_folder, from) is :failed(e) { :failed(e) } else { :done }
+  }
+
+  forward reopen,
+    check_write_access_in,
+    open_append,
+    append,
+    set_crash_log,
+    set_crash_file,
+    make_pipe_in,
+    remove_in,
+    remove_folder_in,
+    swap_in,
+    link_in,
+    symlink_in,
+    any_link_in,
+    chmod_in,
+    chown_in,
+    set_times_in,
+    flock,
+    sync_filesystem,
+    send_to_drive,
+    set_attribute,
+    clone_file
+}
+
+test "on NFS, a correction that's saved in the middle of a move is accepted" {
+  put("a.bend", chute)
+  put(".draft", bracket)
+  with FileControl = CorrectedMidMove {} { _ = run("a.bend") }
+  expect run("a.bend") == :accepted(false)
+  expect dropped_files()
+    == ["a.bend", "a.bend.crowning.json", "rejected/a.bend", "rejected/a.bend.reasons.txt"]
+  expect text_of("a.bend").bytes == bracket and text_of("rejected/a.bend").bytes == chute
+  expect text_of("rejected/a.bend.reasons.txt").contains("2 of 3 bends failed")
+  values = text_of("a.bend.crowning.json")
+  expect values.contains(`"crowning_mm": 0.367`) and values.contains(`"crowning_mm": 0.059`)
+}
+
 fn file_at(name: Str) -> List<u8>? { Fs.files.get("drop/{name}") }
 
 // The program isn't lost. Once it's in the rejected folder, it has its reasons and no crowning.

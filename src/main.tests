@@ -283,18 +283,31 @@ fn interrupt_watcher(act: concurrent fn()) {
   wait(5s)
 }
 
+// On NFS, a move that mustn't replace a file is two calls: a link, and then a removal.
+fn use_nfs(is_nfs: Bool) {
+  main_host().edit_disk(disk => { disk.supports_new_renames = not is_nfs })
+}
+
+fn expect_the_bracket_accepted(name: Str) {
+  expect text_of(name).bytes == bracket
+  values = text_of("{name}.crowning.json")
+  expect values.contains(`"crowning_mm": 0.367`) and values.contains(`"crowning_mm": 0.059`)
+}
+
 test "a correction that arrives during a rejection is accepted" with scenarios {
   in_shop(() => {
+    use_nfs(each(false, true))
     drop_in("a.bend", chute)
     interrupt_watcher(() => drop_in("a.bend", bracket))
 
     var expected: List<Text> = ["a.bend", "a.bend.crowning.json"]
     if read_file("drop/rejected/a.bend") is some(rejected) {
-      expect rejected.bytes == chute
+      expect rejected.bytes == chute and text_of("rejected/a.bend.reasons.txt").contains("Bend 3")
       expected += ["rejected/a.bend", "rejected/a.bend.reasons.txt"]
     }
 
     expect files() == expected
+    expect_the_bracket_accepted("a.bend")
   })
 }
 
