@@ -311,6 +311,40 @@ test "a correction that arrives during a rejection is accepted" with scenarios {
   })
 }
 
+// Lets this many more file calls through, and fails all the rest. What that leaves on the disk is
+// what a kill at that moment would.
+fn fail_calls_after(calls: Int) {
+  main_host().edit_disk(disk => { disk.failing_calls = [calls] + List.filled(10_000, 0) })
+}
+
+fn mend_disk() { main_host().edit_disk(disk => disk.failing_calls.clear()) }
+
+test "a correction that's saved just before the move is accepted, after a kill just after it"
+    with scenarios {
+  in_shop(() => {
+    use_nfs(each(false, true))
+    drop_in("a.bend", chute)
+    (process, acted) = sim.pause_at_file_operation(
+      each(1..=file_operations),
+      1m,
+      start_watcher,
+      _ => {
+        if files() != ["a.bend", "rejected/a.bend.reasons.txt"] { return false }
+        drop_in("a.bend", bracket)
+        fail_calls_after(each(0..12))
+        true
+      },
+    )
+
+    if acted != true { return }
+    process.signal(:kill)
+    mend_disk()
+    _ = start_watcher()
+    expect files() == ["a.bend", "a.bend.crowning.json"]
+    expect_the_bracket_accepted("a.bend")
+  })
+}
+
 test "an overload that arrives during an acceptance is rejected" with scenarios {
   in_shop(() => {
     drop_in("a.bend", bracket)
