@@ -177,6 +177,19 @@ pub fn settle(top: Folder, in_shop: Shop, name: Str, is_fresh: Bool) -> Outcome 
     }
   }
 
+  // What enters the rejected folder is the very version that the reasons are about. It was last
+  // looked at where nobody could save over it.
+  claim before Folder.rename_new(_, from, to) {
+    if to.starts_with("rejected/") and not name.starts_with("rejected/") {
+      names.is_ignored(from)
+        and last look(_, at) returned found
+        and at == from
+        and any Folder.save(_, path, data) returned _ {
+          path == names.reasons_file(to) and is_reasons_for(in_shop, name, found, data)
+        }
+    }
+  }
+
   claim before Folder.rename_new(_, _, to) {
     if Folder.rename_new never called { to.starts_with("rejected/") }
   }

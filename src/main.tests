@@ -4,7 +4,8 @@ import server/scenarios {
   CommandResult, HostProcess, main_host, read_file, run_command, set_disk_fault, start_command,
   wait, write_file,
 }
-import ./samples { bracket, chute, dropped_files, shop_file }
+import ./reports
+import ./samples { bracket, chute, dropped_files, example_shop, shop_file }
 
 const arguments = "--shop shop.json drop"
 
@@ -317,7 +318,12 @@ fn fail_calls_after(calls: Int) {
   main_host().edit_disk(disk => { disk.failing_calls = [calls] + List.filled(10_000, 0) })
 }
 
-fn mend_disk() { main_host().edit_disk(disk => disk.failing_calls.clear()) }
+fn mend_disk() {
+  main_host().edit_disk(disk => {
+    disk.failing_calls.clear()
+    disk.power_loss_after = -1
+  })
+}
 
 test "a correction that's saved just before the move is accepted, after a kill just after it"
     with scenarios {
@@ -342,6 +348,65 @@ test "a correction that's saved just before the move is accepted, after a kill j
     _ = start_watcher()
     expect files() == ["a.bend", "a.bend.crowning.json"]
     expect_the_bracket_accepted("a.bend")
+  })
+}
+
+type Mishap = kill | power_cut | failed_call | failing_disk
+
+// A rejection has written its reasons by the first of these operations, and is over by the last.
+type LateOperation = Int where 30 <= it <= file_operations
+type Calls = Int where 0 <= it <= 60
+
+fn arrange(mishap: Mishap, calls: Calls) {
+  match mishap {
+    :kill | :failing_disk => fail_calls_after(calls)
+    :power_cut => main_host().edit_disk(disk => { disk.power_loss_after = calls / 4 })
+    :failed_call => main_host().edit_disk(disk => { disk.failing_calls = [calls] })
+  }
+}
+
+// A program is in the rejected folder only with the reasons that its own bytes give.
+fn expect_own_reasons() {
+  for name in files() {
+    if not name.starts_with("rejected/") or not name.ends_with(".bend") { continue }
+    expect reports.report_on(example_shop(), text_of(name))
+      == :reasons(text_of("{name}.reasons.txt"), false)
+  }
+}
+
+test "whenever a correction is saved, and whatever fails after that, it gets its own verdict" (
+  operation: LateOperation,
+  calls: Calls,
+  passes: Bool,
+  is_nfs: Bool,
+) with scenarios {
+  mishap = each(Mishap.all)
+  correction = if passes { copy bracket } else { one_bend("V99") }
+  in_shop(() => {
+    use_nfs(is_nfs)
+    drop_in("job/a.bend", chute)
+    (process, acted) = sim.pause_at_file_operation(operation, 1m, start_watcher, _ => {
+      drop_in("job/a.bend", correction)
+      arrange(mishap, calls)
+    })
+
+    if acted is none { return }
+    if mishap is :kill { process.signal(:kill) }
+    if mishap is :power_cut { main_host().power_loss() }
+    mend_disk()
+    expect_own_reasons()
+
+    if mishap is :kill | :power_cut { _ = start_watcher() } else { wait(65s) }
+    expect_own_reasons()
+    programs = files().filter(name => name.ends_with(".bend"))
+    expect programs.any(name => text_of(name).bytes == correction)
+    if passes { expect_the_bracket_accepted("job/a.bend") }
+    for name in programs {
+      if not name.starts_with("rejected/job/") {
+        expect name.starts_with("job/")
+        expect_the_bracket_accepted(name)
+      }
+    }
   })
 }
 
