@@ -384,8 +384,12 @@ fn move_if_unchanged(top: Folder, name: Str, checked: Found, target: Str) -> Boo
   if look(top, target) == checked or not top.exists(target) { return true }
 
   // It was replaced between the look and the move, so it goes back to have its own turn.
-  top.rename_new(target, if top.exists(name) { free_name(top, name) } else { name })
+  top.rename_new(target, name_to_return_to(top, name))
   false
+}
+
+pub fn name_to_return_to(top: Folder, name: Str) -> Text {
+  if top.exists(name) { free_name(top, name) } else { name }
 }
 
 // A rejection that was cut short gets the same name again, and replaces the reasons that it left.

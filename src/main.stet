@@ -4,6 +4,7 @@ import io { Folder }
 import sockets
 import tasks
 import ./drop_folder
+import ./holding
 import ./names
 import ./shop { Shop }
 import ./watcher
@@ -11,13 +12,15 @@ import ./watcher
 // No program, however odd, may crash the watcher and so leave the others unchecked.
 must only panic explicitly
 
-// So the claims on `settle` cover every change to a file, apart from withdrawing a crowning file.
+// So the claims on `settle` cover every change to a file, apart from withdrawing a crowning file
+// and clearing up the holding folder.
 claim never uses files except [
   files.read,
   Folder.open_to_edit,
   Folder.lock,
   drop_folder.settle,
   drop_folder.withdraw_crowning,
+  holding.bring_back_all,
 ]
 
 // Nothing in the rejected folder is checked, however its name is spelled.

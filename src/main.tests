@@ -410,6 +410,20 @@ test "whenever a correction is saved, and whatever fails after that, it gets its
   })
 }
 
+test "a stranded program is settled at the start, and within a minute after that" with scenarios {
+  in_shop(() => {
+    drop_in(".crownwatch-holding/1/a.bend", bracket)
+    _ = start_watcher()
+    expect files() == ["a.bend", "a.bend.crowning.json"]
+
+    drop_in(".crownwatch-holding/1/job/b.bend", chute)
+    wait(61s)
+    expect files() == [
+      "a.bend", "a.bend.crowning.json", "rejected/job/b.bend", "rejected/job/b.bend.reasons.txt",
+    ]
+  })
+}
+
 test "an overload that arrives during an acceptance is rejected" with scenarios {
   in_shop(() => {
     drop_in("a.bend", bracket)

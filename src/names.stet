@@ -3,6 +3,10 @@ import system
 
 pub const rejected_folder = "rejected"
 
+// A program passes through this on its way to the rejected folder. It isn't inside that one, which
+// people empty.
+pub const holding_folder = ".crownwatch-holding"
+
 const program_suffix = ".bend"
 pub const crowning_suffix = ".crowning.json"
 pub const reasons_suffix = ".reasons.txt"
@@ -53,6 +57,19 @@ fn fits(path: Str) -> Bool {
 
 pub fn in_rejected(program: Str) -> Text { "{rejected_folder}/{program}" }
 
+// The path says where the program came from. The number tells apart two that had the same name.
+pub fn in_holding(program: Str, number: Int) -> Text { "{holding_folder}/{number}/{program}" }
+
+pub spec fn is_in_holding(path: Str) -> Bool { path.starts_with(".crownwatch-holding/") }
+
+// Returns the name that a program in the holding folder had before.
+pub fn held_program(path: Str) -> Str? {
+  claim if result is some(program) { is_in_holding(path) and is_program(program) }
+
+  program = try (try path.strip_prefix("{holding_folder}/")).cut('/').1
+  if is_program(program) { program } else { none }
+}
+
 // Returns a.bend for the first file of that name in a folder, a.2.bend for the second, and so on.
 pub fn numbered(program: Str, number: Int) -> Text {
   // It stays in the same folder.
@@ -74,4 +91,4 @@ fn shortened(stem: Str) -> Text {
   kept
 }
 
-fn last_part(path: Str) -> Str { path.cut_last('/').1 else path }
+pub fn last_part(path: Str) -> Str { path.cut_last('/').1 else path }

@@ -6,6 +6,7 @@ import system
 import tasks
 import unix
 import ./drop_folder
+import ./holding
 import ./names
 import ./pending { Pending }
 import ./shop { Shop }
@@ -28,7 +29,7 @@ type Watcher {
 // Runs until the task is canceled, and fails if the drop folder is removed or moved.
 pub fn run(path: Path, take top: Folder, take in_shop: Shop) {
   // The watch begins before the first listing, so that no program can arrive unseen between them.
-  var watch = file_watch.watch_tree(path, ["/{names.rejected_folder}"])
+  var watch = file_watch.watch_tree(path, ["/{names.rejected_folder}", "/{names.holding_folder}"])
   var watcher = Watcher {
     path,
     top,
@@ -114,6 +115,7 @@ fn Watcher.sweep(edit self) {
     io.stat(@path) is some(named) and @top.stat() is some(open) and named.is_same_file(open)
   if not is_in_place { fail io.error(@path, :missing) }
 
+  _ = @bring_back_stranded()
   changed = @sweeper.sweep(@top) catch e {
     Log.line("can't look for programs: {e}")
     []
@@ -121,6 +123,13 @@ fn Watcher.sweep(edit self) {
 
   for path in changed { @note_change(path) }
   @next_sweep = Clock.monotonic() + sweep_interval
+}
+
+fn Watcher.bring_back_stranded(self) -> List<Text> {
+  tasks.uncanceled(forever, () => holding.bring_back_all(@top)) catch e {
+    Log.line("can't look for stranded programs: {e}")
+    []
+  }
 }
 
 fn Watcher.settle(edit self, name: Str) {

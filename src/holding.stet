@@ -1,0 +1,76 @@
+// Clears up the holding folder, where a program is stranded if its rejection is cut short.
+import io { Folder }
+import ./drop_folder
+import ./names
+
+// Puts every stranded program back in sight, to be checked afresh, and returns their names. One
+// that can't be moved is logged, and doesn't hold up the others.
+pub fn bring_back_all(top: Folder) -> List<Text> {
+  claim before Folder.rename_new(_, from) { names.is_in_holding(from) }
+  claim never uses files except [files.read, Folder.remove_folder_if_empty, bring_back]
+
+  if not top.exists(names.holding_folder) { return [] }
+  entries = top.walk(
+    names.holding_folder,
+    _ => true,
+    (_, e) => { Log.line("can't look for stranded programs: {e}") },
+  )
+
+  // In this order, a folder comes after all that's in it.
+  var brought = List<Text>()
+  for entry in entries.reversed() {
+    path = "{names.holding_folder}/{entry.name}"
+    if entry.stat.kind is :folder {
+      remove_if_empty(top, path)
+    } else if names.held_program(path) is some(name) {
+      brought.push(bring_back(top, path, name) catch e {
+        Log.line("can't bring back {path}, and will try again: {e}")
+        continue
+      })
+    }
+  }
+
+  remove_if_empty(top, names.holding_folder)
+  brought
+}
+
+fn bring_back(top: Folder, held: Str, name: Str) -> Text {
+  // It doesn't come upon another version's crowning file, which would seem to approve it.
+  claim before Folder.rename_new(_, _, to) { drop_folder.withdraw_crowning(_, to) returned _ }
+  claim before Folder.rename_new(durable: is_durable) { is_durable }
+  claim before Folder.make_folders(durable: is_durable) { is_durable }
+  claim if succeeds { Folder.rename_new(_, held, result) returned _ }
+  claim never uses files except [
+    files.read,
+    Folder.make_folders,
+    Folder.rename_new,
+    drop_folder.withdraw_crowning,
+  ]
+
+  place = drop_folder.name_to_return_to(
+    top,
+    if remake_folder(top, name) { name } else { names.last_part(name) },
+  )
+  drop_folder.withdraw_crowning(top, place)
+  top.rename_new(held, place)
+  Log.line("brought back {place}")
+  place
+}
+
+// A program's folder looked empty, so someone may have removed it. Returns false if a file or a
+// link has taken its name.
+fn remake_folder(top: Folder, name: Str) -> Bool {
+  (folder, some(_)) = name.cut_last('/') else return true
+  top.make_folders(folder) catch io.Error { reason: :exists | :not_folder | :link, .. } {
+    return false
+  }
+
+  true
+}
+
+// An empty folder does no harm if a power cut brings it back, or if it has to stay.
+fn remove_if_empty(top: Folder, folder: Str) {
+  _ = top.remove_folder_if_empty(folder, durable: false) catch e {
+    Log.line("can't clear up the holding folder: {e}")
+  }
+}
