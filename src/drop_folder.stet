@@ -66,9 +66,13 @@ spec fn has_kept_crowning(in_shop: Shop, name: Str) -> Bool {
     }
 }
 
-// It was moved and not taken back, and the reasons that were saved for it are still there.
-spec fn has_moved_with_reasons() -> Bool {
-  Folder.rename_new.calls.size == 1 and after Folder.save returned _ { Folder.remove never called }
+// It was moved there, and the reasons that were saved for it are still there.
+spec fn has_moved_with_reasons(name: Str, target: Str) -> Bool {
+  target.starts_with("rejected/")
+    and any Folder.rename(_, from, held) returned _ {
+      from == name and Folder.rename_new(_, held, target) returned _
+    }
+    and after Folder.save returned _ { Folder.remove never called }
 }
 
 spec fn has_no_known_writer(name: Str) -> Bool {
@@ -86,21 +90,23 @@ spec fn may_be_half_written(name: Str, is_fresh: Bool) -> Bool {
 
 // A second look, at wherever the program was by then, found something else. Or it had gone.
 spec fn has_changed_meanwhile(name: Str) -> Bool {
-  Folder.rename_new(_, name) failed io.Error { reason: :missing, .. }
+  Folder.rename(_, name) failed io.Error { reason: :missing, .. }
     or (last look(_, place) returned now
-      and (Folder.rename_new(_, name, place) returned _
-        or (place == name and Folder.rename_new never called))
+      and (Folder.rename(_, name, place) returned _
+        or (place == name and Folder.rename never called))
       and any look(_, at) returned earlier { at == name and earlier != now })
 }
 
 // `is_fresh` says that the file changed so lately that more of it may be on its way.
 pub fn settle(top: Folder, in_shop: Shop, name: Str, is_fresh: Bool) -> Outcome {
+  proved require not name.starts_with("rejected/")
+
   // A check that doesn't fail leaves its program accepted or rejected, unless there's no program or
   // it has to wait.
   claim if succeeds {
     match result {
       :accepted(_) => has_saved_crowning(name)
-      :rejected(_) => has_moved_with_reasons()
+      :rejected(moved_to) => has_moved_with_reasons(name, moved_to)
       :nothing_to_do => has_kept_crowning(in_shop, name) or look(_, name) returned :nothing
       :not_a_file => look(_, name) returned :special
       :not_ready => may_be_half_written(name, is_fresh) or has_changed_meanwhile(name)
@@ -115,12 +121,17 @@ pub fn settle(top: Folder, in_shop: Shop, name: Str, is_fresh: Bool) -> Outcome 
       or Folder.make_folders failed _
       or Folder.save failed _
       or Folder.remove failed _
+      or Folder.rename failed _
       or Folder.rename_new failed _
   }
 
-  // A program that has to wait isn't left in the rejected folder.
+  // A program that has to wait isn't left in the holding folder, or in the rejected one.
   claim if succeeds and result is not :rejected(_) {
-    after Folder.rename_new(_, from) returned _ { from != name or Folder.rename_new returned _ }
+    after Folder.rename(_, _, held) returned _ { Folder.rename_new(_, held) returned _ }
+  }
+
+  claim if succeeds and result is not :rejected(_) {
+    every Folder.rename_new(_, _, to) returned _ { not to.starts_with("rejected/") }
   }
 
   // Old crowning values are withdrawn, unless they're found to be right. If the check fails, that's
@@ -131,20 +142,18 @@ pub fn settle(top: Folder, in_shop: Shop, name: Str, is_fresh: Bool) -> Outcome 
 
   claim if fails { withdraw_crowning(_, name) called }
 
-  // A program is only moved once its crowning file is withdrawn and its reasons are saved beside
-  // the place that it's going to. The only other move takes back the one just made.
-  claim before Folder.rename_new(_, from, to) {
-    if Folder.rename_new never called {
-      from == name
-        and withdraw_crowning(_, name) returned _
-        and any Folder.save(_, path) returned _ { path == names.reasons_file(to) }
-    } else {
-      Folder.rename_new(_, name, from) returned _
-    }
+  // A program only leaves its place for a free name in the holding folder, and only once its
+  // crowning file is withdrawn. The only other move takes it out again.
+  claim Folder.rename.calls.size <= 1 and Folder.rename_new.calls.size <= 1
+  claim before Folder.rename(_, from, to) {
+    from == name
+      and withdraw_crowning(_, name) returned _
+      and names.is_in_holding(to)
+      and Folder.exists(_, to) returned false
   }
 
-  claim if succeeds and result is :rejected(moved_to) {
-    Folder.rename_new(_, name, moved_to) returned _
+  claim before Folder.rename_new(_, from) {
+    names.is_in_holding(from) and Folder.rename(_, name, from) returned _
   }
 
   // No program is given a file, and so none is moved, without asking whether it's being written.
@@ -166,37 +175,33 @@ pub fn settle(top: Folder, in_shop: Shop, name: Str, is_fresh: Bool) -> Outcome 
         and is_reasons_for(in_shop, name, found, data))
   }
 
-  // So a program that passes isn't moved. A look after the save found the very one that the reasons
-  // are about, and they haven't been removed since.
-  claim before Folder.rename_new {
-    if Folder.rename_new never called {
-      last look(_, at) returned found
-        and at == name
-        and any Folder.save(_, _, data) returned _ { is_reasons_for(in_shop, name, found, data) }
-        and after Folder.save returned _ { look called and Folder.remove never called }
-    }
+  // So a program that passes isn't moved. Its reasons are saved first, a look after that found the
+  // very version that they're about, and they haven't been removed since.
+  claim before Folder.rename {
+    last look(_, at) returned found
+      and at == name
+      and any Folder.save(_, path, data) returned _ {
+        path.starts_with("rejected/") and is_reasons_for(in_shop, name, found, data)
+      }
+      and after Folder.save returned _ { look called and Folder.remove never called }
   }
 
-  // What enters the rejected folder is the very version that the reasons are about. It was last
-  // looked at where nobody could save over it.
+  // What enters the rejected folder is the very version that the reasons beside it are about. It
+  // was last looked at where nobody could save over it.
   claim before Folder.rename_new(_, from, to) {
-    if to.starts_with("rejected/") and not name.starts_with("rejected/") {
-      names.is_ignored(from)
-        and last look(_, at) returned found
+    if to.starts_with("rejected/") {
+      last look(_, at) returned found
         and at == from
         and any Folder.save(_, path, data) returned _ {
           path == names.reasons_file(to) and is_reasons_for(in_shop, name, found, data)
         }
+        and after Folder.save returned _ { Folder.remove never called }
     }
-  }
-
-  claim before Folder.rename_new(_, _, to) {
-    if Folder.rename_new never called { to.starts_with("rejected/") }
   }
 
   // It doesn't come upon someone else's crowning file there, which would seem to approve it.
   claim before Folder.rename_new(_, _, to) {
-    if Folder.rename_new never called { is_gone(names.crowning_file(to)) }
+    if to.starts_with("rejected/") { is_gone(names.crowning_file(to)) }
   }
 
   // A program is never left with both crowning values and reasons beside it, whoever put them
@@ -229,6 +234,7 @@ pub fn settle(top: Folder, in_shop: Shop, name: Str, is_fresh: Bool) -> Outcome 
   // Each change is on the disk before the next is made, so a power cut can't reorder them.
   claim before Folder.save(durable: is_durable) { is_durable }
   claim before Folder.remove(durable: is_durable) { is_durable }
+  claim before Folder.rename(durable: is_durable) { is_durable }
   claim before Folder.rename_new(durable: is_durable) { is_durable }
   claim before Folder.make_folders(durable: is_durable) { is_durable }
 
@@ -236,6 +242,7 @@ pub fn settle(top: Folder, in_shop: Shop, name: Str, is_fresh: Bool) -> Outcome 
     files.read,
     Folder.save,
     Folder.remove,
+    Folder.rename,
     Folder.rename_new,
     Folder.make_folders,
   ]
@@ -377,15 +384,26 @@ fn reject(top: Folder, name: Str, checked: Found, reasons: Str) -> Outcome {
   :not_ready
 }
 
-// A programmer may save a correction at any moment, and the reasons aren't about that.
+// A programmer may save a correction at any moment, and the reasons aren't about that. So the
+// program is first taken to where nobody saves, and only then is it known which version it is. A
+// failure may leave it there, for `holding.bring_back_all`.
 fn move_if_unchanged(top: Folder, name: Str, checked: Found, target: Str) -> Bool {
+  held = free_holding_name(top, name)
+  top.make_folders(held.cut_last('/').0)
   if look(top, name) != checked { return false }
-  top.rename_new(name, target) catch io.Error { reason: :missing, .. } { return false }
-  if look(top, target) == checked or not top.exists(target) { return true }
 
-  // It was replaced between the look and the move, so it goes back to have its own turn.
-  top.rename_new(target, name_to_return_to(top, name))
-  false
+  // This is one call on every disk. On NFS, `rename_new` is two, and loses a save between them.
+  top.rename(name, held) catch io.Error { reason: :missing, .. } { return false }
+
+  is_unchanged = look(top, held) == checked
+  top.rename_new(held, if is_unchanged { target } else { name_to_return_to(top, name) })
+  is_unchanged
+}
+
+fn free_holding_name(top: Folder, name: Str) -> Text {
+  var number = 1
+  while top.exists(names.in_holding(name, number)) { number += 1 }
+  names.in_holding(name, number)
 }
 
 pub fn name_to_return_to(top: Folder, name: Str) -> Text {

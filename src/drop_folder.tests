@@ -1,9 +1,10 @@
 import file_details
 import sim
-import system { FakeDisk }
+import system { FakeDisk, FakeLog }
+import ./holding
 import ./samples { bracket, chute, dropped_files, example_shop }
 
-with Fs, Disk, FileInfo, FileControl = FakeDisk.new()
+with Fs, Disk, FileInfo, FileControl = FakeDisk.new(), Log = FakeLog.new()
 
 fn put(name: Str, contents: [u8]) {
   top = Folder.open_or_create("drop")
@@ -39,10 +40,14 @@ test "the reasons are on the disk, and the crowning is gone, before the program 
   Fs.files["drop/a.bend.crowning.json"] = copy "for an earlier version".bytes
   _ = run("a.bend")
 
-  expect FileControl.rename_new_in.calls.size == 1
+  // The first move takes it out of sight, and the second puts it in the rejected folder.
+  expect Fs.rename.calls.size == 1 and FileControl.rename_new_in.calls.size == 1
   expect before FileControl.rename_new_in(from: moved) {
-    moved == "a.bend".bytes
-      and Disk.draft(name: "a.bend.reasons.txt".bytes) called
+    moved == "a.bend".bytes and Fs.rename returned :done
+  }
+
+  expect before Fs.rename {
+    Disk.draft(name: "a.bend.reasons.txt".bytes) called
       and Disk.publish returned :done
       and after Disk.publish returned _ { Disk.sync_yielding returned :done }
   }
@@ -182,47 +187,20 @@ type HastyProgrammer {}
 
 fn correct(text: Str) { Fs.files["drop/a.bend"] = copy text.bytes }
 
-HastyProgrammer is FileControl {
-  fn rename_new_in(
-    self,
-    from_folder: system.OpenFile,
-    from: [u8],
-    to_folder: system.OpenFile,
-    to: [u8],
-  ) -> FileControl.rename_new_in {
-    is_first = not Fs.files.has("drop/rejected/a.bend")
-    if is_first { correct("first correction") }
-    moved = FileControl.rename_new_in(from_folder, from, to_folder, to)
-    if is_first { correct("second correction") }
+HastyProgrammer is Fs {
+  fn rename(self, from: system.At, to: system.At) -> Fs.rename {
+    correct("first correction")
+    moved = Fs.rename(from, to)
+    correct("second correction")
     moved
   }
 
-  forward reopen,
-    check_write_access_in,
-    open_append,
-    append,
-    set_crash_log,
-    set_crash_file,
-    make_pipe_in,
-    remove_in,
-    remove_folder_in,
-    swap_in,
-    link_in,
-    symlink_in,
-    any_link_in,
-    chmod_in,
-    chown_in,
-    set_times_in,
-    flock,
-    sync_filesystem,
-    send_to_drive,
-    set_attribute,
-    clone_file
+  forward begin, read, write, list, list_with_stat, stat_path, prefetch, mkdir, mkdir_above, remove
 }
 
 test "a correction that was moved by mistake goes back beside a later one, and neither is lost" {
   put("a.bend", chute)
-  with FileControl = HastyProgrammer {} { expect run("a.bend") == :not_ready }
+  with Fs = HastyProgrammer {} { expect run("a.bend") == :not_ready }
   expect dropped_files() == ["a.2.bend", "a.bend"]
   expect text_of("a.2.bend") == "first correction" and text_of("a.bend") == "second correction"
 }
@@ -281,13 +259,21 @@ test "on NFS, a correction that's saved in the middle of a move is accepted" {
 
 fn file_at(name: Str) -> List<u8>? { Fs.files.get("drop/{name}") }
 
-// The program isn't lost. Once it's in the rejected folder, it has its reasons and no crowning.
+const held = ".crownwatch-holding/1/job/a.bend"
+
+// The program isn't lost. Once it has left its place, it has its reasons and no crowning.
 fn is_consistent(contents: [u8]) -> Bool {
-  if file_at("rejected/job/a.bend") is none { return file_at("job/a.bend") == contents }
-  file_at("rejected/job/a.bend") == contents
+  moved = file_at("rejected/job/a.bend") else file_at(held)
+  if moved is none { return file_at("job/a.bend") == contents }
+  moved == contents
     and file_at("job/a.bend.crowning.json") is none
     and file_at("rejected/job/a.bend.reasons.txt") is some(text)
     and text.ends_with("whose limit is 75.00 t\n")
+}
+
+// This is what the watcher does at its start.
+fn start() {
+  for name in ["job/a.bend"] + holding.bring_back_all(Folder.open_to_edit("drop")) { _ = run(name) }
 }
 
 fn visible_files() -> List<Text> { dropped_files().filter(name => not name.contains("/.")) }
@@ -296,8 +282,9 @@ fn visible_files() -> List<Text> { dropped_files().filter(name => not name.conta
 // The one that's back in the drop folder is then rejected like any second copy.
 fn expect_rejected_after_restart() {
   // `Fs.files` would show a file that has two links under only one of its names.
-  is_in_both = io.exists("drop/job/a.bend") and io.exists("drop/rejected/job/a.bend")
-  _ = run("job/a.bend")
+  top = Folder.open_to_read("drop")
+  is_in_both = ["job/a.bend", held, "rejected/job/a.bend"].count(name => top.exists(name)) == 2
+  start()
 
   var expected: List<Text> = ["rejected/job/a.bend", "rejected/job/a.bend.reasons.txt"]
   if is_in_both {
@@ -305,6 +292,7 @@ fn expect_rejected_after_restart() {
   }
 
   expect is_consistent(chute) and visible_files() == expected.sorted()
+  expect not top.exists(held)
 }
 
 test "a rejection survives a power cut at any point" {
@@ -312,10 +300,10 @@ test "a rejection survives a power cut at any point" {
   put("job/a.bend", chute)
   put("job/a.bend.crowning.json", "for an earlier version")
   if each(false, true) { put("job/a.bend.reasons.txt", "from an earlier rejection") }
-  changes = each(0..=20)
+  changes = each(0..=32)
   Disk.power_loss_after = changes
   finished = (run("job/a.bend") catch _ { :nothing_to_do }) is :rejected(_)
-  if changes == 20 { expect finished }  // So no point was left out.
+  if changes == 32 { expect finished }  // So no point was left out.
   Disk.restart(each(0..8))
   expect is_consistent(chute)
   if finished { expect file_at("job/a.bend") is none }
@@ -348,7 +336,7 @@ test "whatever fails, a rejected program has its reasons" {
     () => is_consistent(chute),
     () => {
       simulate(() => sim.with_crashes(() => {
-        _ = run("job/a.bend") catch _ {}  // It may fail, but the rule still has to hold.
+        start() catch _ {}  // It may fail, but the rule still has to hold.
       }))
 
       Disk.restart(Sim.below(9))
@@ -363,13 +351,13 @@ test "whichever call fails, old reasons aren't left beside a crowning file that 
   _ = settle(top, example_shop(), "a.bend", is_fresh: false)
   Fs.files["drop/a.bend"] = copy each(bracket, chute, bracket[..50])
   Fs.files["drop/a.bend.reasons.txt"] = copy "old".bytes
-  calls = each(0..=70)
+  calls = each(0..=100)
   Fs.failing_calls = [calls]
 
   _ = settle(top, example_shop(), "a.bend", is_fresh: true) catch io.Error(e) {
     if e.path == "drop/a.bend.crowning.json" { return }
   }
 
-  if calls == 70 { expect not Fs.failing_calls.is_empty() }  // So no call was left out.
+  if calls == 100 { expect not Fs.failing_calls.is_empty() }  // So no call was left out.
   expect file_at("a.bend.crowning.json") is none or file_at("a.bend.reasons.txt") is none
 }

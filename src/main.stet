@@ -32,9 +32,13 @@ claim before drop_folder.settle(_, _, name) {
 claim before Folder.remove(_, path) { not names.has_program_suffix(path) }
 claim before Folder.save(_, path) { not names.has_program_suffix(path) }
 
+claim before Folder.rename(_, _, to) inside drop_folder.settle {
+  names.is_in_holding(to) and Folder.exists(_, to) returned false
+}
+
 // On NFS, this move is a link and then a removal, which takes whatever was saved at the old name
 // in between. So it never starts from a name that people save programs to.
-claim before Folder.rename_new(_, from) { names.is_ignored(from) }
+claim before Folder.rename_new(_, from) { names.is_in_holding(from) }
 
 // Every check is against the shop file that was read at the start.
 claim before drop_folder.settle(_, in_shop) {

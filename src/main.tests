@@ -273,7 +273,7 @@ test "half a file is left while it never stalls for 30 seconds, and rejected onc
   })
 }
 
-const file_operations = 90
+const file_operations = 110
 
 // Starts the watcher, and has a programmer act just before each of its file operations in turn.
 fn interrupt_watcher(act: concurrent fn()) {
@@ -407,6 +407,26 @@ test "whenever a correction is saved, and whatever fails after that, it gets its
         expect_the_bracket_accepted(name)
       }
     }
+  })
+}
+
+test "wherever a rejection is killed, the program ends up rejected and nowhere else"
+    with scenarios {
+  in_shop(() => {
+    use_nfs(each(false, true))
+    drop_in("job/a.bend", chute)
+    operation = each(1..=file_operations)
+    (_, killed) = sim.pause_at_file_operation(operation, 1m, start_watcher, caller => {
+      // It's only ever out of its place once its reasons are written.
+      expect files().has("job/a.bend") or files().has("rejected/job/a.bend.reasons.txt")
+      sim.kill(caller)
+    })
+
+    if killed is not none { _ = start_watcher() }
+    if operation == file_operations { expect killed is none }  // So no operation was left out.
+    expect files() == ["rejected/job/a.bend", "rejected/job/a.bend.reasons.txt"]
+    expect text_of("rejected/job/a.bend").bytes == chute
+    expect_own_reasons()
   })
 }
 

@@ -77,6 +77,10 @@ pub fn numbered(program: Str, number: Int) -> Text {
     if program[at] == '/' { result.starts_with(program.bytes[..at + 1]) }
   }
 
+  claim every at in 0..result.size {
+    if result[at] == '/' { program.starts_with(result.bytes[..at + 1]) }
+  }
+
   file = last_part(program)
   folder = program.trim_suffix(file)
   (stem, some(extension)) = file.cut_last('.') else panic("a program's name ends in .bend")
@@ -86,6 +90,8 @@ pub fn numbered(program: Str, number: Int) -> Text {
 
 // This counts bytes as the disk does. One that isn't UTF-8 takes more room in a text.
 fn shortened(stem: Str) -> Text {
+  claim stem.starts_with(result)
+
   var kept = copy stem
   while system.raw_name_bytes(kept).size > max_rejected_stem_bytes { _ = kept.pop() }
   kept

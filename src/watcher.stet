@@ -133,6 +133,8 @@ fn Watcher.bring_back_stranded(self) -> List<Text> {
 }
 
 fn Watcher.settle(edit self, name: Str) {
+  proved require names.is_program(name)
+
   // A program that has to wait stays in the queue, and one whose check failed is left to the next
   // sweep. No other program leaves the queue.
   claim drop_folder.settle(name: name) called
@@ -173,6 +175,8 @@ fn Watcher.settle(edit self, name: Str) {
 }
 
 fn Watcher.check(self, name: Str) -> drop_folder.Outcome {
+  proved require names.is_program(name)
+
   if is_among_the_rejected(@top, name) { return :nothing_to_do }
   refuse_anothers_folder(@top, name)
   drop_folder.settle(@top, @in_shop, name, @waiting.is_fresh(name, Clock.monotonic()))
