@@ -205,6 +205,37 @@ test "a correction that was moved by mistake goes back beside a later one, and n
   expect text_of("a.2.bend") == "first correction" and text_of("a.bend") == "second correction"
 }
 
+// Opens the program just before it's moved, and writes a correction into it just after it's next
+// read.
+type InPlaceProgrammer { file: io.File? = none }
+
+InPlaceProgrammer is Fs {
+  fn rename(edit self, from: system.At, to: system.At) -> Fs.rename {
+    @file = Folder.open_to_edit("drop").open_to_write("a.bend", durable: false) catch _ {
+      panic("it should be there")
+    }
+
+    Fs.rename(from, to)
+  }
+
+  fn read(edit self, at: system.At, max_bytes: Int) -> Fs.read {
+    contents = Fs.read(at, max_bytes)
+    if @file.take() is some(file) {
+      file.write_at(0, "correction") catch _ { panic("it's open") }
+    }
+
+    contents
+  }
+
+  forward begin, write, list, list_with_stat, stat_path, prefetch, mkdir, mkdir_above, remove
+}
+
+test "a correction that's written into the program as it's moved isn't rejected" {
+  put("a.bend", "old")
+  with Fs = InPlaceProgrammer {} { expect run("a.bend") == :not_ready }
+  expect dropped_files() == ["a.bend"] and text_of("a.bend") == "correction"
+}
+
 // Moves a file as NFS does, by a link and then a removal. An editor saves between the two.
 type CorrectedMidMove {}
 
