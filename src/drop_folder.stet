@@ -199,6 +199,9 @@ pub fn settle(top: Folder, in_shop: Shop, name: Str, is_fresh: Bool) -> Outcome 
     }
   }
 
+  // Nor could anyone write into it: it had no known writer before that look began.
+  claim before look(_, at) { at == name or has_no_known_writer(at) }
+
   // It doesn't come upon someone else's crowning file there, which would seem to approve it.
   claim before Folder.rename_new(_, _, to) {
     if to.starts_with("rejected/") { is_gone(names.crowning_file(to)) }
