@@ -88,9 +88,13 @@ spec fn may_be_half_written(name: Str, is_fresh: Bool) -> Bool {
       })
 }
 
-// A second look, at wherever the program was by then, found something else. Or it had gone.
+// A second look, at wherever the program was by then, found something else. Or it had gone, or
+// been opened for writing.
 spec fn has_changed_meanwhile(name: Str) -> Bool {
   Folder.rename(_, name) failed io.Error { reason: :missing, .. }
+    or any Folder.rename(_, from, held) returned _ {
+      from == name and Folder.is_open_for_writing(_, held) returned some(true)
+    }
     or (last look(_, place) returned now
       and (Folder.rename(_, name, place) returned _
         or (place == name and Folder.rename never called))
@@ -398,7 +402,8 @@ fn move_if_unchanged(top: Folder, name: Str, checked: Found, target: Str) -> Boo
   // This is one call on every disk. On NFS, `rename_new` is two, and loses a save between them.
   top.rename(name, held) catch io.Error { reason: :missing, .. } { return false }
 
-  is_unchanged = look(top, held) == checked
+  // Nobody can open it here, so once it has no writer, what's read is final.
+  is_unchanged = top.is_open_for_writing(held) != true and look(top, held) == checked
   top.rename_new(held, if is_unchanged { target } else { name_to_return_to(top, name) })
   is_unchanged
 }

@@ -232,7 +232,11 @@ InPlaceProgrammer is Fs {
 
 test "a correction that's written into the program as it's moved isn't rejected" {
   put("a.bend", "old")
-  with Fs = InPlaceProgrammer {} { expect run("a.bend") == :not_ready }
+  with Fs = InPlaceProgrammer {} {
+    expect run("a.bend") == :not_ready
+    _ = text_of("a.bend")  // This lets the programmer finish, if the check didn't read it again.
+  }
+
   expect dropped_files() == ["a.bend"] and text_of("a.bend") == "correction"
 }
 
