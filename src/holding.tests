@@ -60,3 +60,16 @@ test "other files in the holding folder are left alone" {
   strand(each(".nfs0001", "Thumbs", "rejected/a.bend"), "")
   expect run().is_empty() and dropped_files().size == 1
 }
+
+test "a move that a kill or a failure left unsynced isn't lost when its holding folder is removed" {
+  top = Folder.open_or_create("drop")
+  held = names.in_holding("job/a.bend", 1)
+  for folder in [held.cut_last('/').0, "job", "rejected/job"] { top.make_folders(folder) }
+  top.save(held, "program")
+  top.rename_new(held, each("job/a.bend", "rejected/job/a.bend", "a.bend"), durable: false)
+
+  _ = run()
+  if each(false, true) { top.sync() }
+  Disk.restart(each(0..20))
+  expect dropped_files().any(name => name.ends_with("a.bend"))
+}
