@@ -7,7 +7,7 @@ import ./names
 // that can't be moved is logged, and doesn't hold up the others.
 pub fn bring_back_all(top: Folder) -> List<Text> {
   claim before Folder.rename_new(_, from) { names.is_in_holding(from) }
-  claim never uses files except [files.read, Folder.remove_folder_if_empty, bring_back]
+  claim never uses files except [files.read, Folder.sync, Folder.remove_folder_if_empty, bring_back]
 
   if not top.exists(names.holding_folder) { return [] }
   entries = top.walk(
@@ -68,9 +68,19 @@ fn remake_folder(top: Folder, name: Str) -> Bool {
   true
 }
 
-// An empty folder does no harm if a power cut brings it back, or if it has to stay.
+// A kill or a failure may have left the last move out of this folder unsynced. Until the program's
+// new place is on the disk, its old one mustn't go, or a power cut could take both.
 fn remove_if_empty(top: Folder, folder: Str) {
-  _ = top.remove_folder_if_empty(folder, durable: false) catch e {
+  var places: List<Text> = ["", names.rejected_folder]
+  if names.held_path(folder) is some(origin) { places += [origin, names.in_rejected(origin)] }
+
+  {
+    for place in places {
+      top.sync(place) catch io.Error { reason: :not_folder | :link | :not_file, .. } {}
+    }
+
+    _ = top.remove_folder_if_empty(folder, durable: false)
+  } catch e {
     Log.line("can't clear up the holding folder: {e}")
   }
 }

@@ -42,6 +42,7 @@ test "one whose folder is now a file or a link comes back at the top" {
   }
 
   expect run() == ["a.bend"] and dropped_files() == ["a.bend", "job"]
+  expect not io.exists("drop/.crownwatch-holding")
 }
 
 test "one that can't come back is logged and kept, and doesn't hold up the others" {

@@ -62,11 +62,14 @@ pub fn in_holding(program: Str, number: Int) -> Text { "{holding_folder}/{number
 
 pub spec fn is_in_holding(path: Str) -> Bool { path.starts_with(".crownwatch-holding/") }
 
+// Returns the path that a file or a folder in the holding folder stands for.
+pub fn held_path(path: Str) -> Str? { (try path.strip_prefix("{holding_folder}/")).cut('/').1 }
+
 // Returns the name that a program in the holding folder had before.
 pub fn held_program(path: Str) -> Str? {
   claim if result is some(program) { is_in_holding(path) and is_program(program) }
 
-  program = try (try path.strip_prefix("{holding_folder}/")).cut('/').1
+  program = try held_path(path)
   if is_program(program) { program } else { none }
 }
 
