@@ -517,6 +517,25 @@ test "programs are tried again after the disk was full" with scenarios {
   })
 }
 
+test "a program that can't be moved stays in sight, and is tried again each minute" with scenarios {
+  in_shop(() => {
+    as_programmer(() => io.make_folders("drop/rejected"))
+    main_host().edit_disk(disk => disk.mount("drop/rejected"))  // So it's on another disk.
+    drop_in("a.bend", chute)
+    process = start_watcher()
+    for _ in 0..18 {
+      expect files() == ["a.bend", "rejected/a.bend.reasons.txt"]
+      wait(10s)
+    }
+
+    expect process.stderr().count("can't settle a.bend, and will try again") == 4
+
+    drop_in("a.bend", bracket)  // A correction doesn't have to wait for the minute.
+    wait(2s)
+    expect files() == ["a.bend", "a.bend.crowning.json"]
+  })
+}
+
 test "running out of watches doesn't stop the checks" with scenarios {
   in_shop(() => {
     main_host().edit_disk(disk => { disk.max_watches = 1 })

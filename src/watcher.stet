@@ -24,6 +24,10 @@ type Watcher {
   waiting: Pending,
   sweeper: Sweeper,
   next_sweep: MonotonicTime,
+
+  // How the programs looked that have been put back, since the last sweep, after a move that
+  // failed.
+  put_back: Map<Text, io.Stat> = Map(),
 }
 
 // Runs until the task is canceled, and fails if the drop folder is removed or moved.
@@ -115,6 +119,7 @@ fn Watcher.sweep(edit self) {
     io.stat(@path) is some(named) and @top.stat() is some(open) and named.is_same_file(open)
   if not is_in_place { fail io.error(@path, :missing) }
 
+  @put_back.clear()
   _ = @bring_back_stranded()
   changed = @sweeper.sweep(@top) catch e {
     Log.line("can't look for programs: {e}")
@@ -141,6 +146,10 @@ fn Watcher.settle(edit self, name: Str) {
     or is_among_the_rejected(_, name) returned true
     or is_among_the_rejected failed _
     or refuse_anothers_folder(_, name) failed _
+    or any Folder.stat(_, path) returned some(seen) {
+      path == name and (old @put_back).get(name) == seen
+    }
+
   claim if drop_folder.settle returned :not_ready and (old @waiting).has(name) {
     @waiting.has(name)
   }
@@ -156,8 +165,14 @@ fn Watcher.settle(edit self, name: Str) {
   stat = @top.stat(name) catch _ { none }  // The check says what's wrong, if this fails.
   @waiting.note_look(name, stat, Clock.monotonic())
 
+  // The watch reports putting a program back as a change. Trying again for that would never end.
+  if @put_back.swap_remove(name) is some(earlier) and stat == earlier {
+    return @waiting.finish(name)
+  }
+
   outcome = @check(name) catch e {
     Log.line("can't settle {name}, and will try again: {e}")
+    if @bring_back_stranded().has(name) and stat is some(seen) { @put_back[name] = seen }
     @sweeper.forget(name)
     return @waiting.finish(name)
   }
