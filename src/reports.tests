@@ -123,3 +123,74 @@ test "the longest name is given in full" {
   text = reasons_for(bracket.replace(each("S235", "gooseneck", "V24"), longest))
   expect text.contains(json.quote(longest))
 }
+
+const good = `{"length_mm": 600, "offset_mm": 0, "punch": "straight", "die": "V50"}`
+const over = `{"length_mm": 600, "offset_mm": 0, "punch": "gooseneck", "die": "V12"}`
+const lopsided = `{"length_mm": 1400, "offset_mm": 800, "punch": "straight", "die": "V24"}`
+
+const over_lines = """
+    it takes 135.15 t/m, and punch "gooseneck" is rated for 40.00 t/m
+    it takes 135.15 t/m, and die "V12" is rated for 60.00 t/m
+    it takes 135.15 t/m, and the machine is rated for 120.00 t/m
+
+  """
+
+// Each bend has a line of its own, from line 2 on. `more` goes on the line after them.
+fn program_of(bends: [Text], more: Str = "") -> Text {
+  `{"material": "304", "thickness_mm": 4, "bends": [` + "\n{bends.join(",\n")}\n]{more}}"
+}
+
+test "a mistake in one bend doesn't hide another's overload" {
+  expect reasons_for(program_of([good.replace("600", "0"), good, over])) == """
+    Rejected: 2 of 3 bends failed.
+
+    Bend 1:
+      "length_mm": must be 1 to 100000
+
+    Bend 3:
+    {over_lines}
+    """
+}
+
+test "an unknown field and a missing one are named, under their bends' numbers" {
+  with_angle = good.replace("}", `, "angle": 90}`)
+  without_offset = good.replace(`"offset_mm": 0, `, "")
+  expect reasons_for(program_of([good, with_angle, without_offset, lopsided])) == """
+    Rejected: 3 of 4 bends failed.
+
+    Bend 2:
+      unknown field "angle"
+
+    Bend 3:
+      "offset_mm": is needed
+
+    Bend 4:
+      it puts 76.43 t on the right side, whose limit is 75.00 t
+
+    """
+}
+
+test "a bend that isn't an object is listed like any other" {
+  expect reasons_for(program_of(["7", over]))
+    == "Rejected: 2 of 2 bends failed.\n\nBend 1:\n  it must be an object\n\nBend 2:\n{over_lines}"
+}
+
+test "a mistake outside the bends is given alone, even if a bend has one too" {
+  bends: List<Text> = [good.replace("600", "0"), good, over]
+  expect reasons_for(program_of(bends, `, "customer": "x"`))
+    == refusal(`Line 5: unknown field "customer"`)
+  expect reasons_for(program_of(bends).replace(`"thickness_mm": 4`, `"thickness_mm": 1.5875`))
+    == refusal(`Line 1: "thickness_mm": must have at most 3 digits after the point`)
+}
+
+test "mistakes in 100 bends are listed, and with more only the first is given" {
+  empty = List<Text>.filled(100, `{}`)
+  text = reasons_for(program_of(empty + [over]))
+  expect text.starts_with("Rejected: 101 of 101 bends failed.\n")
+  expect text.ends_with("\nBend 101:\n{over_lines}")
+
+  expect reasons_for(program_of(empty + [`{}`]))
+    == refusal(`Line 2: bend 1: "length_mm": is needed`)
+  expect reasons_for(program_of([over, "7"] + empty))
+    == refusal("Line 3: bend 2: it must be an object")
+}
