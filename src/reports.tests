@@ -194,3 +194,75 @@ test "mistakes in 100 bends are listed, and with more only the first is given" {
   expect reasons_for(program_of([over, "7"] + empty))
     == refusal("Line 3: bend 2: it must be an object")
 }
+
+// Every kind of mistake, as a change to a good bend. Where there are two, the line is the first's.
+table Slip              | from: Str        | to: Str                              | line: Str {
+  missing               | `, "die": "V50"` | ""                                   | `"die": is needed`
+  unknown               | `"die"`          | `"angle": 90, "die"`                 | `unknown field "angle"`
+  misspelled            | "length"         | "lenght"                             | `unknown field "lenght_mm". Did you mean length_mm?`
+  unnamed               | `"die"`          | `"": 1, "die"`                       | `unknown field ""`
+  odd_name              | `"die"`          | `"\nBend 9:\u000a\"": 1, "die"`      | `unknown field "\nBend 9:\n\""`
+  nested                | `"die"`          | `"x": {"a": "]}", "a": [[]]}, "die"` | `unknown field "x"`
+  repeated              | `"die"`          | `"p\u0075nch": "straight", "die"`    | `"punch": appears twice`
+  wrong_type            | `"V50"`          | "50"                                 | `"die": must be a string`
+  null                  | "600"            | "null"                               | `"length_mm": is null`
+  half_a_character      | `"die"`          | `"note": "\ud83d", "die"`            | `"note": has half of a surrogate pair`
+  too_far               | ": 0"            | ": 100001"                           | `"offset_mm": must be -100000 to 100000`
+  too_fine              | "600"            | "600.0001"                           | `"length_mm": must have at most 3 digits after the point`
+  range_then_unknown    | "600"            | `0, "angle": 90`                     | `"length_mm": must be 1 to 100000`
+  unknown_then_repeated | "600"            | `600, "x": 1, "length_mm": 600`      | `unknown field "x"`
+}
+
+table NotAnObject | text: Str {
+  number          | "7"
+  null            | "null"
+  string          | `"{}"`
+  list            | `[{"length_mm": 600}]`
+}
+
+type Drawn = good | over | lopsided | slip(Slip) | not_an_object(NotAnObject)
+type DrawnBends = List<Drawn> where 1 <= it.size <= 100
+
+// Returns a bend as it's written, and the lines that it gets whatever the other bends are.
+fn written_and_lines(bend: Drawn) -> (Text, Text?) {
+  match bend {
+    :good => (good, none)
+    :over => (over, over_lines)
+    :lopsided => (lopsided, "  it puts 76.43 t on the right side, whose limit is 75.00 t\n")
+    :slip(slip) => (good.replace(slip.from, slip.to), "  {slip.line}\n")
+    :not_an_object(value) => (value.text, "  it must be an object\n")
+  }
+}
+
+test "each bend that fails is listed with its own lines, whatever is wrong with the others" (
+  bends: DrawnBends,
+) {
+  var sections = List<Text>()
+  for at, bend in bends {
+    if written_and_lines(bend).1 is some(lines) { sections.push("\nBend {at + 1}:\n{lines}") }
+  }
+
+  contents = each("", "\u{feff} ") + program_of(bends.map(bend => written_and_lines(bend).0))
+  if sections.is_empty() {
+    expect report_on(example_shop(), contents) is :crowning(_, _)
+  } else {
+    summary = "Rejected: {sections.size} of {bends.size.with_noun("bend", "bends")} failed.\n"
+    expect report_on(example_shop(), contents) == :reasons(summary + sections.join(""), false)
+  }
+}
+
+test "whatever is wrong with the bends, a mistake elsewhere is given alone" (bends: DrawnBends) {
+  written = bends.map(bend => written_and_lines(bend).0)
+  (more, line) = each(
+    (`, "customer": "x"`, `unknown field "customer"`),
+    (`, "note": 7`, `"note": must be a string`),
+    (`, "material": "304"`, `"material": appears twice`),
+    (`, "bends": [7]`, `"bends": appears twice`),
+  )
+  expect reasons_for(program_of(written, more)) == refusal("Line {bends.size + 2}: {line}")
+
+  // It may be half written, so it has to be known for broken.
+  broken =
+    concat([program_of(written, `, "note": "?"`)]).replace("?", each(`\x`.bytes, `"`.bytes, [0xe4]))
+  expect report_on(example_shop(), broken) is :reasons(text, true) and not text.contains("Bend")
+}
