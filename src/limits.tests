@@ -8,7 +8,7 @@ fn violations_of(
   in_shop: Shop = example_shop(),
   material: Str = "S235",
 ) -> List<Violation> {
-  match check(in_shop, Program { material, thickness_mm: 3, bends: [bend] }, bend) {
+  match check(in_shop, Program { material, thickness_mm: 3, bends: [:sound(bend)] }, bend) {
     :passes(_) => []
     :violates(violations) => violations
   }

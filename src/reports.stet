@@ -1,7 +1,6 @@
 // Turns the bytes of a program into the text of its crowning file or its reasons file.
 import codec
 import json { Json }
-import scan
 import sha256
 import ./limits { Violation }
 import ./programs { Program }
@@ -30,7 +29,7 @@ pub data CrowningRow {
 // It warns, and says what's needed, if and only if that's outside the machine's range.
 spec fn is_right_row(in_shop: Shop, program: Program, row: CrowningRow) -> Bool {
   opaque
-  bend = program.bends.get(row.bend - 1) else return false
+  some(:sound(bend)) = program.bends.get(row.bend - 1) else return false
   load = limits.load_of(in_shop, program, bend) else return false
   crowning = in_shop.machine.crowning
   needed = crowning.needed_for(load.force)
@@ -48,15 +47,14 @@ spec fn is_right_row(in_shop: Shop, program: Program, row: CrowningRow) -> Bool 
 
 spec fn names_each_violated_bend(in_shop: Shop, program: Program, text: [u8]) -> Bool {
   every at, bend in program.bends {
-    limits.is_within_limits(in_shop, program, bend) or text.contains("\nBend {at + 1}:\n")
+    verdicts.passes(in_shop, program, bend) or text.contains("\nBend {at + 1}:\n")
   }
 }
 
 pub fn report_on(in_shop: Shop, contents: [u8]) -> Report {
   // A program gets a crowning file if and only if it can be read and all its bends pass.
   claim (result is :crowning(_, _)) == any programs.parse(source) returned program {
-    source == contents
-      and every bend in program.bends { limits.is_within_limits(in_shop, program, bend) }
+    source == contents and every bend in program.bends { verdicts.passes(in_shop, program, bend) }
   }
 
   // The values that the file's text gives are within the machine's range.
@@ -83,8 +81,8 @@ pub fn report_on(in_shop: Shop, contents: [u8]) -> Report {
   claim if result is :reasons(text, is_broken_json) {
     (any programs.parse(source) failed mistake {
       source == contents
-        and text == refusal(describe_mistake(contents, mistake))
-        and is_broken_json == (mistake.cause is :not_json)
+        and text == refusal(mistake.why)
+        and is_broken_json == mistake.is_broken_json
     })
       or (any programs.parse(source) returned program {
         source == contents
@@ -99,9 +97,7 @@ pub fn report_on(in_shop: Shop, contents: [u8]) -> Report {
     every programs.parse(_) returned program { names_each_violated_bend(in_shop, program, text) }
   }
 
-  program = programs.parse(contents) catch e {
-    return :reasons(refusal(describe_mistake(contents, e)), e.cause is :not_json)
-  }
+  program = programs.parse(contents) catch e { return :reasons(refusal(e.why), e.is_broken_json) }
 
   match verdicts.judge(in_shop, program) {
     :accepted(passed) => {
@@ -121,12 +117,6 @@ pub fn refusal(why: Str) -> Text {
   "Rejected: this can't be checked as a bend program.\n\n{why}\n"
 }
 
-fn describe_mistake(contents: [u8], mistake: json.Error) -> Text {
-  offset = mistake.offset else return "{mistake}"
-  text = contents.utf8() else return "{mistake}"
-  "Line {scan.position(text, offset).line}: {mistake}"
-}
-
 fn is_limited(passed: PassedBend) -> Bool { passed.crowning_mm != passed.needed_mm }
 
 fn crowning_row(passed: PassedBend) -> CrowningRow {
@@ -144,10 +134,14 @@ fn range_warning(needed: Millimetres) -> Text {
   "needs {needed} mm, which is outside the machine's range"
 }
 
-// A bend's part of the reasons file: its number, and then a line for each reason.
+// A bend's part of the reasons file: its number, and then a line for its mistake or for each
+// reason.
 spec fn section(program: Program, entry: ViolatedBend) -> [u8] {
-  "\nBend {entry.number}:\n".bytes
-    + entry.violations.flat_map(reason => "  {describe(program, entry.bend, reason)}\n".bytes)
+  "\nBend {entry.number}:\n".bytes + match entry.fault {
+    :mistake(line) => "  {line}\n".bytes
+    :violations(bend, violations) =>
+      violations.flat_map(reason => "  {describe(program, bend, reason)}\n".bytes)
+  }
 }
 
 spec fn listing(program: Program, violated: [ViolatedBend]) -> [u8] {
@@ -165,7 +159,12 @@ fn list_violations(program: Program, violated: [ViolatedBend]) -> Text {
   var text = summary(program, violated.size)
   for entry in violated {
     text.add("\nBend {entry.number}:\n")
-    for violation in entry.violations { text.add("  {describe(program, entry.bend, violation)}\n") }
+    match entry.fault {
+      :mistake(line) => text.add("  {line}\n")
+      :violations(bend, violations) => for violation in violations {
+        text.add("  {describe(program, bend, violation)}\n")
+      }
+    }
   }
 
   text

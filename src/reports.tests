@@ -85,9 +85,9 @@ test "unknown names are quoted" {
     """
 }
 
-test "a mistake in the file is given with its line" {
-  expect reasons_for(bracket.replace("400", "-400"))
-    == refusal(`Line 7: "bends[1].length_mm": must be 1 to 100000`)
+test "a mistake outside the bends is given with its line" {
+  expect reasons_for(bracket.replace(": 3", ": -3"))
+    == refusal(`Line 4: "thickness_mm": must be 0.001 to 200`)
 }
 
 test "a file that isn't UTF-8 is rejected with its mistake" {

@@ -1,35 +1,45 @@
 // Decides on a whole program.
 import ./limits { Load, Violation }
-import ./programs { Bend, Program }
+import ./programs { Bend, Entry, Program }
 import ./shop { Shop }
 import ./units { Millimetres }
 
 // Bends are numbered from 1, in the program's order.
 pub data PassedBend { number: Int, load: Load, needed_mm: Millimetres, crowning_mm: Millimetres }
-pub data ViolatedBend { number: Int, bend: Bend, violations: List<Violation> }
+pub data ViolatedBend { number: Int, fault: Fault }
+
+pub type Fault = mistake(line: Text) | violations(Bend, List<Violation>)
 
 pub type Verdict = accepted(List<PassedBend>) | rejected(List<ViolatedBend>)
+
+pub spec fn passes(in_shop: Shop, program: Program, written: Entry) -> Bool {
+  written is :sound(bend) and limits.is_within_limits(in_shop, program, bend)
+}
 
 // Its loads are those of the bend with its number, and its value is the closest that the machine
 // has to what they need.
 pub spec fn has_its_own_values(in_shop: Shop, program: Program, entry: PassedBend) -> Bool {
   opaque
-  program.bends.get(entry.number - 1) is some(bend)
+  program.bends.get(entry.number - 1) is some(:sound(bend))
     and limits.load_of(in_shop, program, bend) == entry.load
     and entry.needed_mm == in_shop.machine.crowning.needed_for(entry.load.force)
     and entry.crowning_mm == in_shop.machine.crowning.setting_for(entry.needed_mm)
 }
 
-// It has every reason that's true of the bend with its number, and no other.
+// It has the mistake of the bend with its number, or else every reason that's true of that bend and
+// no other.
 pub spec fn has_its_own_reasons(in_shop: Shop, program: Program, entry: ViolatedBend) -> Bool {
   opaque
-  program.bends.get(entry.number - 1) == entry.bend
-    and limits.are_the_reasons(in_shop, program, entry.bend, entry.violations)
+  written = program.bends.get(entry.number - 1) else return false
+  match entry.fault {
+    :mistake(line) => written == :mistaken(line)
+    :violations(bend, violations) =>
+      written == :sound(bend) and limits.are_the_reasons(in_shop, program, bend, violations)
+  }
 }
 
 pub fn judge(in_shop: Shop, program: Program) -> Verdict {
-  claim (result is :accepted(_))
-    == every bend in program.bends { limits.is_within_limits(in_shop, program, bend) }
+  claim (result is :accepted(_)) == every bend in program.bends { passes(in_shop, program, bend) }
 
   // Each bend has a crowning value, which the machine can be set to.
   claim if result is :accepted(passed) {
@@ -43,17 +53,17 @@ pub fn judge(in_shop: Shop, program: Program) -> Verdict {
     every entry in passed { has_its_own_values(in_shop, program, entry) }
   }
 
-  // A bend is listed if and only if it's violated, and always with a reason.
+  // A bend is listed if and only if it has a mistake or is violated, and always with a reason.
   claim if result is :rejected(violated) {
     every at, bend in program.bends {
-      limits.is_within_limits(in_shop, program, bend)
-        != violated.any(entry => entry.number == at + 1)
+      passes(in_shop, program, bend) != violated.any(entry => entry.number == at + 1)
     }
   }
 
   claim if result is :rejected(violated) {
     every entry in violated {
-      1 <= entry.number <= program.bends.size and not entry.violations.is_empty()
+      1 <= entry.number <= program.bends.size
+        and if entry.fault is :violations(_, violations) { not violations.is_empty() }
     }
   }
 
@@ -67,8 +77,16 @@ pub fn judge(in_shop: Shop, program: Program) -> Verdict {
   }
 
   var passed = List<PassedBend>(), violated = List<ViolatedBend>()
-  for at, bend in program.bends {
+  for at, written in program.bends {
     invariant every entry in passed { has_its_own_values(in_shop, program, entry) }
+
+    bend = match written {
+      :sound(read_bend) => read_bend
+      :mistaken(line) => {
+        violated.push(ViolatedBend { number: at + 1, fault: :mistake(line) })
+        continue
+      }
+    }
 
     match limits.check(in_shop, program, bend) {
       :passes(load) => {
@@ -76,7 +94,8 @@ pub fn judge(in_shop: Shop, program: Program) -> Verdict {
         crowning_mm = in_shop.machine.crowning.setting_for(needed_mm)
         passed.push(PassedBend { number: at + 1, load, needed_mm, crowning_mm })
       }
-      :violates(violations) => violated.push(ViolatedBend { number: at + 1, bend, violations })
+      :violates(violations) =>
+        violated.push(ViolatedBend { number: at + 1, fault: :violations(bend, violations) })
     }
   }
 

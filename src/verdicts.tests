@@ -7,12 +7,13 @@ test "a program that passes has a crowning value for each bend" {
 
 test "every violated bend is listed, and no other" {
   :rejected(violated) = judge(example_shop(), programs.parse(chute)) else panic("it should fail")
-  expect violated.map(entry => (entry.number, entry.violations.size)) == [(1, 3), (3, 1)]
+  expect violated.map(entry => entry.number) == [1, 3]
+  expect violated[0].fault is :violations(_, [_, _, _]) and violated[1].fault is :violations(_, [_])
 }
 
 test "a bend that needs more crowning than there is gets the most there is" {
   bend = Bend { length_mm: 3000, offset_mm: 0, punch: "straight", die: "V12" }
-  program = Program { material: "S235", thickness_mm: 3, bends: [bend] }
+  program = Program { material: "S235", thickness_mm: 3, bends: [:sound(bend)] }
   :accepted(passed) = judge(example_shop(), program) else panic("it should pass")
   expect passed[0].needed_mm == 0.88 and passed[0].crowning_mm == 0.8
 }
@@ -47,12 +48,12 @@ fn model_passes(thickness: F64, bend: ModelBend) -> Bool {
 
 test "matches a simple model" (thickness: Gauge, first: ModelBend, rest: List<ModelBend>) {
   drawn = [first] + rest
-  bends = drawn.map(bend => Bend {
+  bends = drawn.map(bend => Entry.sound(Bend {
     length_mm: Millimetres(bend.length_dm * 100),
     offset_mm: Millimetres(bend.left_end_dm * 100 + bend.length_dm * 50 - 1500),
     punch: bend.punch.name,
     die: bend.die.title,
-  })
+  }))
 
   var expected = List<Int>()
   for at, bend in drawn {
