@@ -415,6 +415,8 @@ fn free_holding_name(top: Folder, name: Str) -> Text {
 }
 
 pub fn name_to_return_to(top: Folder, name: Str) -> Text {
+  claim if succeeds and result.starts_with("rejected/") { name.starts_with("rejected/") }
+
   if top.exists(name) { free_name(top, name) } else { name }
 }
 
