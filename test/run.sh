@@ -37,10 +37,13 @@ has_files() { test "$(find drop -path "$1" | wc -l)" = "$2"; }
 
 mkdir drop
 cp "$example/bracket.bend" drop/early.bend
+mkdir -p drop/.crownwatch-holding/1/job
+cp "$example/bracket.bend" drop/.crownwatch-holding/1/job/stranded.bend
 "$PROGRAM" --shop "$example/shop.json" drop 2> log &
 watcher=$!
 trap 'kill $watcher 2> /dev/null || true' EXIT
 expect_accepted early.bend
+expect_accepted job/stranded.bend
 
 status=0
 "$PROGRAM" --shop "$example/shop.json" drop 2> second || status=$?
@@ -123,6 +126,16 @@ expect_rejected huge.bend 'larger than 16 MiB'
   largest V24 | tail -n 130000
 } > drop/wordy.bend
 expect_rejected wordy.bend 'must be at most 200 bytes'
+
+# A mistake in the first bend doesn't hide the last, and millions of mistakes aren't listed.
+largest V12 | sed '2s/900/0/' > drop/typo.bend
+{
+  printf '{"material":"S235","thickness_mm":3,"bends":['
+  yes '{},' | head -n 5592389 | tr -d '\n'
+  printf '{}]}'
+} > drop/empty.bend
+expect_rejected typo.bend 'Bend 258000:'
+expect_rejected empty.bend 'Line 1: bend 1: "length_mm": is needed'
 
 kill -TERM $watcher
 status=0
