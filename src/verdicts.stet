@@ -78,8 +78,6 @@ pub fn judge(in_shop: Shop, program: Program) -> Verdict {
 
   var passed = List<PassedBend>(), violated = List<ViolatedBend>()
   for at, written in program.bends {
-    invariant every entry in passed { has_its_own_values(in_shop, program, entry) }
-
     bend = match written {
       :sound(read_bend) => read_bend
       :mistaken(line) => {

@@ -25,8 +25,7 @@ type Watcher {
   sweeper: Sweeper,
   next_sweep: MonotonicTime,
 
-  // How the programs looked that have been put back, since the last sweep, after a move that
-  // failed.
+  // The programs whose move has failed since the last sweep, and how each looked before it.
   put_back: Map<Text, io.Stat> = Map(),
 }
 
