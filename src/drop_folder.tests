@@ -345,6 +345,16 @@ test "a rejection survives a power cut at any point" {
   expect_rejected_after_restart()
 }
 
+test "a crowning file whose removal a kill left unsynced doesn't come back once its program has moved" {
+  put("job/a.bend", chute)
+  put("job/a.bend.crowning.json", "for an earlier version")
+  io.remove("drop/job/a.bend.crowning.json", durable: false)
+  Disk.power_loss_after = each(0..=32)
+  _ = run("job/a.bend") catch _ {}
+  Disk.restart(each(0..8))
+  expect is_consistent(chute)
+}
+
 test "an acceptance survives a power cut at any point" {
   put("job/a.bend", bracket)
   put("rejected/job/a.bend.reasons.txt", "from before it was moved back")
