@@ -125,6 +125,7 @@ pub fn settle(top: Folder, in_shop: Shop, name: Str, is_fresh: Bool) -> Outcome 
       or Folder.make_folders failed _
       or Folder.save failed _
       or Folder.remove failed _
+      or Folder.sync failed _
       or Folder.rename failed _
       or Folder.rename_new failed _
   }
@@ -249,6 +250,7 @@ pub fn settle(top: Folder, in_shop: Shop, name: Str, is_fresh: Bool) -> Outcome 
     files.read,
     Folder.save,
     Folder.remove,
+    Folder.sync,
     Folder.rename,
     Folder.rename_new,
     Folder.make_folders,
@@ -382,6 +384,10 @@ fn accept(top: Folder, name: Str, crowning: Str) -> Bool {
 
 fn reject(top: Folder, name: Str, checked: Found, reasons: Str) -> Outcome {
   remove_old_reasons(top, name)  // Once the program has gone, they'd be left alone for good.
+
+  // A run that was killed may have removed the crowning file, and not synced that.
+  top.sync(if name.cut_last('/') is (folder, some(_)) { folder } else { "" })
+
   target = free_name(top, names.in_rejected(name))
   top.make_folders(target.cut_last('/').0)
   top.save(names.reasons_file(target), reasons)
