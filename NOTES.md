@@ -14,10 +14,18 @@ None.
 8. A program in `rejected/` never loses its reasons to the watcher.
 9. The watcher never leaves a program in `rejected/` with another version's reasons.
 10. A program with a mistake never passes, and a mistake in one bend doesn't hide another bend's overload.
+11. No bend passes by a method that its punch or its die isn't made for, or that needs a factor the shop hasn't given.
+12. Whatever its method, no bend passes over a rating or a side limit by that method's exact formula.
+13. With a shop file that has no `factors` or `methods`, a program with no `method` passes or fails as an air bend, and its crowning file names no method.
 
 ## Other rules
 - A program is a JSON file named `*.bend`.
-- Every bend is an air bend, whose force is 1.42 × tensile strength × thickness² ÷ die opening. Bottoming and coining take several times that, and a program has no way to ask for them.
+- A bend is checked by the `method` that it states, and as an air bend if it states none. Any value but the four names, even `null` or one in capitals, is a mistake in that bend.
+- The two bends of a hem are each checked by themselves, so a `"hem"` stroke needs no bend before it.
+- A bend's lines come in this order: unknown names, a missing factor, a punch and then a die that isn't made for its method, the end of the bed, the ratings, and the side limits. An unknown tool gets only the line that says it's unknown.
+- A bend's loads are checked whenever they can be worked out, even with an unsuited tool. They need the material, any factor and, except for a hem, the die's opening.
+- A bottomed or coined bend that fails, but would pass with only its method changed to air, ends with the line `it would pass as an air bend`. It's still rejected, and no other bend gets that line.
+- The watcher won't start on a factor that's unknown or out of range, a die that lacks an opening it needs, or a `methods` that's empty, repeats one or has an unknown one. The message names the field. An optional field of the shop file may be left out, but can't be `null`.
 - The off-centre limit is a force on each side, with a bend's force shared between the two cylinders by the lever rule.
 - Crowning is proportional to the bend's whole force, wherever the bend is on the bed. The factor is in the shop file, and needs to be set from test bends.
 - A bend that needs more or less crowning than the machine has still passes. It gets the nearest value in the range, with a warning.
