@@ -1,11 +1,13 @@
-// The forces of an air bend. Each is rounded up to a hundredth, so none is ever understated.
+// The forces of a bend. Each is rounded up to a hundredth, so none is ever understated.
 //
 // A quantity's `units` count its last decimal place: micrometres, or hundredths of a tonne.
-import ./units { Length, Offset, TensileStrength, Thickness, Tonnes, TonnesPerMetre }
+import ./units {
+  Factor, HemFactor, Length, Offset, TensileStrength, Thickness, Tonnes, TonnesPerMetre,
+}
 
 // These ranges hold the largest load that the ranges of the inputs allow.
-pub type Tonnage = TonnesPerMetre where 0 < it <= 100_000_000
-pub type Force = Tonnes where 0 < it <= 10_000_000_000
+pub type Tonnage = TonnesPerMetre where 0 < it <= 2_000_000_000
+pub type Force = Tonnes where 0 < it <= 200_000_000_000
 
 pub type Side = left | right
 
@@ -14,23 +16,46 @@ pub spec fn is_rounded_up(result: Int, numerator: Int, denominator: Int) -> Bool
   (result - 1) * denominator < numerator <= result * denominator
 }
 
-// A metre of bend takes 1.42 × strength × thickness² ÷ opening kilonewtons, and a tonne weighs
-// 9.80665 of those.
-pub fn tonnage(strength: TensileStrength, thickness: Thickness, opening: Length) -> Tonnage {
+// A metre of air bend takes 1.42 × strength × thickness² ÷ opening kilonewtons, and a tonne weighs
+// 9.80665 of those. Bottoming and coining take `factor` times that, before it's rounded.
+pub fn tonnage(
+  strength: TensileStrength,
+  thickness: Thickness,
+  opening: Length,
+  factor: Factor = 1,
+) -> Tonnage {
   claim is_rounded_up(
     result.units,
-    142 * strength * thickness.units * thickness.units * 100_000,
-    980_665 * opening.units * 1000,
+    factor.units * 142 * strength * thickness.units * thickness.units * 100_000,
+    100 * 980_665 * opening.units * 1000,
   )
 
-  numerator = 14_200 * strength * (thickness.units * thickness.units)
-  TonnesPerMetre.units(numerator.ceil_div(980_665 * opening.units))
+  claim never panics
+
+  numerator = 142 * strength * (thickness.units * thickness.units)
+  hundredths = numerator.mul_div(factor.units, 980_665 * opening.units, :ceiling)
+    else panic("the ranges of the inputs keep this within an Int")
+  TonnesPerMetre.units(hundredths)
+}
+
+// Flattening a metre of hem takes factor × strength × thickness kilonewtons, whatever the die.
+pub fn hem_tonnage(strength: TensileStrength, thickness: Thickness, factor: HemFactor) -> Tonnage {
+  claim is_rounded_up(
+    result.units,
+    factor.units * strength * thickness.units * 100_000,
+    980_665 * 1000,
+  )
+
+  TonnesPerMetre.units((100 * factor.units * strength * thickness.units).ceil_div(980_665))
 }
 
 pub fn whole_force(per_metre: Tonnage, length: Length) -> Force {
   claim is_rounded_up(result.units, per_metre.units * length.units, 1_000_000)
+  claim never panics
 
-  Tonnes.units((per_metre.units * length.units).ceil_div(1_000_000))
+  hundredths = per_metre.units.mul_div(length.units, 1_000_000, :ceiling)
+    else panic("the ranges of the inputs keep this within an Int")
+  Tonnes.units(hundredths)
 }
 
 // The part of a bend's force that one cylinder takes, by the lever rule. If the middle of the bend

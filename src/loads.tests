@@ -14,6 +14,32 @@ test "tonnage is at most a hundredth above the formula in floating point" (
   expect -0.000001 < excess < 0.010001
 }
 
+test "the factor comes before the rounding" {
+  expect tonnage(450, 1.5, 12) == 12.22
+  expect tonnage(450, 1.5, 12, factor: 4) == 48.87  // 479.25 kN
+  expect tonnage(450, 2, 12, factor: 8) == 173.76   // 1,704 kN
+}
+
+test "a hem's tonnage agrees with the formula worked by hand" {
+  expect hem_tonnage(450, 1, 0.9) == 41.3     // 405 kN
+  expect hem_tonnage(700, 1.5, 0.9) == 96.37  // 945 kN
+}
+
+test "with any factor, tonnage is at most a hundredth above the formula in floating point" (
+  strength: TensileStrength,
+  thickness: Thickness,
+  opening: Length,
+  factor: Factor,
+  hem_factor: HemFactor,
+) {
+  air = 1.42 * F64(strength) * F64(thickness) * F64(thickness) / F64(opening) / 9.80665
+  excess = F64(tonnage(strength, thickness, opening, factor)) - F64(factor) * air
+  expect -0.000001 < excess < 0.010001
+
+  hem = F64(hem_factor) * F64(strength) * F64(thickness) / 9.80665
+  expect -0.000001 < F64(hem_tonnage(strength, thickness, hem_factor)) - hem < 0.010001
+}
+
 test "the whole force goes by the length" {
   expect whole_force(24.44, 2500) == 61.1
   expect whole_force(0.01, 1) == 0.01
@@ -31,7 +57,8 @@ test "the nearer cylinder takes more" {
 }
 
 test "the largest inputs don't overflow" {
-  force = whole_force(tonnage(10_000, 200, 1), 100_000)
+  per_metre = each(tonnage(10_000, 200, 1, each(1, 20)), hem_tonnage(10_000, 200, 5))
+  force = whole_force(per_metre, 100_000)
   expect side_force(:right, force, 100_000, 1) > force
   expect side_force(:left, force, 100_000, 1) < 0
 }

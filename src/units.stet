@@ -17,3 +17,7 @@ pub type TensileStrength = Int where 1 <= it <= 10_000
 
 pub type Rating = TonnesPerMetre where it > 0
 pub type SideLimit = Tonnes where it > 0
+
+// What a method's formula is multiplied by. Bottoming and coining never take less than air bending.
+pub type Factor = Decimal(2) where 1 <= it <= 20
+pub type HemFactor = Decimal(2) where 0.1 <= it <= 5
