@@ -10,6 +10,8 @@ pub type Violation =
   | unknown_material
   | unknown_punch
   | unknown_die
+  | unsuited_punch
+  | unsuited_die
   | off_the_bed
   | over_rating(part: RatedPart, load: Tonnage, rating: Rating)
   | over_side_limit(side: Side, load: Tonnes, limit: SideLimit)
@@ -23,23 +25,26 @@ pub spec fn is_within_limits(in_shop: Shop, program: Program, bend: Bend) -> Boo
   material = in_shop.materials.get(program.material) else return false
   punch = in_shop.punches.get(bend.punch) else return false
   die = in_shop.dies.get(bend.die) else return false
+  opening = die.opening_mm else return false
   machine = in_shop.machine
-  per_metre = loads.tonnage(material.tensile_mpa, program.thickness_mm, die.opening_mm)
+  per_metre = loads.tonnage(material.tensile_mpa, program.thickness_mm, opening)
   force = loads.whole_force(per_metre, bend.length_mm)
   spacing = machine.cylinder_spacing_mm
 
-  per_metre <= min(punch.max_t_per_m, min(die.max_t_per_m, machine.max_t_per_m))
+  punch.methods.has(:air)
+    and die.methods.has(:air)
+    and per_metre <= min(punch.max_t_per_m, min(die.max_t_per_m, machine.max_t_per_m))
     and loads.side_force(:left, force, bend.offset_mm, spacing) <= machine.max_left_t
     and loads.side_force(:right, force, bend.offset_mm, spacing) <= machine.max_right_t
     and -machine.bed_length_mm <= bend.offset_mm * 2 - bend.length_mm
     and bend.offset_mm * 2 + bend.length_mm <= machine.bed_length_mm
 }
 
-// The loads of a bend, which can't be known without its material and its die.
+// The loads of a bend, which can't be known without its material and its die's opening.
 pub spec fn load_of(in_shop: Shop, program: Program, bend: Bend) -> Load? {
   material = try in_shop.materials.get(program.material)
   die = try in_shop.dies.get(bend.die)
-  per_metre = loads.tonnage(material.tensile_mpa, program.thickness_mm, die.opening_mm)
+  per_metre = loads.tonnage(material.tensile_mpa, program.thickness_mm, try die.opening_mm)
   force = loads.whole_force(per_metre, bend.length_mm)
   spacing = in_shop.machine.cylinder_spacing_mm
 
@@ -59,6 +64,9 @@ pub spec fn is_true_of(in_shop: Shop, program: Program, bend: Bend, reason: Viol
     :unknown_material => not in_shop.materials.has(program.material)
     :unknown_punch => not in_shop.punches.has(bend.punch)
     :unknown_die => not in_shop.dies.has(bend.die)
+    :unsuited_punch =>
+      in_shop.punches.get(bend.punch) is some(punch) and not punch.methods.has(:air)
+    :unsuited_die => in_shop.dies.get(bend.die) is some(die) and not die.methods.has(:air)
     :off_the_bed => bend.offset_mm * 2 - bend.length_mm < -machine.bed_length_mm
       or bend.offset_mm * 2 + bend.length_mm > machine.bed_length_mm
     :over_rating(part, per_metre, rating) => per_metre > rating
@@ -102,6 +110,8 @@ pub fn check(in_shop: Shop, program: Program, bend: Bend) -> Finding {
   if material is none { violations.push(:unknown_material) }
   if punch is none { violations.push(:unknown_punch) }
   if die is none { violations.push(:unknown_die) }
+  if punch is some(tool) and not tool.methods.has(:air) { violations.push(:unsuited_punch) }
+  if die is some(tool) and not tool.methods.has(:air) { violations.push(:unsuited_die) }
   if not is_on_the_bed(machine, bend) { violations.push(:off_the_bed) }
 
   strength = material?.tensile_mpa else return :violates(violations)
@@ -145,8 +155,9 @@ pub proof fn no_die_is_overloaded(in_shop: Shop, program: Program, bend: Bend) {
   require check(in_shop, program, bend) is :passes(_)
   claim in_shop.materials.get(program.material) is some(material)
     and in_shop.dies.get(bend.die) is some(die)
+    and die.opening_mm is some(opening)
     and 14_200 * material.tensile_mpa * program.thickness_mm.units * program.thickness_mm.units
-      <= 980_665 * die.opening_mm.units * die.max_t_per_m.units
+      <= 980_665 * opening.units * die.max_t_per_m.units
 }
 
 // The same goes for the punch and the machine.
@@ -155,9 +166,9 @@ pub proof fn no_punch_or_machine_is_overloaded(in_shop: Shop, program: Program, 
   claim in_shop.materials.get(program.material) is some(material)
     and in_shop.punches.get(bend.punch) is some(punch)
     and in_shop.dies.get(bend.die) is some(die)
+    and die.opening_mm is some(opening)
     and 14_200 * material.tensile_mpa * program.thickness_mm.units * program.thickness_mm.units
-      <= 980_665 * die.opening_mm.units
-        * min(punch.max_t_per_m.units, in_shop.machine.max_t_per_m.units)
+      <= 980_665 * opening.units * min(punch.max_t_per_m.units, in_shop.machine.max_t_per_m.units)
 }
 
 // Nor is either side given more than its limit, though its load is rounded three times. The exact
@@ -172,16 +183,18 @@ pub proof fn no_side_is_overloaded(in_shop: Shop, program: Program, bend: Bend, 
   spec thickness = program.thickness_mm.units
   claim in_shop.materials.get(program.material) is some(material)
     and in_shop.dies.get(bend.die) is some(die)
+    and die.opening_mm is some(opening)
     and (14_200 * material.tensile_mpa * thickness * thickness) * bend.length_mm.units * lever
-      <= limit.units * (980_665 * die.opening_mm.units) * 1_000_000 * (2 * spacing)
+      <= limit.units * (980_665 * opening.units) * 1_000_000 * (2 * spacing)
 
   if in_shop.materials.get(program.material) is some(material)
-      and in_shop.dies.get(bend.die) is some(die) {
-    per_metre = loads.tonnage(material.tensile_mpa, program.thickness_mm, die.opening_mm)
+      and in_shop.dies.get(bend.die) is some(die)
+      and die.opening_mm is some(opening) {
+    per_metre = loads.tonnage(material.tensile_mpa, program.thickness_mm, opening)
     force = loads.whole_force(per_metre, bend.length_mm)
     rounding_up_hides_no_overload(
       14_200 * material.tensile_mpa * thickness * thickness,
-      980_665 * die.opening_mm.units,
+      980_665 * opening.units,
       per_metre.units,
       bend.length_mm.units,
       force.units,

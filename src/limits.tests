@@ -62,3 +62,19 @@ test "an unknown punch doesn't hide an overloaded die" {
   expect violations_of(Bend { ..plain_bend, punch: "x" }, shop_rating(:die, 20))
     == [:unknown_punch, :over_rating(:die, 24.44, 20)]
 }
+
+test "an air bend fails on tools that aren't made for it" {
+  expect violations_of(Bend { ..plain_bend, punch: "flat" }) == [:unsuited_punch]
+  expect violations_of(Bend { ..plain_bend, die: "flat" }) == [:unsuited_die]
+  expect violations_of(
+    Bend { ..plain_bend, punch: "flat", die: "flat", offset_mm: 1001 },
+    material: "",
+  ) == [:unknown_material, :unsuited_punch, :unsuited_die, :off_the_bed]
+}
+
+test "a die that isn't made for the bend hides no overload, if it has an opening" {
+  var changed = example_shop()
+  changed.dies["flat"] = shop.Die { opening_mm: 24, max_t_per_m: 20, methods: [:hem] }
+  expect violations_of(Bend { ..plain_bend, die: "flat" }, changed)
+    == [:unsuited_die, :over_rating(:die, 24.44, 20)]
+}

@@ -56,6 +56,64 @@ test "a shop file that's missing or wrong stops the start, and so does a missing
   })
 }
 
+const factors = `{ "bottom": 4, "coin": 8, "hem": 0.9 }`
+const flat_die = `"max_t_per_m": 80, "methods": ["hem"]`
+const v24_methods = `["air", "bottom"]`
+
+test "a mistake in the factors, the methods or an opening stops the start, and is named"
+    with scenarios {
+  in_shop(() => {
+    no_opening = "opening_mm is needed, unless the die is made for hemming alone"
+    (from, to, message) = each(
+      (`"coin": 8`, `"coin": 0.99`, `"factors.coin": must be 1 to 20`),
+      (`"bottom": 4`, `"bottom": 20.01`, `"factors.bottom": must be 1 to 20`),
+      (`"hem": 0.9`, `"hem": 5.01`, `"factors.hem": must be 0.1 to 5`),
+      (`"hem": 0.9`, `"hem": 0.09`, `"factors.hem": must be 0.1 to 5`),
+      (`"hem": 0.9`, `"hem": 0.905`, `"factors.hem": must have at most 2 digits after the point`),
+      (`"coin": 8`, `"coin": null`, `"factors.coin": is null`),
+      (
+        `"coin": 8`,
+        `"coin": 8, "air": 1`,
+        `"factors.air": line 10: the name at column 40 isn't allowed here`,
+      ),
+      (v24_methods, "[]", `"dies.V24.methods": must have at least one method`),
+      (v24_methods, `["air", "air"]`, `"dies.V24.methods": must not repeat a method`),
+      (v24_methods, `["emboss"]`, `"dies.V24.methods[0]": must be air, bottom, coin or hem`),
+      (v24_methods, "null", `"dies.V24.methods": is null`),
+      (
+        `100, "methods": ["hem"]`,
+        `100, "methods": ["hem", "air", "hem"]`,
+        `"punches.flat.methods": must not repeat a method`,
+      ),
+      (flat_die, `"max_t_per_m": 80, "methods": ["air", "hem"]`, "\"dies.flat\": {no_opening}"),
+      (flat_die, `"opening_mm": null, ` + flat_die, `"dies.*.opening_mm, line 24": is null`),
+      (`"opening_mm": 50, `, "", "\"dies.V50\": {no_opening}"),
+    )
+    write_file("shop.json", shop_file().replace(from, to))
+    drop_in("a.bend", chute)
+    expect run_command(arguments)
+      == CommandResult { exit_code: 2, stderr: "crownwatch: shop.json: {message}\n" }
+    expect files() == ["a.bend"]
+  })
+}
+
+test "it starts with a factor at either end of its range or with none, and with a hemming die's opening"
+    with scenarios {
+  in_shop(() => {
+    (from, to) = each(
+      (factors, `{ "bottom": 1, "coin": 1, "hem": 0.1 }`),
+      (factors, `{ "bottom": 20, "coin": 20, "hem": 5 }`),
+      (factors, `{}`),
+      (flat_die, `"opening_mm": 8, ` + flat_die),
+    )
+    expect shop_file().contains(from)
+    write_file("shop.json", shop_file().replace(from, to))
+    drop_in("a.bend", bracket)
+    _ = start_watcher()
+    expect files() == ["a.bend", "a.bend.crowning.json"]
+  })
+}
+
 test "programs are settled whether they came before the start or after it" with scenarios {
   in_shop(() => {
     drop_in("early.bend", bracket)

@@ -176,6 +176,8 @@ fn describe(program: Program, bend: programs.Bend, violation: Violation) -> Text
     :unknown_material => "the shop has no material {json.quote(program.material)}"
     :unknown_punch => "the shop has no punch {json.quote(bend.punch)}"
     :unknown_die => "the shop has no die {json.quote(bend.die)}"
+    :unsuited_punch => "punch {json.quote(bend.punch)} isn't made for air bending"
+    :unsuited_die => "die {json.quote(bend.die)} isn't made for air bending"
     :off_the_bed => "it runs past the end of the bed"
     :over_rating(part, load, rating) => {
       rated = match part {

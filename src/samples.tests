@@ -7,6 +7,9 @@ const shop_bytes: [u8] = embed "../example/shop.json"
 pub fn shop_file() -> Text { shop_bytes.utf8_lossy() }
 pub fn example_shop() -> Shop { shop.parse(shop_bytes) }
 
+// The example shop with no factors or methods, as every shop file was before there were any.
+pub const air_shop_file: [u8] = embed "../test/air_shop.json"
+
 // A program that passes in the example shop, and one whose first and third bends don't.
 pub const bracket: [u8] = embed "../example/bracket.bend"
 pub const chute: [u8] = embed "../example/chute.bend"

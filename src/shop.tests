@@ -1,10 +1,20 @@
-import ./samples { example_shop, shop_file }
+import ./samples { air_shop_file, example_shop, shop_file }
 
 fn parse_changed(from: Str, to: Str) -> Shop { parse(shop_file().replace(from, to)) }
 
 test "the example is read" {
   expect example_shop().machine.max_right_t == 75
-  expect example_shop().dies["V24"] == Die { opening_mm: 24, max_t_per_m: 100 }
+  expect example_shop().factors == Factors { bottom: 4, coin: 8, hem: 0.9 }
+  expect example_shop().dies["V24"]
+    == Die { opening_mm: 24, max_t_per_m: 100, methods: [:air, :bottom] }
+  expect example_shop().dies["flat"] == Die { opening_mm: none, max_t_per_m: 80, methods: [:hem] }
+}
+
+test "a shop file that gives no factors or methods is for air bending alone" {
+  plain = parse(air_shop_file)
+  expect plain.factors == Factors { bottom: none, coin: none, hem: none }
+  expect plain.punches.all((_, punch) => punch.methods == [:air])
+  expect plain.dies.all((_, die) => die.methods == [:air])
 }
 
 test "a number that's out of range is refused" {
