@@ -1,8 +1,9 @@
 // Checks one bend against the limits of the tooling and the machine.
 import ./loads { Force, Side, Tonnage }
+import ./methods { Method }
 import ./programs { Bend, Program }
-import ./shop { Machine, Shop }
-import ./units { Rating, SideLimit, Tonnes }
+import ./shop { Factors, Machine, Shop }
+import ./units { Factor, Length, Rating, SideLimit, TensileStrength, Thickness, Tonnes }
 
 pub type RatedPart = punch | die | machine
 
@@ -10,6 +11,7 @@ pub type Violation =
   | unknown_material
   | unknown_punch
   | unknown_die
+  | no_factor
   | unsuited_punch
   | unsuited_die
   | off_the_bed
@@ -22,17 +24,15 @@ pub type Finding = passes(Load) | violates(List<Violation>)
 
 // What it takes for a bend to pass.
 pub spec fn is_within_limits(in_shop: Shop, program: Program, bend: Bend) -> Bool {
-  material = in_shop.materials.get(program.material) else return false
   punch = in_shop.punches.get(bend.punch) else return false
   die = in_shop.dies.get(bend.die) else return false
-  opening = die.opening_mm else return false
+  per_metre = tonnage_of(in_shop, program, bend) else return false
   machine = in_shop.machine
-  per_metre = loads.tonnage(material.tensile_mpa, program.thickness_mm, opening)
   force = loads.whole_force(per_metre, bend.length_mm)
   spacing = machine.cylinder_spacing_mm
 
-  punch.methods.has(:air)
-    and die.methods.has(:air)
+  punch.methods.has(bend.method)
+    and die.methods.has(bend.method)
     and per_metre <= min(punch.max_t_per_m, min(die.max_t_per_m, machine.max_t_per_m))
     and loads.side_force(:left, force, bend.offset_mm, spacing) <= machine.max_left_t
     and loads.side_force(:right, force, bend.offset_mm, spacing) <= machine.max_right_t
@@ -40,11 +40,24 @@ pub spec fn is_within_limits(in_shop: Shop, program: Program, bend: Bend) -> Boo
     and bend.offset_mm * 2 + bend.length_mm <= machine.bed_length_mm
 }
 
-// The loads of a bend, which can't be known without its material and its die's opening.
-pub spec fn load_of(in_shop: Shop, program: Program, bend: Bend) -> Load? {
-  material = try in_shop.materials.get(program.material)
+// A bend's tonnage can't be known without its material, any factor and, except for a hem, its die's
+// opening.
+spec fn tonnage_of(in_shop: Shop, program: Program, bend: Bend) -> Tonnage? {
+  strength = try in_shop.materials.get(program.material)?.tensile_mpa
+  thickness = program.thickness_mm
+  if bend.method is :hem {
+    return loads.hem_tonnage(strength, thickness, try in_shop.factors.hem)
+  }
+
   die = try in_shop.dies.get(bend.die)
-  per_metre = loads.tonnage(material.tensile_mpa, program.thickness_mm, try die.opening_mm)
+  var factor: Factor = 1
+  if bend.method is :bottom { factor = try in_shop.factors.bottom }
+  if bend.method is :coin { factor = try in_shop.factors.coin }
+  loads.tonnage(strength, thickness, try die.opening_mm, factor)
+}
+
+pub spec fn load_of(in_shop: Shop, program: Program, bend: Bend) -> Load? {
+  per_metre = try tonnage_of(in_shop, program, bend)
   force = loads.whole_force(per_metre, bend.length_mm)
   spacing = in_shop.machine.cylinder_spacing_mm
 
@@ -64,9 +77,12 @@ pub spec fn is_true_of(in_shop: Shop, program: Program, bend: Bend, reason: Viol
     :unknown_material => not in_shop.materials.has(program.material)
     :unknown_punch => not in_shop.punches.has(bend.punch)
     :unknown_die => not in_shop.dies.has(bend.die)
+    :no_factor => bend.method is :bottom and in_shop.factors.bottom is none
+      or bend.method is :coin and in_shop.factors.coin is none
+      or bend.method is :hem and in_shop.factors.hem is none
     :unsuited_punch =>
-      in_shop.punches.get(bend.punch) is some(punch) and not punch.methods.has(:air)
-    :unsuited_die => in_shop.dies.get(bend.die) is some(die) and not die.methods.has(:air)
+      in_shop.punches.get(bend.punch) is some(punch) and not punch.methods.has(bend.method)
+    :unsuited_die => in_shop.dies.get(bend.die) is some(die) and not die.methods.has(bend.method)
     :off_the_bed => bend.offset_mm * 2 - bend.length_mm < -machine.bed_length_mm
       or bend.offset_mm * 2 + bend.length_mm > machine.bed_length_mm
     :over_rating(part, per_metre, rating) => per_metre > rating
@@ -110,13 +126,20 @@ pub fn check(in_shop: Shop, program: Program, bend: Bend) -> Finding {
   if material is none { violations.push(:unknown_material) }
   if punch is none { violations.push(:unknown_punch) }
   if die is none { violations.push(:unknown_die) }
-  if punch is some(tool) and not tool.methods.has(:air) { violations.push(:unsuited_punch) }
-  if die is some(tool) and not tool.methods.has(:air) { violations.push(:unsuited_die) }
+  if in_shop.factors.lacks(bend.method) { violations.push(:no_factor) }
+  if punch is some(tool) and not tool.methods.has(bend.method) { violations.push(:unsuited_punch) }
+  if die is some(tool) and not tool.methods.has(bend.method) { violations.push(:unsuited_die) }
   if not is_on_the_bed(machine, bend) { violations.push(:off_the_bed) }
 
   strength = material?.tensile_mpa else return :violates(violations)
-  opening = die?.opening_mm else return :violates(violations)
-  load = load_on(machine, bend, loads.tonnage(strength, program.thickness_mm, opening))
+  per_metre = tonnage_by(
+    bend.method,
+    in_shop.factors,
+    strength,
+    program.thickness_mm,
+    die?.opening_mm,
+  ) else return :violates(violations)
+  load = load_on(machine, bend, per_metre)
 
   check_rating(edit violations, :punch, load.per_metre, punch?.max_t_per_m)
   check_rating(edit violations, :die, load.per_metre, die?.max_t_per_m)
@@ -125,6 +148,22 @@ pub fn check(in_shop: Shop, program: Program, bend: Bend) -> Finding {
   check_side(edit violations, :right, load.right, machine.max_right_t)
 
   if violations.is_empty() { :passes(load) } else { :violates(violations) }
+}
+
+// Returns none if the method needs a factor or an opening that's missing.
+fn tonnage_by(
+  method: Method,
+  factors: Factors,
+  strength: TensileStrength,
+  thickness: Thickness,
+  opening: Length?,
+) -> Tonnage? {
+  match method {
+    :air => loads.tonnage(strength, thickness, try opening)
+    :bottom => loads.tonnage(strength, thickness, try opening, try factors.bottom)
+    :coin => loads.tonnage(strength, thickness, try opening, try factors.coin)
+    :hem => loads.hem_tonnage(strength, thickness, try factors.hem)
+  }
 }
 
 fn is_on_the_bed(machine: Machine, bend: Bend) -> Bool {
@@ -150,25 +189,55 @@ fn check_side(edit violations: List<Violation>, side: Side, load: Tonnes, limit:
   if load > limit { violations.push(:over_side_limit(side, load, limit)) }
 }
 
+// No tool is put to a method that it isn't made for, and no factor is ever guessed.
+pub proof fn no_method_is_unprovided_for(in_shop: Shop, program: Program, bend: Bend) {
+  require check(in_shop, program, bend) is :passes(_)
+  claim in_shop.punches.get(bend.punch) is some(punch) and punch.methods.has(bend.method)
+  claim in_shop.dies.get(bend.die) is some(die) and die.methods.has(bend.method)
+  claim if bend.method is :bottom { in_shop.factors.bottom is not none }
+  claim if bend.method is :coin { in_shop.factors.coin is not none }
+  claim if bend.method is :hem { in_shop.factors.hem is not none }
+}
+
+pub spec data Fraction { numerator: Int, denominator: Int }
+
+// Hundredths of a tonne per metre by the method's own formula, with nothing rounded.
+pub spec fn exact_tonnage(in_shop: Shop, program: Program, bend: Bend) -> Fraction? {
+  strength = try in_shop.materials.get(program.material)?.tensile_mpa
+  thickness = program.thickness_mm.units
+  percent = match bend.method {
+    :air => 100
+    :bottom => (try in_shop.factors.bottom).units
+    :coin => (try in_shop.factors.coin).units
+    :hem => (try in_shop.factors.hem).units
+  }
+
+  if bend.method is :hem {
+    return Fraction { numerator: percent * 100 * strength * thickness, denominator: 980_665 }
+  }
+
+  opening = try in_shop.dies.get(bend.die)?.opening_mm
+  Fraction {
+    numerator: percent * 142 * strength * thickness * thickness,
+    denominator: 980_665 * opening.units,
+  }
+}
+
 // The die is never given more than its rating by the exact formula, whatever was rounded.
 pub proof fn no_die_is_overloaded(in_shop: Shop, program: Program, bend: Bend) {
   require check(in_shop, program, bend) is :passes(_)
-  claim in_shop.materials.get(program.material) is some(material)
+  claim exact_tonnage(in_shop, program, bend) is some(exact)
     and in_shop.dies.get(bend.die) is some(die)
-    and die.opening_mm is some(opening)
-    and 14_200 * material.tensile_mpa * program.thickness_mm.units * program.thickness_mm.units
-      <= 980_665 * opening.units * die.max_t_per_m.units
+    and exact.numerator <= exact.denominator * die.max_t_per_m.units
 }
 
 // The same goes for the punch and the machine.
 pub proof fn no_punch_or_machine_is_overloaded(in_shop: Shop, program: Program, bend: Bend) {
   require check(in_shop, program, bend) is :passes(_)
-  claim in_shop.materials.get(program.material) is some(material)
+  claim exact_tonnage(in_shop, program, bend) is some(exact)
     and in_shop.punches.get(bend.punch) is some(punch)
-    and in_shop.dies.get(bend.die) is some(die)
-    and die.opening_mm is some(opening)
-    and 14_200 * material.tensile_mpa * program.thickness_mm.units * program.thickness_mm.units
-      <= 980_665 * opening.units * min(punch.max_t_per_m.units, in_shop.machine.max_t_per_m.units)
+    and exact.numerator
+      <= exact.denominator * min(punch.max_t_per_m.units, in_shop.machine.max_t_per_m.units)
 }
 
 // Nor is either side given more than its limit, though its load is rounded three times. The exact
@@ -180,21 +249,16 @@ pub proof fn no_side_is_overloaded(in_shop: Shop, program: Program, bend: Bend, 
   spec lever = spacing
     + 2 * if side is :right { bend.offset_mm.units } else { -bend.offset_mm.units }
   spec limit = if side is :right { in_shop.machine.max_right_t } else { in_shop.machine.max_left_t }
-  spec thickness = program.thickness_mm.units
-  claim in_shop.materials.get(program.material) is some(material)
-    and in_shop.dies.get(bend.die) is some(die)
-    and die.opening_mm is some(opening)
-    and (14_200 * material.tensile_mpa * thickness * thickness) * bend.length_mm.units * lever
-      <= limit.units * (980_665 * opening.units) * 1_000_000 * (2 * spacing)
+  claim exact_tonnage(in_shop, program, bend) is some(exact)
+    and exact.numerator * bend.length_mm.units * lever
+      <= limit.units * exact.denominator * 1_000_000 * (2 * spacing)
 
-  if in_shop.materials.get(program.material) is some(material)
-      and in_shop.dies.get(bend.die) is some(die)
-      and die.opening_mm is some(opening) {
-    per_metre = loads.tonnage(material.tensile_mpa, program.thickness_mm, opening)
+  if exact_tonnage(in_shop, program, bend) is some(exact)
+      and tonnage_of(in_shop, program, bend) is some(per_metre) {
     force = loads.whole_force(per_metre, bend.length_mm)
     rounding_up_hides_no_overload(
-      14_200 * material.tensile_mpa * thickness * thickness,
-      980_665 * opening.units,
+      exact.numerator,
+      exact.denominator,
       per_metre.units,
       bend.length_mm.units,
       force.units,

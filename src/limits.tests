@@ -78,3 +78,22 @@ test "a die that isn't made for the bend hides no overload, if it has an opening
   expect violations_of(Bend { ..plain_bend, die: "flat" }, changed)
     == [:unsuited_die, :over_rating(:die, 24.44, 20)]
 }
+
+test "a method with no factor fails, and its loads aren't guessed" {
+  var changed = shop_rating(:machine, 1)
+  changed.factors = Factors {}
+  expect violations_of(Bend { ..plain_bend, die: "V12", method: each(:bottom, :coin) }, changed)
+    == [:no_factor]
+  expect violations_of(Bend { ..plain_bend, punch: "flat", die: "flat", method: :hem }, changed)
+    == [:no_factor]
+}
+
+test "a missing factor comes after the unknown names, and before the tools and the bed" {
+  var changed = example_shop()
+  changed.factors.hem = none
+  hem = Bend { ..plain_bend, offset_mm: 1001, method: :hem }
+  expect violations_of(hem, changed, "")
+    == [:unknown_material, :no_factor, :unsuited_punch, :unsuited_die, :off_the_bed]
+  expect violations_of(Bend { ..hem, punch: "x", die: "x" }, changed)
+    == [:unknown_punch, :unknown_die, :no_factor, :off_the_bed]
+}

@@ -1,6 +1,7 @@
 // A bend program, as a programmer writes it.
 import json { Json }
 import scan
+import ./methods { Method }
 import ./shop { Name }
 import ./units { Length, Offset, Thickness }
 
@@ -10,11 +11,18 @@ pub data Program { material: Name, thickness_mm: Thickness, bends: List<Entry> }
 pub type Entry = sound(Bend) | mistaken(line: Text)
 
 // The offset has no default, since an off-centre bend that left it out would be checked as centred.
-pub data Bend { length_mm: Length, offset_mm: Offset, punch: Name, die: Name, note: Text? = none }
+pub data Bend {
+  length_mm: Length,
+  offset_mm: Offset,
+  punch: Name,
+  die: Name,
+  method: Method = :air,
+  note: Text? = none,
+}
 
 pub Bend is Json
 
-const bend_fields: List<Text> = ["length_mm", "offset_mm", "punch", "die", "note"]
+const bend_fields: List<Text> = ["length_mm", "offset_mm", "punch", "die", "method", "note"]
 
 // A program that has no mistake at all.
 data Flawless { material: Name, thickness_mm: Thickness, bends: Bends, note: Text? = none }
@@ -57,7 +65,7 @@ pub fn parse(contents: [u8]) -> Program fails Unreadable {
   }
 }
 
-// An unknown field is refused. It might ask for something that takes more force, such as coining.
+// An unknown field is refused. It might ask for more force, as a misspelled `method` would.
 fn parse_flawless(contents: [u8]) -> Flawless { json.decode_strict<Flawless>(contents) }
 
 // `first` is the first mistake in the file, wherever that is.

@@ -3,6 +3,7 @@ import codec
 import json { Json }
 import sha256
 import ./limits { Violation }
+import ./methods { Method }
 import ./programs { Program }
 import ./shop { Shop }
 import ./units { Millimetres, Tonnes, TonnesPerMetre }
@@ -18,6 +19,7 @@ pub CrowningFile is Json
 
 pub data CrowningRow {
   bend: Int,
+  method: Method?,
   crowning_mm: Millimetres,
   warning: Text?,
   t_per_m: TonnesPerMetre,
@@ -25,8 +27,9 @@ pub data CrowningRow {
   right_t: Tonnes,
 }
 
-// The row has its bend's own loads, and the closest value that the machine has to what they need.
-// It warns, and says what's needed, if and only if that's outside the machine's range.
+// The row has its bend's own method, unless that's air, its own loads, and the closest value that
+// the machine has to what they need. It warns, and says what's needed, if and only if that's
+// outside the machine's range.
 spec fn is_right_row(in_shop: Shop, program: Program, row: CrowningRow) -> Bool {
   opaque
   some(:sound(bend)) = program.bends.get(row.bend - 1) else return false
@@ -34,7 +37,9 @@ spec fn is_right_row(in_shop: Shop, program: Program, row: CrowningRow) -> Bool 
   crowning = in_shop.machine.crowning
   needed = crowning.needed_for(load.force)
 
-  row.t_per_m == load.per_metre
+  (row.method else :air) == bend.method
+    and row.method != :air
+    and row.t_per_m == load.per_metre
     and row.left_t == load.left
     and row.right_t == load.right
     and row.crowning_mm == crowning.setting_for(needed)
@@ -122,6 +127,7 @@ fn is_limited(passed: PassedBend) -> Bool { passed.crowning_mm != passed.needed_
 fn crowning_row(passed: PassedBend) -> CrowningRow {
   CrowningRow {
     bend: passed.number,
+    method: if passed.method is :air { none } else { passed.method },
     crowning_mm: passed.crowning_mm,
     warning: if is_limited(passed) { range_warning(passed.needed_mm) } else { none },
     t_per_m: passed.load.per_metre,
@@ -176,8 +182,9 @@ fn describe(program: Program, bend: programs.Bend, violation: Violation) -> Text
     :unknown_material => "the shop has no material {json.quote(program.material)}"
     :unknown_punch => "the shop has no punch {json.quote(bend.punch)}"
     :unknown_die => "the shop has no die {json.quote(bend.die)}"
-    :unsuited_punch => "punch {json.quote(bend.punch)} isn't made for air bending"
-    :unsuited_die => "die {json.quote(bend.die)} isn't made for air bending"
+    :no_factor => "the shop has no factor for {bend.method.title}"
+    :unsuited_punch => "punch {json.quote(bend.punch)} isn't made for {bend.method.title}"
+    :unsuited_die => "die {json.quote(bend.die)} isn't made for {bend.method.title}"
     :off_the_bed => "it runs past the end of the bed"
     :over_rating(part, load, rating) => {
       rated = match part {

@@ -1,4 +1,6 @@
-import ./samples { bracket, chute, example_shop }
+import ./samples {
+  air_shop_file, bend_text, bottomed_channel, bracket, chute, example_shop, program_text,
+}
 
 fn reasons_for(contents: [u8]) -> Text {
   :reasons(text, _) = report_on(example_shop(), contents) else panic("it should be rejected")
@@ -196,21 +198,27 @@ test "mistakes in 100 bends are listed, and with more only the first is given" {
 }
 
 // Every kind of mistake, as a change to a good bend. Where there are two, the line is the first's.
-table Slip              | from: Str        | to: Str                              | line: Str {
-  missing               | `, "die": "V50"` | ""                                   | `"die": is needed`
-  unknown               | `"die"`          | `"angle": 90, "die"`                 | `unknown field "angle"`
-  misspelled            | "length"         | "lenght"                             | `unknown field "lenght_mm". Did you mean length_mm?`
-  unnamed               | `"die"`          | `"": 1, "die"`                       | `unknown field ""`
-  odd_name              | `"die"`          | `"\nBend 9:\u000a\"": 1, "die"`      | `unknown field "\nBend 9:\n\""`
-  nested                | `"die"`          | `"x": {"a": "]}", "a": [[]]}, "die"` | `unknown field "x"`
-  repeated              | `"die"`          | `"p\u0075nch": "straight", "die"`    | `"punch": appears twice`
-  wrong_type            | `"V50"`          | "50"                                 | `"die": must be a string`
-  null                  | "600"            | "null"                               | `"length_mm": is null`
-  half_a_character      | `"die"`          | `"note": "\ud83d", "die"`            | `"note": has half of a surrogate pair`
-  too_far               | ": 0"            | ": 100001"                           | `"offset_mm": must be -100000 to 100000`
-  too_fine              | "600"            | "600.0001"                           | `"length_mm": must have at most 3 digits after the point`
-  range_then_unknown    | "600"            | `0, "angle": 90`                     | `"length_mm": must be 1 to 100000`
-  unknown_then_repeated | "600"            | `600, "x": 1, "length_mm": 600`      | `unknown field "x"`
+table Slip              | from: Str        | to: Str                                    | line: Str {
+  missing               | `, "die": "V50"` | ""                                         | `"die": is needed`
+  unknown               | `"die"`          | `"angle": 90, "die"`                       | `unknown field "angle"`
+  misspelled            | "length"         | "lenght"                                   | `unknown field "lenght_mm". Did you mean length_mm?`
+  unnamed               | `"die"`          | `"": 1, "die"`                             | `unknown field ""`
+  odd_name              | `"die"`          | `"\nBend 9:\u000a\"": 1, "die"`            | `unknown field "\nBend 9:\n\""`
+  nested                | `"die"`          | `"x": {"a": "]}", "a": [[]]}, "die"`       | `unknown field "x"`
+  repeated              | `"die"`          | `"p\u0075nch": "straight", "die"`          | `"punch": appears twice`
+  wrong_type            | `"V50"`          | "50"                                       | `"die": must be a string`
+  null                  | "600"            | "null"                                     | `"length_mm": is null`
+  half_a_character      | `"die"`          | `"note": "\ud83d", "die"`                  | `"note": has half of a surrogate pair`
+  too_far               | ": 0"            | ": 100001"                                 | `"offset_mm": must be -100000 to 100000`
+  too_fine              | "600"            | "600.0001"                                 | `"length_mm": must have at most 3 digits after the point`
+  unknown_method        | `"die"`          | `"method": "Coin", "die"`                  | `"method": must be air, bottom, coin or hem`
+  null_method           | `"die"`          | `"method": null, "die"`                    | `"method": is null`
+  wrapped_method        | `"die"`          | `"method": {"air": null}, "die"`           | `"method": must be air, bottom, coin or hem`
+  last_method           | `"V50"`          | `"V50", "method": ""`                      | `"method": must be air, bottom, coin or hem`
+  two_methods           | `"die"`          | `"method": "coin", "method": "air", "die"` | `"method": appears twice`
+  misspelled_method     | `"die"`          | `"metod": "coin", "die"`                   | `unknown field "metod". Did you mean method?`
+  range_then_unknown    | "600"            | `0, "angle": 90`                           | `"length_mm": must be 1 to 100000`
+  unknown_then_repeated | "600"            | `600, "x": 1, "length_mm": 600`            | `unknown field "x"`
 }
 
 table NotAnObject | text: Str {
@@ -265,4 +273,72 @@ test "whatever is wrong with the bends, a mistake elsewhere is given alone" (ben
   broken =
     concat([program_of(written, `, "note": "?"`)]).replace("?", each(`\x`.bytes, `"`.bytes, [0xe4]))
   expect report_on(example_shop(), broken) is :reasons(text, true) and not text.contains("Bend")
+}
+
+fn rows_for(contents: [u8], in_shop: Shop = example_shop()) -> Text {
+  :crowning(text, _) = report_on(in_shop, contents) else panic("it should be accepted")
+  json.parse(text).at("bends").json()
+}
+
+test "a bottomed bend's row has its method, and an air bend's has none" {
+  expect rows_for(bottomed_channel())
+    == "["
+      + [
+        `{"bend":1,"method":"bottom","crowning_mm":0.586,"t_per_m":48.87,"left_t":48.87,"right_t":48.87}`,
+        `{"bend":2,"method":"bottom","crowning_mm":0.800,"warning":"needs 0.880 mm, which is outside the machine's range","t_per_m":48.87,"left_t":73.31,"right_t":73.31}`,
+        `{"bend":3,"crowning_mm":0.147,"t_per_m":12.22,"left_t":12.22,"right_t":12.22}`,
+      ].join(",")
+      + "]"
+}
+
+test "a bottomed bend passes right at the die's rating, and not a hundredth above it" {
+  var rated = example_shop()
+  rated.dies["V12"].max_t_per_m = 48.87
+  expect rows_for(bottomed_channel(), rated) == rows_for(bottomed_channel())
+
+  rated.dies["V12"].max_t_per_m = 48.86
+  lines = """
+      it takes 48.87 t/m, and die "V12" is rated for 48.86 t/m
+
+    """
+  expect report_on(rated, bottomed_channel())
+    == :reasons("Rejected: 2 of 3 bends failed.\n\nBend 1:\n{lines}\nBend 2:\n{lines}", false)
+}
+
+test "a hem's two bends each get a row" {
+  hem = program_text("S235", "1", [
+    bend_text(none, 2000, "straight", "V12"),
+    bend_text("hem", 2000, "flat", "flat"),
+  ])
+  expect rows_for(hem)
+    == "["
+      + [
+        `{"bend":1,"crowning_mm":0.065,"t_per_m":5.43,"left_t":5.43,"right_t":5.43}`,
+        `{"bend":2,"method":"hem","crowning_mm":0.496,"t_per_m":41.30,"left_t":41.30,"right_t":41.30}`,
+      ].join(",")
+      + "]"
+}
+
+test "a hem's loads are checked, even if its die is unknown" {
+  hems = program_text("304", "1.5", [
+    bend_text("hem", 1000, "flat", "flat", 900),
+    bend_text("hem", 1000, "flat", "H9", 900),
+  ])
+  expect reasons_for(hems) == """
+    Rejected: 2 of 2 bends failed.
+
+    Bend 1:
+      it takes 96.37 t/m, and die "flat" is rated for 80.00 t/m
+      it puts 81.55 t on the right side, whose limit is 75.00 t
+
+    Bend 2:
+      the shop has no die "H9"
+      it puts 81.55 t on the right side, whose limit is 75.00 t
+
+    """
+}
+
+test "a program with no method gets the same file, whether or not the shop has any" {
+  program = each(bracket, chute)
+  expect report_on(shop.parse(air_shop_file), program) == report_on(example_shop(), program)
 }

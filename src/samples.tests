@@ -1,5 +1,6 @@
 // The files that several modules' tests share.
 import io
+import json
 import ./shop { Shop }
 
 const shop_bytes: [u8] = embed "../example/shop.json"
@@ -13,6 +14,29 @@ pub const air_shop_file: [u8] = embed "../test/air_shop.json"
 // A program that passes in the example shop, and one whose first and third bends don't.
 pub const bracket: [u8] = embed "../example/bracket.bend"
 pub const chute: [u8] = embed "../example/chute.bend"
+
+// A bend as it's written. With no method, it has no such field.
+pub fn bend_text(method: Str?, length: Int, punch: Str, die: Str, offset: Int = 0) -> Text {
+  bend = json.object()
+    .put("length_mm", length)
+    .put("offset_mm", offset)
+    .put("punch", punch)
+    .put("die", die)
+  (if method is some(name) { bend.put("method", name) } else { bend }).finish()
+}
+
+pub fn program_text(material: Str, thickness: Str, bends: [Text]) -> Text {
+  "\{\"material\": \"{material}\", \"thickness_mm\": {thickness}, \"bends\": [{bends.join(", ")}]}"
+}
+
+// It passes in the example shop, with two bends that are bottomed and one that isn't.
+pub fn bottomed_channel() -> Text {
+  program_text("S235", "1.5", [
+    bend_text("bottom", 2000, "straight", "V12"),
+    bend_text("bottom", 3000, "straight", "V12"),
+    bend_text("air", 2000, "straight", "V12"),
+  ])
+}
 
 // Every file below drop/, in order.
 pub fn dropped_files() -> List<Text> {

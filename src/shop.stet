@@ -36,6 +36,16 @@ pub data Factors { bottom: Factor? = none, coin: Factor? = none, hem: HemFactor?
 
 pub Factors is Json { null_is_none = false }
 
+// Air bending needs none.
+pub fn Factors.lacks(self, method: Method) -> Bool {
+  match method {
+    :air => false
+    :bottom => @bottom is none
+    :coin => @coin is none
+    :hem => @hem is none
+  }
+}
+
 // What a tool is made for.
 pub type Methods = List<Method>
   where it.size > 0, "must have at least one method",

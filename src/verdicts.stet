@@ -1,11 +1,19 @@
 // Decides on a whole program.
 import ./limits { Load, Violation }
+import ./methods { Method }
 import ./programs { Bend, Entry, Program }
 import ./shop { Shop }
 import ./units { Millimetres }
 
 // Bends are numbered from 1, in the program's order.
-pub data PassedBend { number: Int, load: Load, needed_mm: Millimetres, crowning_mm: Millimetres }
+pub data PassedBend {
+  number: Int,
+  method: Method,
+  load: Load,
+  needed_mm: Millimetres,
+  crowning_mm: Millimetres,
+}
+
 pub data ViolatedBend { number: Int, fault: Fault }
 
 pub type Fault = mistake(line: Text) | violations(Bend, List<Violation>)
@@ -16,11 +24,12 @@ pub spec fn passes(in_shop: Shop, program: Program, written: Entry) -> Bool {
   written is :sound(bend) and limits.is_within_limits(in_shop, program, bend)
 }
 
-// Its loads are those of the bend with its number, and its value is the closest that the machine
-// has to what they need.
+// Its method and loads are those of the bend with its number, and its value is the closest that the
+// machine has to what they need.
 pub spec fn has_its_own_values(in_shop: Shop, program: Program, entry: PassedBend) -> Bool {
   opaque
   program.bends.get(entry.number - 1) is some(:sound(bend))
+    and entry.method == bend.method
     and limits.load_of(in_shop, program, bend) == entry.load
     and entry.needed_mm == in_shop.machine.crowning.needed_for(entry.load.force)
     and entry.crowning_mm == in_shop.machine.crowning.setting_for(entry.needed_mm)
@@ -90,7 +99,13 @@ pub fn judge(in_shop: Shop, program: Program) -> Verdict {
       :passes(load) => {
         needed_mm = in_shop.machine.crowning.needed_for(load.force)
         crowning_mm = in_shop.machine.crowning.setting_for(needed_mm)
-        passed.push(PassedBend { number: at + 1, load, needed_mm, crowning_mm })
+        passed.push(PassedBend {
+          number: at + 1,
+          method: bend.method,
+          load,
+          needed_mm,
+          crowning_mm,
+        })
       }
       :violates(violations) =>
         violated.push(ViolatedBend { number: at + 1, fault: :violations(bend, violations) })
