@@ -17,6 +17,7 @@ pub type Violation =
   | off_the_bed
   | over_rating(part: RatedPart, load: Tonnage, rating: Rating)
   | over_side_limit(side: Side, load: Tonnes, limit: SideLimit)
+  | would_pass_as_air  // This only ever follows a real violation.
 
 pub data Load { per_metre: Tonnage, force: Force, left: Tonnes, right: Tonnes }
 
@@ -96,6 +97,9 @@ pub spec fn is_true_of(in_shop: Shop, program: Program, bend: Bend, reason: Viol
       :left => load?.left == force and machine.max_left_t == limit
       :right => load?.right == force and machine.max_right_t == limit
     }
+    :would_pass_as_air => bend.method is :bottom | :coin
+      and not is_within_limits(in_shop, program, bend)
+      and is_within_limits(in_shop, program, Bend { ..bend, method: :air })
   }
 }
 
@@ -117,6 +121,17 @@ pub fn check(in_shop: Shop, program: Program, bend: Bend) -> Finding {
   claim if result is :violates(violations) { not violations.is_empty() }
   claim if result is :violates(violations) { are_the_reasons(in_shop, program, bend, violations) }
 
+  var finding = check_as_stated(in_shop, program, bend)
+  if edit finding is :violates(violations)
+      and bend.method is :bottom | :coin
+      and check_as_stated(in_shop, program, Bend { ..bend, method: :air }) is :passes(_) {
+    violations.push(:would_pass_as_air)
+  }
+
+  finding
+}
+
+fn check_as_stated(in_shop: Shop, program: Program, bend: Bend) -> Finding {
   machine = in_shop.machine
   material = in_shop.materials.get(program.material)
   punch = in_shop.punches.get(bend.punch)

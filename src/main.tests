@@ -5,7 +5,9 @@ import server/scenarios {
   wait, write_file,
 }
 import ./reports
-import ./samples { bracket, chute, dropped_files, example_shop, shop_file }
+import ./samples {
+  air_shop_file, bottomed_channel, bracket, chute, dropped_files, example_shop, shop_file,
+}
 
 const arguments = "--shop shop.json drop"
 
@@ -181,6 +183,28 @@ test "a restart checks the accepted programs against the new shop file" with sce
     write_file("shop.json", shop_file().replace(`"max_t_per_m": 40`, `"max_t_per_m": 20`))
     _ = start_watcher()
     expect files() == ["rejected/a.bend", "rejected/a.bend.reasons.txt"]
+  })
+}
+
+test "a bottomed program is rejected after a restart with a shop file that has no methods"
+    with scenarios {
+  in_shop(() => {
+    drop_in("a.bend", bottomed_channel())
+    stop(start_watcher())
+    expect files() == ["a.bend", "a.bend.crowning.json"]
+
+    write_file("shop.json", air_shop_file)
+    _ = start_watcher()
+    expect files() == ["rejected/a.bend", "rejected/a.bend.reasons.txt"]
+    lines = """
+        the shop has no factor for bottoming
+        punch "straight" isn't made for bottoming
+        die "V12" isn't made for bottoming
+        it would pass as an air bend
+
+      """
+    expect read_file("drop/rejected/a.bend.reasons.txt")
+      == "Rejected: 2 of 3 bends failed.\n\nBend 1:\n{lines}\nBend 2:\n{lines}"
   })
 }
 

@@ -197,5 +197,6 @@ fn describe(program: Program, bend: programs.Bend, violation: Violation) -> Text
     }
     :over_side_limit(side, load, limit) =>
       "it puts {load} t on the {side.name} side, whose limit is {limit} t"
+    :would_pass_as_air => "it would pass as an air bend"
   }
 }

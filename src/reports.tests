@@ -299,6 +299,7 @@ test "a bottomed bend passes right at the die's rating, and not a hundredth abov
   rated.dies["V12"].max_t_per_m = 48.86
   lines = """
       it takes 48.87 t/m, and die "V12" is rated for 48.86 t/m
+      it would pass as an air bend
 
     """
   expect report_on(rated, bottomed_channel())
@@ -341,4 +342,62 @@ test "a hem's loads are checked, even if its die is unknown" {
 test "a program with no method gets the same file, whether or not the shop has any" {
   program = each(bracket, chute)
   expect report_on(shop.parse(air_shop_file), program) == report_on(example_shop(), program)
+}
+
+test "a coined bend is held to every rating and both sides, and is told that air would pass" {
+  expect reasons_for(program_text("S235", "2", [bend_text("coin", 1000, "straight", "V12")])) == """
+    Rejected: 1 of 1 bend failed.
+
+    Bend 1:
+      it takes 173.76 t/m, and punch "straight" is rated for 150.00 t/m
+      it takes 173.76 t/m, and die "V12" is rated for 60.00 t/m
+      it takes 173.76 t/m, and the machine is rated for 120.00 t/m
+      it puts 86.88 t on the left side, whose limit is 80.00 t
+      it puts 86.88 t on the right side, whose limit is 75.00 t
+      it would pass as an air bend
+
+    """
+}
+
+test "a tool that isn't made for the method is named, and hides no overload" {
+  program = program_text("S235", "3", [
+    bend_text("bottom", 500, "gooseneck", "V24"),
+    bend_text("coin", 500, "straight", "V50"),
+    bend_text(none, 500, "straight", "flat"),
+    bend_text("Coin", 500, "straight", "V24"),
+    bend_text("bottom", 500, "straight", "flat"),
+  ])
+  expect reasons_for(program) == """
+    Rejected: 5 of 5 bends failed.
+
+    Bend 1:
+      punch "gooseneck" isn't made for bottoming
+      it takes 97.74 t/m, and punch "gooseneck" is rated for 40.00 t/m
+      it would pass as an air bend
+
+    Bend 2:
+      die "V50" isn't made for coining
+      it would pass as an air bend
+
+    Bend 3:
+      die "flat" isn't made for air bending
+
+    Bend 4:
+      "method": must be air, bottom, coin or hem
+
+    Bend 5:
+      die "flat" isn't made for bottoming
+
+    """
+}
+
+test "a hem is never told that it would pass as an air bend" {
+  expect reasons_for(program_text("S235", "1", [bend_text("hem", 500, "straight", "V12")])) == """
+    Rejected: 1 of 1 bend failed.
+
+    Bend 1:
+      punch "straight" isn't made for hemming
+      die "V12" isn't made for hemming
+
+    """
 }
