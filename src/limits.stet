@@ -115,11 +115,28 @@ pub spec fn are_the_reasons(
   }
 }
 
+// Where a reason comes among a bend's lines.
+spec fn place_of(reason: Violation) -> Int {
+  match reason {
+    :unknown_material | :unknown_punch | :unknown_die => 1
+    :no_factor => 2
+    :unsuited_punch => 3
+    :unsuited_die => 4
+    :off_the_bed | :over_rating(_, _, _) | :over_side_limit(_, _, _) => 5
+    :would_pass_as_air => 6
+  }
+}
+
+pub spec fn are_in_order(reasons: [Violation]) -> Bool {
+  every at in 1..reasons.size { place_of(reasons[at - 1]) <= place_of(reasons[at]) }
+}
+
 pub fn check(in_shop: Shop, program: Program, bend: Bend) -> Finding {
   claim (result is :passes(_)) == is_within_limits(in_shop, program, bend)
   claim if result is :passes(load) { load_of(in_shop, program, bend) == load }
   claim if result is :violates(violations) { not violations.is_empty() }
   claim if result is :violates(violations) { are_the_reasons(in_shop, program, bend, violations) }
+  claim if result is :violates(violations) { are_in_order(violations) }
 
   var finding = check_as_stated(in_shop, program, bend)
   if edit finding is :violates(violations)
@@ -132,6 +149,19 @@ pub fn check(in_shop: Shop, program: Program, bend: Bend) -> Finding {
 }
 
 fn check_as_stated(in_shop: Shop, program: Program, bend: Bend) -> Finding {
+  claim (result is :passes(_)) == is_within_limits(in_shop, program, bend)
+  claim if result is :passes(load) { load_of(in_shop, program, bend) == load }
+  claim if result is :violates(violations) {
+    not violations.is_empty() and are_in_order(violations)
+  }
+
+  claim if result is :violates(violations) {
+    every reason: Violation {
+      violations.has(reason)
+        == (reason is not :would_pass_as_air and is_true_of(in_shop, program, bend, reason))
+    }
+  }
+
   machine = in_shop.machine
   material = in_shop.materials.get(program.material)
   punch = in_shop.punches.get(bend.punch)

@@ -51,9 +51,11 @@ pub type Methods = List<Method>
   where it.size > 0, "must have at least one method",
     it.all(method => it.count(other => other == method) == 1), "must not repeat a method"
 
-pub data Punch { max_t_per_m: Rating, methods: Methods = [:air] }
+const air_alone: Methods = [:air]
 
-pub data Die { opening_mm: Length? = none, max_t_per_m: Rating, methods: Methods = [:air] }
+pub data Punch { max_t_per_m: Rating, methods: Methods = air_alone }
+
+pub data Die { opening_mm: Length? = none, max_t_per_m: Rating, methods: Methods = air_alone }
   where opening_mm is not none or methods.all(method => method is :hem),
     "opening_mm is needed, unless the die is made for hemming alone"
 

@@ -36,14 +36,15 @@ pub spec fn has_its_own_values(in_shop: Shop, program: Program, entry: PassedBen
 }
 
 // It has the mistake of the bend with its number, or else every reason that's true of that bend and
-// no other.
+// no other, in order.
 pub spec fn has_its_own_reasons(in_shop: Shop, program: Program, entry: ViolatedBend) -> Bool {
   opaque
   written = program.bends.get(entry.number - 1) else return false
   match entry.fault {
     :mistake(line) => written == :mistaken(line)
-    :violations(bend, violations) =>
-      written == :sound(bend) and limits.are_the_reasons(in_shop, program, bend, violations)
+    :violations(bend, violations) => written == :sound(bend)
+      and limits.are_the_reasons(in_shop, program, bend, violations)
+      and limits.are_in_order(violations)
   }
 }
 
