@@ -120,6 +120,21 @@ expect_accepted large.bend
 expect_rejected overload.bend 'Bend 258000:'
 expect_rejected huge.bend 'larger than 16 MiB'
 
+# largest_by METHOD PUNCH: prints one of that size whose bends state their method.
+largest_by() {
+  bend='{"length_mm":900,"offset_mm":0,"punch":"'$2'","die":"V24","method":"'$1'"}'
+  echo '{"material":"S235","thickness_mm":1,"bends":['
+  yes "$bend," | head -n 203999
+  echo "$bend]}"
+}
+
+largest_by bottom straight > drop/bottomed.bend
+largest_by coin gooseneck > drop/coined.bend
+expect_accepted bottomed.bend
+test "$(grep -c '"method": "bottom"' drop/bottomed.bend.crowning.json)" = 204000
+expect_rejected coined.bend 'Bend 204000:'
+test "$(grep -c 'it would pass as an air bend' drop/rejected/coined.bend.reasons.txt)" = 204000
+
 # Half of this one is the name of a material, which mustn't be gone through for each bend.
 {
   printf '{"material":"%08000000d","thickness_mm":3,"bends":[' 0
