@@ -5,7 +5,7 @@ Watches a folder and its subfolders for press brake bend programs, on Linux. It 
 - A program that passes, `job/a.bend`, gets `job/a.bend.crowning.json` beside it.
 - One that fails is moved to `rejected/job/a.bend`, where `a.bend.reasons.txt` lists every bend that's violated or has a mistake.
 
-**Run a program only if it has a crowning file.** The formulas below are for air bending. Check them against your machine's manual before you rely on them. NOTES.md has the rest of the rules.
+**Run a program only if it has a crowning file.** Check the formulas below, and the shop file's factors, against your machine's manual before you rely on them. NOTES.md has the rest of the rules.
 
 ## Running it
 Build it with `stet release -o out/crownwatch`. Then try it:
@@ -24,6 +24,8 @@ To resubmit a rejected program, move it back or drop a corrected one. If its old
 A program passes through the hidden folder `.crownwatch-holding` on its way to `rejected/`. Don't remove that by hand. If a crash or a failing disk strands a program there, the watcher brings it back at its next start, or within a minute or so of the disk working again.
 
 ## Limits
+**The watcher can only check the method that a program states.** A bend that's coined at the machine, but written as an air bend or with no method, is checked for a fraction of its real load. So `it would pass as an air bend` is a reason to change how the part is bent, and not just the word in its program.
+
 **A changed program may still have its old crowning file,** and the press brake can't check `program_sha256` to find out. That's so:
 - while the watcher is off
 - until the program's turn comes, after a start or a flood of changes
@@ -37,9 +39,12 @@ To check by hand, run `sha256sum job/a.bend`, or on Windows `certutil -hashfile 
 **A changed shop file takes a restart.** Until then, programs pass against the old ratings. Each start checks every program outside `rejected/` again.
 
 ## The files
-The **shop file** has the machine, and the materials, punches and dies by name. See [example/shop.json](example/shop.json), whose numbers are made up. Every field is required. Tonnes are metric, and `cylinder_spacing_mm` is from centre to centre.
+The **shop file** has the machine, and the materials, punches and dies by name. See [example/shop.json](example/shop.json), whose numbers are made up. Tonnes are metric, and `cylinder_spacing_mm` is from centre to centre. Every field is required, apart from these:
+- `factors` has a number for any of `bottom`, `coin` and `hem`, with up to two decimal places. The first two are 1 to 20, and `hem` is 0.1 to 5. None has a default, so a bend fails if its method's factor is missing.
+- A punch's or a die's `methods` lists those that it's made for, and a bend by any other fails. Without one, it's made for air bending alone.
+- A die that's made for hemming alone may leave out `opening_mm`.
 
-A **program** is a JSON file whose name ends in `.bend`. `offset_mm` is from the middle of the bed to the middle of the bend, and is negative to the left. The program and each bend may also have a `note`. Any other field gets the program rejected.
+A **program** is a JSON file whose name ends in `.bend`. `offset_mm` is from the middle of the bed to the middle of the bend, and is negative to the left. A bend may have a `method`, which is `"air"`, `"bottom"`, `"coin"` or `"hem"`, and without one it's `"air"`. A hem is two bends: an ordinary one, and then the `"hem"` stroke that flattens it. The program and each bend may also have a `note`. Any other field gets the program rejected.
 
     {
       "material": "S235",
@@ -47,24 +52,27 @@ A **program** is a JSON file whose name ends in `.bend`. `offset_mm` is from the
       "bends": [{ "length_mm": 400, "offset_mm": -650, "punch": "gooseneck", "die": "V24" }]
     }
 
-A **crowning file** has each bend's `crowning_mm` and loads. Its `program_sha256` is the hash of the program that was checked, which shows up one that was changed while the watcher was off.
+A **crowning file** has each bend's `crowning_mm` and loads, and the `method` that was checked unless that's air. Its `program_sha256` is the hash of the program that was checked, which shows up one that was changed while the watcher was off.
 
 ## The formulas
 | | |
 |-|-|
-| Tonnes per metre | 1.42 × tensile strength in MPa × thickness² ÷ die opening ÷ 9.80665 |
+| Tonnes per metre, air bending | 1.42 × tensile strength in MPa × thickness² ÷ die opening ÷ 9.80665 |
+| Tonnes per metre, bottoming or coining | that method's factor × the formula for air bending |
+| Tonnes per metre, hemming | the `hem` factor × tensile strength in MPa × thickness ÷ 9.80665, whatever the die |
 | Force | tonnes per metre × the bend's length |
 | Force on the right | force × (½ + offset ÷ cylinder spacing), and with − on the left |
 | Crowning | force × `mm_per_100_t` ÷ 100 |
 
-Each load is rounded up to a hundredth. If the crowning is outside the machine's range, the bend gets the nearest value in it and a `warning`.
+Each load is rounded up to a hundredth, and tonnes per metre only once, after the factor. If the crowning is outside the machine's range, the bend gets the nearest value in it and a `warning`.
 
 ## What's proved
 **The check.** These start from the program and the shop file as they were read.
-- The loads follow these formulas, and rounding never lowers one. So by the exact formulas too, no bend that passes is over the rating of its punch, its die or the machine, or over either side's limit.
-- A program passes if and only if the JSON reader finds no mistake in it, and each of its bends names a material and tools that the shop has, lies on the bed, and is within the lowest of the three ratings and both side limits.
-- A crowning file has the hash of the bytes that were checked, and one row for each bend, in order. A row has that bend's own loads, and the closest value in the machine's range to what it needs. It has a warning if and only if what it needs is outside that range.
-- The reasons for a program that could be read bend by bend list each bend that's violated or has a mistake once, in order, and no other. Under each is its mistake, or else a line for every reason that's true of it and for no other. Splitting a file that has mistakes into its bends is only tested, and so is the wording of the lines, including how their figures are printed.
+- The loads follow these formulas, and rounding never lowers one. So by its method's exact formula too, no bend that passes is over the rating of its punch, its die or the machine, or over either side's limit.
+- No bend passes by a method that its punch or its die isn't made for, or that needs a factor the shop hasn't given.
+- A program passes if and only if the JSON reader finds no mistake in it, and each of its bends names a material and tools that the shop has, has any factor that it needs and tools that are made for its method, lies on the bed, and is within the lowest of the three ratings and both side limits.
+- A crowning file has the hash of the bytes that were checked, and one row for each bend, in order. A row has that bend's own method unless that's air, its own loads, and the closest value in the machine's range to what it needs. It has a warning if and only if what it needs is outside that range.
+- The reasons for a program that could be read bend by bend list each bend that's violated or has a mistake once, in order, and no other. Under each is its mistake, or else a line for every reason that's true of it and for no other. Unknown names come first, then a missing factor, then an unsuited punch and die, and then the rest. `it would pass as an air bend` comes last, under just the bottomed and coined bends that would. Splitting a file that has mistakes into its bends is only tested, and so is the wording of the lines, including how their figures are printed.
 
 **The files.** These are about the calls that the watcher makes, and what the system answers.
 - A check that ends without a failure leaves its program with the right crowning file, or moved to `rejected/` with its reasons. The only other endings are that there's no regular file, that it may be half written, or that it changed or went away meanwhile. A check only fails if a file call does.
@@ -83,7 +91,7 @@ Each load is rounded up to a hundredth. If the crowning is outside the machine's
 A look and the change after it are separate calls, and no proof covers what someone else does between them. A correction that's saved just before the move is taken to the holding folder by mistake, and then moved back. The watcher can't see that another machine or another user has a program open, so what they write into it after the last look ends up in `rejected/`. A save by a rename, as editors make, isn't affected.
 
 ## What's checked as it runs
-Each number in the shop file and in a program is checked against its range as it's read, and each name against its longest length.
+Each number in the shop file and in a program is checked against its range as it's read, and each name against its longest length. So are each tool's `methods`, and that a die has any opening that it needs.
 
 ## What's only tested
-Reading the JSON, naming the files, noticing programs, keeping out of another watcher's folder, clearing up the holding folder, the timing of the waits, and trying again after a failure. That each program ends up accepted or rejected, and not both, over a whole run is tested on a simulated disk with kills, power cuts, a full disk and a programmer who saves at every possible moment, also just before a crash and in the middle of a move on NFS, and with random moves of programs and reasons while the watcher is on or off. test/run.sh tries real files, up to the largest program.
+Reading the JSON, including that no `method` or `methods` means air, naming the files, noticing programs, keeping out of another watcher's folder, clearing up the holding folder, the timing of the waits, and trying again after a failure. That each program ends up accepted or rejected, and not both, over a whole run is tested on a simulated disk with kills, power cuts, a full disk and a programmer who saves at every possible moment, also just before a crash and in the middle of a move on NFS, and with random moves of programs and reasons while the watcher is on or off. test/run.sh tries real files, up to the largest program.
