@@ -1,7 +1,8 @@
 # Notes
 
 ## Open questions
-None.
+1. Should a step be allowed if an end of the crowning range isn't a whole number of steps? For now it is. The nearest step could then be outside the range, against rule 4, so the bend gets the nearest one inside it. With a range of 0 to 0.8 and a step of 0.3, a bend that needs 0.790 gets 0.600 and not 0.900, with no warning.
+2. What if no whole number of steps is in the range, as with 0.1 to 0.4 and a step of 0.5? No value could keep both rule 4 and rule 14, so for now the watcher won't start, and the message names `step_mm`.
 
 ## Rules that must always hold
 1. No bend passes with more tonnage per metre than its punch, its die or the machine is rated for.
@@ -17,6 +18,9 @@ None.
 11. No bend passes by a method that its punch or its die isn't made for, or that needs a factor the shop hasn't given.
 12. Whatever its method, no bend passes over a rating or a side limit by that method's exact formula.
 13. With a shop file that has no `factors` or `methods`, a program with no `method` passes or fails as an air bend, and its crowning file names no method.
+14. With a step, every crowning value is a whole number of steps.
+15. A step never changes which programs pass, their loads, or a rejected program's reasons.
+16. Without a step, crowning values are given to the nearest 0.001 mm.
 
 ## Other rules
 - A program is a JSON file named `*.bend`.
@@ -28,7 +32,9 @@ None.
 - The watcher won't start on a factor that's unknown or out of range, a die that lacks an opening it needs, or a `methods` that's empty, repeats one or has an unknown one. The message names the field. An optional field of the shop file may be left out, but can't be `null`.
 - The off-centre limit is a force on each side, with a bend's force shared between the two cylinders by the lever rule.
 - Crowning is proportional to the bend's whole force, wherever the bend is on the bed. The factor is in the shop file, and needs to be set from test bends.
-- A bend that needs more or less crowning than the machine has still passes. It gets the nearest value in the range, with a warning.
+- A bend that needs more or less crowning than the machine has still passes. It gets the nearest value in the range, with a warning. A step doesn't change which bends get a warning, or the figure in it.
+- With a `step_mm`, the figure to three places is rounded to the nearest whole number of steps from zero that's in the range, whatever the method. One that's exactly halfway goes up.
+- The watcher won't start on a `step_mm` that's outside 0.001 to 1 or has more than three decimal places. The message names the field.
 - Each drop counts as a program of its own. So an earlier copy stays in `rejected/` with its reasons, until someone removes it, even if a later one of that name is accepted.
 - `.bend` may be in capitals. Other files, and anything with a name or a folder that starts with a dot, are ignored.
 - A link or a pipe isn't a program. It's logged and left, and links to folders aren't followed.
