@@ -16,6 +16,8 @@ pub fn Crowning.needed_for(self, force: Force) -> Millimetres {
   Millimetres.units((force.units * @mm_per_100_t.units + 5000) / 10_000)
 }
 
+pub fn Crowning.is_in_range(self, height: Millimetres) -> Bool { @min_mm <= height <= @max_mm }
+
 // The closest that the machine can be set to what's needed.
 pub fn Crowning.setting_for(self, needed: Millimetres) -> Millimetres {
   claim @min_mm <= result <= @max_mm

@@ -111,7 +111,7 @@ pub fn report_on(in_shop: Shop, contents: [u8]) -> Report {
         bends: passed.map(crowning_row),
       }
 
-      :crowning(json.pretty(json.encode(file)) + "\n", passed.any(is_limited))
+      :crowning(json.pretty(json.encode(file)) + "\n", passed.any(bend => bend.is_limited))
     }
     :rejected(violated) => :reasons(list_violations(program, violated), false)
   }
@@ -122,14 +122,12 @@ pub fn refusal(why: Str) -> Text {
   "Rejected: this can't be checked as a bend program.\n\n{why}\n"
 }
 
-fn is_limited(passed: PassedBend) -> Bool { passed.crowning_mm != passed.needed_mm }
-
 fn crowning_row(passed: PassedBend) -> CrowningRow {
   CrowningRow {
     bend: passed.number,
     method: if passed.method is :air { none } else { passed.method },
     crowning_mm: passed.crowning_mm,
-    warning: if is_limited(passed) { range_warning(passed.needed_mm) } else { none },
+    warning: if passed.is_limited { range_warning(passed.needed_mm) } else { none },
     t_per_m: passed.load.per_metre,
     left_t: passed.load.left,
     right_t: passed.load.right,

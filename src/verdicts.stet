@@ -12,6 +12,7 @@ pub data PassedBend {
   load: Load,
   needed_mm: Millimetres,
   crowning_mm: Millimetres,
+  is_limited: Bool,  // What it needs is outside the machine's range.
 }
 
 pub data ViolatedBend { number: Int, fault: Fault }
@@ -33,6 +34,7 @@ pub spec fn has_its_own_values(in_shop: Shop, program: Program, entry: PassedBen
     and limits.load_of(in_shop, program, bend) == entry.load
     and entry.needed_mm == in_shop.machine.crowning.needed_for(entry.load.force)
     and entry.crowning_mm == in_shop.machine.crowning.setting_for(entry.needed_mm)
+    and entry.is_limited == not in_shop.machine.crowning.is_in_range(entry.needed_mm)
 }
 
 // It has the mistake of the bend with its number, or else every reason that's true of that bend and
@@ -106,6 +108,7 @@ pub fn judge(in_shop: Shop, program: Program) -> Verdict {
           load,
           needed_mm,
           crowning_mm,
+          is_limited: not in_shop.machine.crowning.is_in_range(needed_mm),
         })
       }
       :violates(violations) =>

@@ -15,7 +15,7 @@ test "a bend that needs more crowning than there is gets the most there is" {
   bend = Bend { length_mm: 3000, offset_mm: 0, punch: "straight", die: "V12" }
   program = Program { material: "S235", thickness_mm: 3, bends: [:sound(bend)] }
   :accepted(passed) = judge(example_shop(), program) else panic("it should pass")
-  expect passed[0].needed_mm == 0.88 and passed[0].crowning_mm == 0.8
+  expect passed[0].needed_mm == 0.88 and passed[0].crowning_mm == 0.8 and passed[0].is_limited
 }
 
 // The example shop again, for a model that shares no code with the program.
