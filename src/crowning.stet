@@ -1,13 +1,20 @@
 // How far to raise the middle of the bed, to make up for the way the machine bows under a load.
+import json { Json }
 import ./loads { Force }
 import ./units { Millimetres }
 
 pub type Height = Millimetres where -100 <= it <= 100
 pub type Bow = Millimetres where 0 <= it <= 100
+pub type Step = Millimetres where 0.001 <= it <= 1
 
-// The machine's adjustment range, and how much it bows for each 100 tonnes.
-pub data Crowning { min_mm: Height, max_mm: Height, mm_per_100_t: Bow }
-  where min_mm <= max_mm, "min_mm is above max_mm"
+// The machine's adjustment range, how much it bows for each 100 tonnes, and any step that its dial
+// clicks in. Steps are counted from zero, so an end of the range needn't be on one.
+pub data Crowning { min_mm: Height, max_mm: Height, mm_per_100_t: Bow, step_mm: Step? = none }
+  where min_mm <= max_mm, "min_mm is above max_mm",
+    step_mm is not some(step) or min_mm.units.round_up(step.units) <= max_mm.units,
+    "no multiple of step_mm is between min_mm and max_mm"
+
+pub Crowning is Json { null_is_none = false }
 
 pub fn Crowning.needed_for(self, force: Force) -> Millimetres {
   // It's rounded to the nearest micrometre.

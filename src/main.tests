@@ -7,6 +7,7 @@ import server/scenarios {
 import ./reports
 import ./samples {
   air_shop_file, bottomed_channel, bracket, chute, dropped_files, example_shop, shop_file,
+  stepped_shop_file,
 }
 
 const arguments = "--shop shop.json drop"
@@ -113,6 +114,29 @@ test "it starts with a factor at either end of its range or with none, and with 
     drop_in("a.bend", bracket)
     _ = start_watcher()
     expect files() == ["a.bend", "a.bend.crowning.json"]
+  })
+}
+
+test "a bad step stops the start, and is named" with scenarios {
+  in_shop(() => {
+    field = `"machine.crowning.step_mm"`
+    (contents, message) = each(
+      (stepped_shop_file("0"), "{field}: must be 0.001 to 1"),
+      (stepped_shop_file("-0.05"), "{field}: must be 0.001 to 1"),
+      (stepped_shop_file("0.0005"), "{field}: must have at most 3 digits after the point"),
+      (stepped_shop_file("1.001"), "{field}: must be 0.001 to 1"),
+      (stepped_shop_file("null"), "{field}: is null"),
+      (
+        stepped_shop_file("1").replace(`"min_mm": 0`, `"min_mm": 0.1`),
+        `"machine.crowning": no multiple of step_mm is between min_mm and max_mm`,
+      ),
+    )
+    write_file("shop.json", contents)
+    drop_in("a.bend", chute)
+    drop_in("b.bend", bracket)
+    expect run_command(arguments)
+      == CommandResult { exit_code: 2, stderr: "crownwatch: shop.json: {message}\n" }
+    expect files() == ["a.bend", "b.bend"]
   })
 }
 

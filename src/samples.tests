@@ -8,6 +8,11 @@ const shop_bytes: [u8] = embed "../example/shop.json"
 pub fn shop_file() -> Text { shop_bytes.utf8_lossy() }
 pub fn example_shop() -> Shop { shop.parse(shop_bytes) }
 
+// The example shop file, with a `step_mm` that's written this way.
+pub fn stepped_shop_file(step: Str) -> Text {
+  shop_file().replace(`"mm_per_100_t": 0.6`, `"mm_per_100_t": 0.6, "step_mm": ` + step)
+}
+
 // The example shop with no factors or methods, as every shop file was before there were any.
 pub const air_shop_file: [u8] = embed "../test/air_shop.json"
 

@@ -1,4 +1,4 @@
-import ./samples { air_shop_file, example_shop, shop_file }
+import ./samples { air_shop_file, example_shop, shop_file, stepped_shop_file }
 
 fn parse_changed(from: Str, to: Str) -> Shop { parse(shop_file().replace(from, to)) }
 
@@ -25,6 +25,27 @@ test "a number that's out of range is refused" {
 
 test "a crowning range that's upside down is refused" {
   expect parse_changed(`"min_mm": 0`, `"min_mm": 0.9`) fails json.Error { .. }
+}
+
+test "a step may be left out, or be at either end of its range" {
+  expect example_shop().machine.crowning.step_mm is none
+  expect parse(stepped_shop_file("0.001")).machine.crowning.step_mm == 0.001
+  expect parse(stepped_shop_file("1")).machine.crowning.step_mm == 1
+}
+
+test "a step needs a multiple in the crowning range, and one at either end will do" {
+  (min_mm, max_mm, has_one) = each(
+    ("0.5", "0.8", true),
+    ("0.1", "0.5", true),
+    ("-0.5", "-0.1", true),
+    ("-0.1", "0.1", true),
+    ("0.001", "0.499", false),
+    ("0.501", "0.501", false),
+    ("-0.499", "-0.001", false),
+  )
+  contents = stepped_shop_file("0.5")
+    .replace(`"min_mm": 0, "max_mm": 0.8`, "\"min_mm\": {min_mm}, \"max_mm\": {max_mm}")
+  if has_one { _ = parse(contents) } else { expect parse(contents) fails json.Error { .. } }
 }
 
 test "a misspelled field or a tool that's listed twice is refused" {
