@@ -25,10 +25,29 @@ pub fn Crowning.needed_for(self, force: Force) -> Millimetres {
 
 pub fn Crowning.is_in_range(self, height: Millimetres) -> Bool { @min_mm <= height <= @max_mm }
 
-// The closest that the machine can be set to what's needed.
-pub fn Crowning.setting_for(self, needed: Millimetres) -> Millimetres {
-  claim @min_mm <= result <= @max_mm
-  claim result == needed or needed < result == @min_mm or needed > result == @max_mm
+// Whether the machine can be set to this height.
+pub spec fn Crowning.is_a_setting(self, height: Millimetres) -> Bool {
+  @min_mm <= height <= @max_mm and if @step_mm is some(step) { height.units % step.units == 0 }
+}
 
-  needed.clamp(@min_mm, @max_mm)
+// The closest that the machine can be set to what's needed. Of two that are as close, it's the
+// higher.
+pub fn Crowning.setting_for(self, needed: Millimetres) -> Millimetres {
+  claim @is_a_setting(result)
+  claim if @step_mm is none {
+    result == needed or needed < result == @min_mm or needed > result == @max_mm
+  }
+
+  in_range = needed.clamp(@min_mm, @max_mm)
+  step = @step_mm else return in_range
+  nearest = step * (2 * in_range.units + step.units).floor_div(2 * step.units)
+
+  // If an end of the range isn't on a step, the nearest step may be past it.
+  if nearest > @max_mm {
+    nearest - step
+  } else if nearest < @min_mm {
+    nearest + step
+  } else {
+    nearest
+  }
 }

@@ -210,6 +210,27 @@ test "a restart checks the accepted programs against the new shop file" with sce
   })
 }
 
+test "accepted programs get a step's values at a restart, and lose them at the next"
+    with scenarios {
+  in_shop(() => {
+    drop_in("bracket.bend", bracket)
+    stop(start_watcher())
+    expect_the_bracket_accepted("bracket.bend")
+    at_first = text_of("bracket.bend.crowning.json")
+
+    write_file("shop.json", stepped_shop_file("0.05"))
+    process = start_watcher()
+    stop(process)
+    expect text_of("bracket.bend.crowning.json")
+      == at_first.replace("0.367", "0.350").replace("0.059", "0.050")
+    expect process.stderr().lines() == ["watching drop", "accepted bracket.bend"]
+
+    write_file("shop.json", shop_file())
+    stop(start_watcher())
+    expect text_of("bracket.bend.crowning.json") == at_first
+  })
+}
+
 test "a bottomed program is rejected after a restart with a shop file that has no methods"
     with scenarios {
   in_shop(() => {

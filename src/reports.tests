@@ -1,5 +1,6 @@
 import ./samples {
   air_shop_file, bend_text, bottomed_channel, bracket, chute, example_shop, program_text,
+  stepped_shop_file,
 }
 
 fn reasons_for(contents: [u8]) -> Text {
@@ -400,4 +401,65 @@ test "a hem is never told that it would pass as an air bend" {
       die "V12" isn't made for hemming
 
     """
+}
+
+fn stepped_shop(step: Str) -> Shop { shop.parse(stepped_shop_file(step)) }
+
+// The step turns the values in `before` into those in `after`. The rest of the file, any warning
+// included, is as it is without a step, and so is what the log is told.
+fn expect_rounded(contents: [u8], step: Str, before: [Str], after: [Str]) {
+  :crowning(plain, is_limited) = report_on(example_shop(), contents) else panic("it should pass")
+  field = `"crowning_mm": `
+  parts = plain.split_text(field).list()
+  expect parts.size == before.size + 1
+
+  var expected: Text = parts[0]
+  for at, part in parts[1..] {
+    rest = part.strip_prefix("{before[at]},") else panic("bend {at + 1} should get {before[at]}")
+    expected.add("{field}{after[at]},{rest}")
+  }
+
+  expect report_on(stepped_shop(step), contents) == :crowning(expected, is_limited)
+}
+
+test "a step rounds each value, and changes nothing else in the file" {
+  (step, first, second) = each(
+    ("0.05", "0.350", "0.050"),
+    ("0.01", "0.370", "0.060"),
+    ("0.2", "0.400", "0.000"),
+    ("0.001", "0.367", "0.059"),
+  )
+  expect_rounded(bracket, step, ["0.367", "0.059"], [first, second])
+}
+
+test "a value that's halfway between steps, to three places, goes up" {
+  bends = [2550, 2555, 2557, 100].map(length => bend_text(none, length, "straight", "V24"))
+  expect_rounded(
+    program_text("S235", "3", bends),
+    "0.05",
+    ["0.374", "0.375", "0.375", "0.015"],
+    ["0.350", "0.400", "0.400", "0.000"],
+  )
+}
+
+test "bottomed and hemmed bends are rounded like air bends" {
+  program = program_text("S235", "1", [
+    bend_text(none, 2000, "straight", "V12"),
+    bend_text("bottom", 2000, "straight", "V12"),
+    bend_text("hem", 2000, "flat", "flat"),
+  ])
+  expect_rounded(program, "0.05", ["0.065", "0.261", "0.496"], ["0.050", "0.250", "0.500"])
+}
+
+// These need 0.792, 0.806 and 0.880 mm, so the last two have a warning.
+test "near the end of the range, a step gives no value past it and changes no warning" {
+  (step, highest) = each(("0.05", "0.800"), ("0.3", "0.600"), ("1", "0.000"))
+  (length, before) = each((2700, "0.792"), (2750, "0.800"), (3000, "0.800"))
+  program = program_text("S235", "3", [bend_text(none, length, "straight", "V12")])
+  expect_rounded(program, step, [before], [highest])
+  expect rows_for(program, stepped_shop(step)).contains("warning") == (length > 2700)
+}
+
+test "a step doesn't change a rejected program's reasons" {
+  expect report_on(stepped_shop("0.05"), chute) == :reasons(reasons_for(chute), false)
 }
