@@ -30,12 +30,28 @@ pub spec fn Crowning.is_a_setting(self, height: Millimetres) -> Bool {
   @min_mm <= height <= @max_mm and if @step_mm is some(step) { height.units % step.units == 0 }
 }
 
+spec fn distance(a: Millimetres, b: Millimetres) -> Int {
+  max(a.units - b.units, b.units - a.units)
+}
+
 // The closest that the machine can be set to what's needed. Of two that are as close, it's the
 // higher.
 pub fn Crowning.setting_for(self, needed: Millimetres) -> Millimetres {
   claim @is_a_setting(result)
   claim if @step_mm is none {
     result == needed or needed < result == @min_mm or needed > result == @max_mm
+  }
+
+  claim every other: Millimetres {
+    if @is_a_setting(other) {
+      distance(result, needed) < distance(other, needed)
+        or distance(result, needed) == distance(other, needed) and result >= other
+    }
+  }
+
+  // However the range and the step fit together, rounding never costs a whole step.
+  claim if @step_mm is some(step) and @min_mm <= needed <= @max_mm {
+    distance(result, needed) < step.units
   }
 
   in_range = needed.clamp(@min_mm, @max_mm)

@@ -244,6 +244,17 @@ pub proof fn no_method_is_unprovided_for(in_shop: Shop, program: Program, bend: 
   claim if bend.method is :hem { in_shop.factors.hem is not none }
 }
 
+// Nothing about the crowning, such as its step, changes whether a bend passes, its loads or its
+// reasons.
+pub proof fn crowning_is_ignored(in_shop: Shop, other: Shop, program: Program, bend: Bend) {
+  require identical(other, Shop {
+    ..in_shop,
+    machine: Machine { ..in_shop.machine, crowning: other.machine.crowning },
+  })
+
+  claim check(other, program, bend) == check(in_shop, program, bend)
+}
+
 pub spec data Fraction { numerator: Int, denominator: Int }
 
 // Hundredths of a tonne per metre by the method's own formula, with nothing rounded.

@@ -69,6 +69,18 @@ pub fn report_on(in_shop: Shop, contents: [u8]) -> Report {
     }
   }
 
+  // With a step, each of them is a whole number of steps.
+  claim if result is :crowning(text, _) and in_shop.machine.crowning.step_mm is some(step) {
+    json.try_decode<CrowningFile>(text) is some(file)
+      and every row in file.bends { row.crowning_mm.units % step.units == 0 }
+  }
+
+  // The log is told of limited crowning if and only if a row has a warning.
+  claim if result is :crowning(text, is_limited) {
+    json.try_decode<CrowningFile>(text) is some(file)
+      and is_limited == file.bends.any(row => row.warning is not none)
+  }
+
   // The text gives the hash of these bytes, and the right row for each of their bends, in order.
   claim if result is :crowning(text, _) {
     json.try_decode<CrowningFile>(text) is some(file)

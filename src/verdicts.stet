@@ -56,8 +56,7 @@ pub fn judge(in_shop: Shop, program: Program) -> Verdict {
   // Each bend has a crowning value, which the machine can be set to.
   claim if result is :accepted(passed) {
     passed.size == program.bends.size and every at, entry in passed {
-      entry.number == at + 1
-        and in_shop.machine.crowning.min_mm <= entry.crowning_mm <= in_shop.machine.crowning.max_mm
+      entry.number == at + 1 and in_shop.machine.crowning.is_a_setting(entry.crowning_mm)
     }
   }
 
