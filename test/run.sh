@@ -157,3 +157,22 @@ status=0
 wait $watcher || status=$?
 trap - EXIT
 test $status = 143  # This is how the shell reports SIGTERM.
+
+# has_values NAME MILLIMETRES COUNT
+has_values() { test "$(grep -cF "\"crowning_mm\": $2," "drop/$1.crowning.json")" = "$3"; }
+
+# After a restart with a step, the largest programs get their values in it.
+has_values large.bend 0.132 258000
+has_values bottomed.bend 0.059 204000
+sed 's/"mm_per_100_t"/"step_mm": 0.05, &/' "$example/shop.json" > stepped.json
+"$PROGRAM" --shop stepped.json drop 2> log &
+watcher=$!
+trap 'kill $watcher 2> /dev/null || true' EXIT
+wait_for grep -qx 'accepted large.bend' log
+wait_for grep -qx 'accepted bottomed.bend' log
+has_values large.bend 0.150 258000
+has_values bottomed.bend 0.050 204000
+
+kill -TERM $watcher
+wait $watcher || test $? = 143
+trap - EXIT
