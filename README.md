@@ -36,13 +36,14 @@ To check by hand, run `sha256sum job/a.bend`, or on Windows `certutil -hashfile 
 
 **One watcher's folder must never be inside another's.** While the inner watcher is stopped, the outer one would check its programs, even the rejected ones, against the wrong shop file. If you have several machines, give each its own watcher, and put their folders side by side.
 
-**A changed shop file takes a restart.** Until then, programs pass against the old ratings. Each start checks every program outside `rejected/` again.
+**A changed shop file takes a restart.** Until then, programs pass against the old ratings, and get values in the old step. Each start checks every program outside `rejected/` again, and brings its crowning file up to date.
 
 ## The files
 The **shop file** has the machine, and the materials, punches and dies by name. See [example/shop.json](example/shop.json), whose numbers are made up. Tonnes are metric, and `cylinder_spacing_mm` is from centre to centre. Every field is required, apart from these:
 - `factors` has a number for any of `bottom`, `coin` and `hem`, with up to two decimal places. The first two are 1 to 20, and `hem` is 0.1 to 5. None has a default, so a bend fails if its method's factor is missing.
 - A punch's or a die's `methods` lists those that it's made for, and a bend by any other fails. Without one, it's made for air bending alone.
 - A die that's made for hemming alone may leave out `opening_mm`.
+- The machine's `crowning` may have a `step_mm`, which is one click of its dial, as in `"crowning": { "min_mm": 0, "max_mm": 0.8, "mm_per_100_t": 0.6, "step_mm": 0.05 }`. It's 0.001 to 1, with up to three decimal places. The watcher won't start unless some whole number of steps is between `min_mm` and `max_mm`.
 
 A **program** is a JSON file whose name ends in `.bend`. `offset_mm` is from the middle of the bed to the middle of the bend, and is negative to the left. A bend may have a `method`, which is `"air"`, `"bottom"`, `"coin"` or `"hem"`, and without one it's `"air"`. A hem is two bends: an ordinary one, and then the `"hem"` stroke that flattens it. The program and each bend may also have a `note`. Any other field gets the program rejected.
 
@@ -64,7 +65,9 @@ A **crowning file** has each bend's `crowning_mm` and loads, and the `method` th
 | Force on the right | force × (½ + offset ÷ cylinder spacing), and with − on the left |
 | Crowning | force × `mm_per_100_t` ÷ 100 |
 
-Each load is rounded up to a hundredth, and tonnes per metre only once, after the factor. If the crowning is outside the machine's range, the bend gets the nearest value in it and a `warning`.
+Each load is rounded up to a hundredth, and tonnes per metre only once, after the factor. Crowning is rounded to three decimal places. If that's outside the machine's range, the bend gets the nearest value in it and a `warning`.
+
+With a `step_mm`, that figure is then rounded to the nearest whole number of steps, counted from zero, and one that's exactly halfway goes up. So with a step of 0.05, 0.374 becomes 0.350 and 0.375 becomes 0.400. Rounding earns no warning, and never leaves the range: with a `max_mm` of 0.8 and a step of 0.3, 0.790 becomes 0.600.
 
 ## What's proved
 **The check.** These start from the program and the shop file as they were read.
@@ -72,6 +75,8 @@ Each load is rounded up to a hundredth, and tonnes per metre only once, after th
 - No bend passes by a method that its punch or its die isn't made for, or that needs a factor the shop hasn't given.
 - A program passes if and only if the JSON reader finds no mistake in it, and each of its bends names a material and tools that the shop has, has any factor that it needs and tools that are made for its method, lies on the bed, and is within the lowest of the three ratings and both side limits.
 - A crowning file has the hash of the bytes that were checked, and one row for each bend, in order. A row has that bend's own method unless that's air, its own loads, and the closest value in the machine's range to what it needs. It has a warning if and only if what it needs is outside that range.
+- With a step, every value is a whole number of steps and is still in the range. It's the closest such value to what's needed, and the higher if two are as close. Unless it has a warning, it's less than a step from what's needed.
+- A step never changes whether a bend passes, its loads or its reasons.
 - The reasons for a program that could be read bend by bend list each bend that's violated or has a mistake once, in order, and no other. Under each is its mistake, or else a line for every reason that's true of it and for no other. Unknown names come first, then a missing factor, then an unsuited punch and die, and then the rest. `it would pass as an air bend` comes last, under just the bottomed and coined bends that would. Splitting a file that has mistakes into its bends is only tested, and so is the wording of the lines, including how their figures are printed.
 
 **The files.** These are about the calls that the watcher makes, and what the system answers.
@@ -91,7 +96,7 @@ Each load is rounded up to a hundredth, and tonnes per metre only once, after th
 A look and the change after it are separate calls, and no proof covers what someone else does between them. A correction that's saved just before the move is taken to the holding folder by mistake, and then moved back. The watcher can't see that another machine or another user has a program open, so what they write into it after the last look ends up in `rejected/`. A save by a rename, as editors make, isn't affected.
 
 ## What's checked as it runs
-Each number in the shop file and in a program is checked against its range as it's read, and each name against its longest length. So are each tool's `methods`, and that a die has any opening that it needs.
+Each number in the shop file and in a program is checked against its range as it's read, and each name against its longest length. So are each tool's `methods`, that a die has any opening that it needs, and that the crowning range has room for a whole number of steps.
 
 ## What's only tested
-Reading the JSON, including that no `method` or `methods` means air, naming the files, noticing programs, keeping out of another watcher's folder, clearing up the holding folder, the timing of the waits, and trying again after a failure. That each program ends up accepted or rejected, and not both, over a whole run is tested on a simulated disk with kills, power cuts, a full disk and a programmer who saves at every possible moment, also just before a crash and in the middle of a move on NFS, and with random moves of programs and reasons while the watcher is on or off. test/run.sh tries real files, up to the largest program.
+Reading the JSON, including that no `method` or `methods` means air and no `step_mm` means no step, what's logged, naming the files, noticing programs, keeping out of another watcher's folder, clearing up the holding folder, the timing of the waits, and trying again after a failure. That each program ends up accepted or rejected, and not both, over a whole run is tested on a simulated disk with kills, power cuts, a full disk and a programmer who saves at every possible moment, also just before a crash and in the middle of a move on NFS, and with random moves of programs and reasons while the watcher is on or off. test/run.sh tries real files, up to the largest program.
