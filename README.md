@@ -29,8 +29,9 @@ A program passes through the hidden folder `.crownwatch-holding` on its way to `
 **A changed program may still have its old crowning file,** and the press brake can't check `program_sha256` to find out. That's so:
 - while the watcher is off
 - until the program's turn comes, after a start or a flood of changes
-- for a minute or so, if another machine changed it on a network share
+- for a minute or so, if another machine changed it on a network share, or it was changed through another hard link
 - for as long as its folder is read-only to the watcher
+- for good, in a folder that isn't watched: one that's a link, or whose name starts with a dot
 
 To check by hand, run `sha256sum job/a.bend`, or on Windows `certutil -hashfile job\a.bend SHA256`. Only run the program if that prints the `program_sha256` in `job/a.bend.crowning.json`.
 
@@ -70,33 +71,48 @@ Each load is rounded up to a hundredth, and tonnes per metre only once, after th
 With a `step_mm`, that figure is then rounded to the nearest whole number of steps, counted from zero, and one that's exactly halfway goes up. So with a step of 0.05, 0.374 becomes 0.350 and 0.375 becomes 0.400. Rounding earns no warning, and never leaves the range: with a `max_mm` of 0.8 and a step of 0.3, 0.790 becomes 0.600.
 
 ## What's proved
-**The check.** These start from the program and the shop file as they were read.
-- The loads follow these formulas, and rounding never lowers one. So by its method's exact formula too, no bend that passes is over the rating of its punch, its die or the machine, or over either side's limit.
-- No bend passes by a method that its punch or its die isn't made for, or that needs a factor the shop hasn't given.
-- A program passes if and only if the JSON reader finds no mistake in it, and each of its bends names a material and tools that the shop has, has any factor that it needs and tools that are made for its method, lies on the bed, and is within the lowest of the three ratings and both side limits.
-- A crowning file has the hash of the bytes that were checked, and one row for each bend, in order. A row has that bend's own method unless that's air, its own loads, and the closest value in the machine's range to what it needs. It has a warning if and only if what it needs is outside that range.
-- With a step, every value is a whole number of steps and is still in the range. It's the closest such value to what's needed, and the higher if two are as close. Unless it has a warning, it's less than a step from what's needed.
+**The check.** These start from the program and the shop file as they were read. Reading the JSON is only tested.
+- The loads follow the formulas above, and are rounded up. Even with nothing rounded, no bend that passes is over the rating of its punch, its die or the machine, or over either side's limit.
+- A bend passes if and only if all of these hold:
+  - The shop has its material, its tools and any factor that its method needs.
+  - Its punch and its die are both made for its method.
+  - It lies on the bed.
+  - It's within all three ratings and both side limits.
+- A program passes if and only if the JSON reader finds no mistake in it, and all its bends pass.
+- A crowning file has the hash of the program that was checked, and one row for each bend, in order. A row has that bend's loads, and its method unless that's air.
+- Each crowning value is in the machine's range, and is the closest that the machine can be set to what the bend needs. It has a warning if and only if that need is outside the range.
+- With a step, each value is a whole number of steps, and the higher if two are as close. Unless it has a warning, it's less than a step from what's needed.
 - A step never changes whether a bend passes, its loads or its reasons.
-- The reasons for a program that could be read bend by bend list each bend that's violated or has a mistake once, in order, and no other. Under each is its mistake, or else a line for every reason that's true of it and for no other. Unknown names come first, then a missing factor, then an unsuited punch and die, and then the rest. `it would pass as an air bend` comes last, under just the bottomed and coined bends that would. Splitting a file that has mistakes into its bends is only tested, and so is the wording of the lines, including how their figures are printed.
+- The reasons list each bend that fails, once and in order, and no other. The exception is a file that can't be split into bends, as when it has a mistake outside them, or in more than 100 of them. That gets just one mistake.
+- A bend with a mistake gets just one line, for that. Any other that fails gets every reason that's true of it, and no other. Unknown names come first, then a missing factor, an unsuited punch, an unsuited die, and the rest.
+- `it would pass as an air bend` comes last, under just the bottomed and coined bends that would.
 
-**The files.** These are about the calls that the watcher makes, and what the system answers.
-- A check that ends without a failure leaves its program with the right crowning file, or moved to `rejected/` with its reasons. The only other endings are that there's no regular file, that it may be half written, or that it changed or went away meanwhile. A check only fails if a file call does.
-- A crowning file is only written from a passing check of the bytes that were read from its program, against the shop file that was read at the start. A check removes any other crowning file, or if it fails, at least tries to.
-- A program only leaves its place if it fails its check, is too large or has too long a name. Before that, its crowning file is removed, its own reasons are saved, and another look finds it unchanged. Each of those changes is synced to the disk. Which names are too long is only tested.
-- It leaves by a plain rename, to a name in the holding folder that was found free. Every other move starts from that folder, so the kind that takes two calls on NFS never starts from a name that people save to.
-- A check only moves it on to `rejected/` if, in the holding folder, it has no known writer and is then found to be the version that the reasons at its new name are about. That name was found to have no crowning file. A check that doesn't fail leaves nothing of its own in the holding folder. Finding a program that's stranded there is only tested.
-- A program gets neither kind of file until the system has been asked whether it's open for writing, and hasn't said that it is.
-- Old reasons beside a program are removed before it's given a crowning file or moved. A check never leaves both beside it, even if it fails, unless the crowning file can't be removed. Noticing reasons that arrive later is only tested.
-- A check only removes the reasons at its own name if it found a program there. It only removes or replaces any others, such as those in `rejected/`, if its last look found no program beside them.
-- Nothing in `rejected/` is checked. Recognizing that folder under another spelling, on a disk that ignores capitals, is only tested.
-- One check never writes both kinds of file. The watcher writes and removes no other kind of file, so never a program, and it only moves a file out of the holding folder by the call that refuses to replace one.
-- When the watcher handles the news that a program has changed, it queues that program, and tries to remove its crowning file if it was written to. A check that has to wait leaves it in the queue. That the news arrives and its turn comes is only tested.
-- The watcher's own arithmetic can't overflow unnoticed.
+Splitting a file that has mistakes into its bends is only tested. So is the wording of reasons and warnings, including how their figures are printed.
 
-A look and the change after it are separate calls, and no proof covers what someone else does between them. A correction that's saved just before the move is taken to the holding folder by mistake, and then moved back. The watcher can't see that another machine or another user has a program open, so what they write into it after the last look ends up in `rejected/`. A save by a rename, as editors make, isn't affected.
+**The files.** These are about what the watcher does when it checks one program, going by what the system tells it. They rely on two things that are only tested: which names count as programs, and which are too long to have a crowning or reasons file. None of them rules out the old crowning files under [Limits](#limits).
+- A check leaves its program with the right crowning file, or in `rejected/` with its reasons. It only stops short if a file call fails, there's no regular file, or the program may be half written or changes meanwhile.
+- A crowning file is only written for the bytes that were read from its program, and only if they pass against the shop file that was read at the start. A check removes any other crowning file of that program, or at least tries to if a file call fails.
+- One check never writes both a crowning file and reasons. It writes neither if the system says that the program is open for writing.
+- Old reasons beside a program are removed before it's given a crowning file or moved. A check never leaves both beside it, unless the crowning file can't be removed.
+- A program is only moved away if it fails, is too large or has too long a name. First its crowning file is removed and its reasons are saved, each synced to the disk, and then it's looked at again and found unchanged.
+- It goes to the holding folder first, in one step even on NFS. The check only moves it on to `rejected/` if it's still the version that the reasons are about, isn't known to be open for writing, and has no crowning file at its new name.
+- If the program has changed by then, it's kept out of `rejected/`. Putting it back in its own folder is only tested, and so is bringing back one that's stranded.
+- The watcher never writes or removes a program, and only moves one to a name that's free. It writes and removes no file but crowning files and reasons.
+- Checking one program never costs another its reasons. Those at any other name are only removed or replaced just after no program was found beside them.
+- Nothing in `rejected/` is checked. Recognizing that folder as `Rejected`, on a disk that ignores capitals, is only tested.
+- When the watcher hears that a program has changed, it queues it. If the program was written to, it also tries to remove its crowning file at once. A program that has to wait stays in the queue.
+
+No proof covers what someone else does between the watcher's look at a file and its next step. So a correction that's saved just before the move is taken to the holding folder by mistake, and then moved back. And the watcher can't see that another machine or another user has a program open, so what they write into it after the last look ends up in `rejected/`. That doesn't happen to a save by a rename, as editors make.
 
 ## What's checked as it runs
-Each number in the shop file and in a program is checked against its range as it's read, and each name against its longest length. So are each tool's `methods`, that a die has any opening that it needs, and that the crowning range has room for a whole number of steps.
+Each number in the shop file and in a program is checked against its range as it's read, and each name against its longest length. So are each tool's `methods`, that a die has any opening that it needs, and that the crowning range has room for a whole number of steps. Arithmetic that overflowed would stop the watcher, and not give a wrong figure.
 
 ## What's only tested
-Reading the JSON, including that no `method` or `methods` means air and no `step_mm` means no step, what's logged, naming the files, noticing programs, keeping out of another watcher's folder, clearing up the holding folder, the timing of the waits, and trying again after a failure. That each program ends up accepted or rejected, and not both, over a whole run is tested on a simulated disk with kills, power cuts, a full disk and a programmer who saves at every possible moment, also just before a crash and in the middle of a move on NFS, and with random moves of programs and reasons while the watcher is on or off. test/run.sh tries real files, up to the largest program.
+As well as what's named above:
+- that no `method` or `methods` means air, and no `step_mm` means no step
+- noticing a program, a change to it or reasons that arrive later, and that its turn comes
+- the timing of the waits, and trying again after a failure
+- naming the files, clearing up the holding folder, keeping out of another watcher's folder, and what's logged
+- that over a whole run, each program ends up accepted or rejected, and not both
+
+That last one is tested on a simulated disk, with kills, power cuts and a full disk. There a programmer saves at every possible moment, even just before a crash or in the middle of a move on NFS, and programs and reasons are moved at random while the watcher is on or off. test/run.sh tries real files, up to the largest program.
