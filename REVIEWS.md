@@ -1,5 +1,52 @@
 # Reviews
 
+## 2027-01-07, second review, at 8efdb1b
+**One bug was found.** It rejects a good program, and passes no overload.
+
+### Bug: a busy watcher splits a program that's still being written, and rejects both halves
+**Input.** A good program is appended to in pieces, as a script does with `>>`, and never rests for more than 0.2 s. Meanwhile, someone renames a folder of accepted programs. After `stet build`, in bash:
+
+    mkdir -p drop/job
+    for i in $(seq 6000); do cp example/bracket.bend drop/job/p$i.bend; done
+    tmp/main --shop example/shop.json drop 2> log &
+    until [ "$(grep -c accepted log)" = 6000 ]; do sleep 1; done; sleep 3
+    (sleep 1; mv drop/job drop/done) &
+    fold -w 4 example/bracket.bend | while IFS= read -r piece; do
+      printf %s "$piece" >> drop/a.bend; sleep 0.2
+    done
+    sleep 3; grep a.bend log; kill %1
+
+**Right answer.** `a.bend` stays whole and is accepted, as it is without the `mv`. NOTES.md says that a program "is checked once it has gone a second without changing". This isn't case 8 of the first review, where the writer paused for 2 s.
+
+**What it did,** in 5 runs of 5. It moved the first 47 to 63 bytes to `rejected/a.bend`, and the rest later became `rejected/a.2.bend`. Both were rejected as broken JSON, and no whole copy was left.
+
+The release build does the same. With the bracket written a line every 0.5 s, it also happened in these cases:
+- The renamed folder had only 150 programs, and strace made each sync take 10 ms longer, as on a slow disk (2 runs of 2).
+- Nothing was renamed. Four 16 MB programs and then a whole `a.bend` were moved in, and 1.1 s later `a.bend` was emptied and written again (4 runs of 4).
+
+### What else was tried
+This used the build from `stet release`, which passes. Other users' files were made by `chown`, with the watcher's capabilities dropped. A network share, a real full disk and a power cut still weren't tried.
+
+- **Permissions and failures.** Another user's good, bad, private and stalled programs, a sticky folder, saves that fail and later work, and running out of watches. The failures came from a file size limit and from strace.
+- **Folders.** 32 random runs of making, hiding, swapping and moving folders in and out, after which every accepted program was overwritten. None was lost or missed. Also 1,500 levels of folders, and the drop folder given as a link, `.` or `..`.
+- **Other processes.** `nohup`, leases, locks, mapped files, and opens that race the check.
+- **Text.** About 45 programs and 7 shop files, with huge exponents, numbers that would wrap, repeated tools, half surrogates and Windows encodings.
+- **Size.** 150,000 programs took 175 s, and ended with 69 MB in use. Memory and open files stayed level over 12,000 more that came and went.
+
+### For the owner to decide
+Each was seen, and none is in the first review.
+
+1. **More ways for an overload to keep an old crowning file,** which README.md's limits don't list. Should the watcher prevent them, or README.md name them?
+   - At the start, its folder is one that the watcher can write to but not list, such as another user's of mode 733. The file stays until the mode changes, with one line in the log.
+   - It was changed while the watcher was off, and some other process holds a `flock` on its folder. The file stays while that lasts, and the log blames "another watcher".
+   - A process holds a lease on a different program, as a file server may, and doesn't give it up. The whole watcher stalled for 45 s, with nothing logged.
+   - The system ran out of watches. Even in a folder that was already watched, the file stayed for 57 s. The log says "too many files are open".
+   - It was written through a memory map that's still open. The file stayed for 59 s.
+2. **Archiving `rejected/` by renaming it doesn't work.** As `rejected-2026`, it lost its programs and their reasons within seconds. They were checked again, and went to `rejected/rejected-2026/`.
+3. **A program in `rejected/` can have both kinds of file.** After `cp j/* rejected/j/`, a corrected `a.bend` there had its crowning file and the old version's reasons, and kept them. Rule 7 says "never both, however it got there", but nothing in `rejected/` is checked. Which is meant?
+
+Harmless: `rm -r` of a folder that had just been accepted once failed with "Directory not empty", as the watcher wrote a crowning file in it again.
+
 ## 2027-01-07, at 709a6cf
 **No bug was found.** Everything ran against the built watcher, on a local disk, as root. A network share, another user's files, a full disk and a power cut weren't tried.
 
