@@ -1,0 +1,86 @@
+#!/usr/bin/env python3
+# Tests the built program, $PROGRAM, beside other processes. It runs in an empty folder.
+import contextlib
+import fcntl
+import os
+import signal
+import subprocess
+import time
+from pathlib import Path
+
+EXAMPLE = Path(__file__).resolve().parent.parent / "example"
+BRACKET = (EXAMPLE / "bracket.bend").read_bytes()
+CHUTE = (EXAMPLE / "chute.bend").read_bytes()
+
+drop = Path("drop")
+log = Path("log")
+
+
+def case(test):
+    """Runs a test at once, in a folder of its own."""
+    os.mkdir(test.__name__)
+    os.chdir(test.__name__)
+    drop.mkdir()
+    test()
+    os.chdir("..")
+
+
+@contextlib.contextmanager
+def watcher():
+    command = [os.environ["PROGRAM"], "--shop", EXAMPLE / "shop.json", drop]
+    with log.open("w") as stderr:
+        process = subprocess.Popen(command, stderr=stderr)
+    try:
+        wait_for(60, lambda: "watching" in log.read_text())
+        yield
+    finally:
+        process.kill()
+        process.wait()
+
+
+def wait_for(seconds, is_done):
+    deadline = time.monotonic() + seconds
+    while not is_done():
+        assert time.monotonic() < deadline, f"not within {seconds} s:\n{log.read_text()[-2000:]}"
+        time.sleep(0.05)
+
+
+def is_accepted(name):
+    return (drop / f"{name}.crowning.json").exists()
+
+
+def is_rejected(name):
+    files = [drop / "rejected" / name, drop / "rejected" / f"{name}.reasons.txt"]
+    return all(file.exists() for file in files) and not is_accepted(name)
+
+
+def hold(name, contents):
+    """Writes a file and takes a lease on it, which lasts until the result is closed."""
+    signal.signal(signal.SIGIO, signal.SIG_IGN)  # This is how the system asks for it back.
+    path = drop / name
+    path.parent.mkdir(parents=True, exist_ok=True)
+    path.write_bytes(contents)
+    file = path.open("rb")
+    fcntl.fcntl(file, fcntl.F_SETLEASE, fcntl.F_WRLCK)
+    return file
+
+
+@case
+def held_programs_wait_while_the_others_carry_on():
+    (drop / "a.bend").write_bytes(BRACKET)
+    with watcher():
+        wait_for(60, lambda: is_accepted("a.bend"))
+        names = [f"held{number}.bend" for number in range(20)]
+        leases = [hold(name, BRACKET) for name in names]
+        time.sleep(2)
+        (drop / "a.bend").write_bytes(CHUTE)
+        (drop / "new.bend").write_bytes(BRACKET)
+        wait_for(5, lambda: is_rejected("a.bend") and is_accepted("new.bend"))
+
+        wait_for(23, lambda: all(name in log.read_text() for name in names))
+        assert sorted(path.name for path in drop.rglob("held*")) == sorted(names)
+        assert all((drop / name).exists() for name in names)
+
+        for lease in leases:
+            lease.close()
+        wait_for(5, lambda: all(is_accepted(name) for name in names))
