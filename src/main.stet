@@ -5,6 +5,7 @@ import sockets
 import tasks
 import ./drop_folder
 import ./holding
+import ./leases
 import ./names
 import ./shop { Shop }
 import ./watcher
@@ -22,6 +23,15 @@ claim never uses files except [
   drop_folder.withdraw_crowning,
   holding.bring_back_all,
 ]
+
+// A file that another process holds can't hold up the watcher. No file in the drop folder is opened
+// by a call that would wait for it.
+claim never uses Folder.read
+claim never uses Folder.read_text
+claim never uses Folder.open except [leases.read]
+claim never uses Folder.is_open_for_writing except [leases.is_open_for_writing]
+claim never uses Folder.rename except [leases.rename]
+claim never uses Folder.rename_new except [leases.rename_new]
 
 // Nothing in the rejected folder is checked, however its name is spelled.
 claim before drop_folder.settle(_, _, name) {

@@ -1,0 +1,22 @@
+// Another process, such as a file server, may hold a lease on a file. Opening it then asks for the
+// lease back, and waits for up to 45 seconds. These calls ask too, but fail with `busy` at once.
+import io { Folder }
+import tasks
+
+// The time limit is only on opening the file, since a large one takes a while to read.
+pub fn read(top: Folder, path: Str, max_bytes: Int) -> List<u8> {
+  tasks.limit_waits(0s, () => top.open(path)).read_all(max_bytes)
+}
+
+pub fn is_open_for_writing(top: Folder, path: Str) -> Bool? {
+  tasks.limit_waits(0s, () => top.is_open_for_writing(path))
+}
+
+// A move opens its file, to sync it. The time limit doesn't cut the syncs short.
+pub fn rename(top: Folder, from: Str, to: Str) {
+  tasks.limit_waits(0s, () => top.rename(from, to))
+}
+
+pub fn rename_new(top: Folder, from: Str, to: Str) {
+  tasks.limit_waits(0s, () => top.rename_new(from, to))
+}
