@@ -21,6 +21,7 @@
 14. With a step, every crowning value is a whole number of steps.
 15. A step never changes which programs pass, their loads, or a rejected program's reasons.
 16. Without a step, crowning values are given to the nearest 0.001 mm.
+17. A held program never holds up another.
 
 ## Other rules
 - A program is a JSON file named `*.bend`.
@@ -39,6 +40,7 @@
 - `.bend` may be in capitals. Other files, and anything with a name or a folder that starts with a dot, are ignored.
 - A link or a pipe isn't a program. It's logged and left, and links to folders aren't followed.
 - A program is checked once it has gone a second without changing, and nobody has it open for writing.
+- A program that another process holds a lease on stays where it is, with no crowning file. It's logged at its first turn, and tried again each second, after any others that are due. A failing program waits in the same way while the old reasons that it would replace in `rejected/` are held.
 - If the system can't tell whether a file is open, as when it's another user's or on a network share, one that isn't valid JSON is given 30 to 60 seconds from its last change before it's rejected.
 - A crowning file is removed as soon as its program is seen to be written to, and shortly after its program is removed. One that's edited or deleted by hand is written again.
 - The folder is also listed once a minute, which finds what other machines write to a network share, and anything else that the system didn't report. A program that was changed that way keeps its old crowning file until it's checked, and reasons that came that way stay until then.

@@ -1,6 +1,7 @@
 // Brings the files of one program into line with its verdict. The files are the only state, and the
 // changes are made in an order that's safe to cut short and to start again.
 import io { Folder }
+import ./leases
 import ./names
 import ./reports { Report }
 import ./shop { Shop }
@@ -13,15 +14,17 @@ pub type Outcome =
   | rejected(moved_to: Text)
   | nothing_to_do
   | not_ready
+  | held(file: Text)
   | not_a_file
 
-// What's at a program's name. A folder counts as nothing, and a link or a pipe is `special`.
-type Found = nothing | special | being_written | oversized | contents(List<u8>)
+// What's at a program's name. A folder counts as nothing, a link or a pipe is `special`, and a file
+// that another process has a lease on is `held`.
+type Found = nothing | special | held | being_written | oversized | contents(List<u8>)
 
 spec fn is_crowning_for(in_shop: Shop, name: Str, data: [u8]) -> Bool {
   any reports.report_on(checked_in, checked) returned report {
     identical(checked_in, in_shop)
-      and any Folder.read(_, path) returned contents { path == name and contents == checked }
+      and any leases.read(_, path) returned contents { path == name and contents == checked }
       and report is :crowning(text, _)
       and data == text.bytes
   }
@@ -30,7 +33,7 @@ spec fn is_crowning_for(in_shop: Shop, name: Str, data: [u8]) -> Bool {
 // Whether what was found fails its check, and `data` is the text that says why.
 spec fn is_reasons_for(in_shop: Shop, name: Str, found: Found, data: [u8]) -> Bool {
   match found {
-    :nothing | :special | :being_written => false
+    :nothing | :special | :held | :being_written => false
     :oversized => data == too_large_reasons().bytes
     :contents(_) if not names.has_room_for_crowning(name) => data == long_name_reasons().bytes
     :contents(contents) => any reports.report_on(checked_in, checked) returned report {
@@ -61,7 +64,7 @@ spec fn has_saved_crowning(name: Str) -> Bool {
 
 spec fn has_kept_crowning(in_shop: Shop, name: Str) -> Bool {
   Folder.remove(_, names.crowning_file(name)) never called
-    and any Folder.read(_, path) returned data {
+    and any leases.read(_, path) returned data {
       path == names.crowning_file(name) and is_crowning_for(in_shop, name, data)
     }
 }
@@ -113,6 +116,7 @@ pub fn settle(top: Folder, in_shop: Shop, name: Str, is_fresh: Bool) -> Outcome 
       :rejected(moved_to) => has_moved_with_reasons(name, moved_to)
       :nothing_to_do => has_kept_crowning(in_shop, name) or look(_, name) returned :nothing
       :not_a_file => look(_, name) returned :special
+      :held(file) => look(_, file) returned :held or leases.is_held(_, file) returned true
       :not_ready => may_be_half_written(name, is_fresh) or has_changed_meanwhile(name)
     }
   }
@@ -264,6 +268,7 @@ pub fn settle(top: Folder, in_shop: Shop, name: Str, is_fresh: Bool) -> Outcome 
   report: Report = match found {
     :nothing => return leave(top, name, :nothing_to_do)
     :special => return leave(top, name, :not_a_file)
+    :held => return leave(top, name, :held(name))
     :being_written => return leave(top, name, :not_ready)
     :oversized => :reasons(too_large_reasons(), false)
     :contents(_) if not names.has_room_for_crowning(name) => :reasons(long_name_reasons(), false)
@@ -281,7 +286,7 @@ pub fn settle(top: Folder, in_shop: Shop, name: Str, is_fresh: Bool) -> Outcome 
 
       // The system can't always tell whether another user's file is open. Half a file is never
       // valid JSON, so only a broken one has to be given time.
-      if is_broken_json and is_fresh and top.is_open_for_writing(name) != false {
+      if is_broken_json and is_fresh and leases.is_open_for_writing(top, name) != false {
         return :not_ready
       }
 
@@ -305,39 +310,40 @@ fn look(top: Folder, name: Str) -> Found {
   // It only reports what the system said of this name.
   claim if succeeds {
     match result {
-      :nothing => any Folder.read(_, path) failed e {
+      :nothing => any leases.read(_, path) failed e {
         path == name and e.reason is :missing | :not_folder | :is_folder
       }
-      :special => any Folder.read(_, path) failed e {
+      :special => any leases.read(_, path) failed e {
         path == name and e.reason is :link | :not_file
       }
-      :oversized => any Folder.read(_, path, most) failed e {
+      :held => any leases.read(_, path) failed e { path == name and e.reason is :busy }
+      :oversized => any leases.read(_, path, most) failed e {
         path == name and most == 16 * 1024 * 1024 and e.reason is :too_large
       }
       :being_written => Folder.is_open_for_writing(_, name) returned some(true)
-      :contents(contents) => Folder.read(_, name) returned contents
+      :contents(contents) => leases.read(_, name) returned contents
     }
   }
 
   claim if succeeds and result is :contents(_) | :oversized { has_no_known_writer(name) }
 
   claim if fails {
-    Folder.is_open_for_writing failed _
-      or any Folder.read failed e {
-        e.reason is not :missing | :not_folder | :is_folder | :link | :not_file | :too_large
-      }
+    Folder.is_open_for_writing failed _ or any leases.read failed e {
+      e.reason is not :missing | :not_folder | :is_folder | :link | :not_file | :busy | :too_large
+    }
   }
 
-  found = Found.contents(top.read(name, max_program_mib << 20)) catch e {
+  found = Found.contents(leases.read(top, name, max_program_mib << 20)) catch e {
     match e.reason {
       :missing | :not_folder | :is_folder => return :nothing
       :link | :not_file => return :special
+      :busy => return :held
       :too_large => Found.oversized
       else => fail e
     }
   }
 
-  if top.is_open_for_writing(name) == true { :being_written } else { found }
+  if leases.is_open_for_writing(top, name) == true { :being_written } else { found }
 }
 
 // A crowning file tells the operator that a program is safe, so it goes as soon as that's in doubt.
@@ -389,8 +395,12 @@ fn reject(top: Folder, name: Str, checked: Found, reasons: Str) -> Outcome {
   top.sync(if name.cut_last('/') is (folder, some(_)) { folder } else { "" })
 
   target = free_name(top, names.in_rejected(name))
+  reasons_file = names.reasons_file(target)
   top.make_folders(target.cut_last('/').0)
-  top.save(names.reasons_file(target), reasons)
+
+  // A save opens the file that it replaces, and would wait for it.
+  if leases.is_held(top, reasons_file) { return :held(reasons_file) }
+  top.save(reasons_file, reasons)
   if move_if_unchanged(top, name, checked, target) { return :rejected(target) }
 
   remove_stray_reasons(top, target)
@@ -406,11 +416,11 @@ fn move_if_unchanged(top: Folder, name: Str, checked: Found, target: Str) -> Boo
   if look(top, name) != checked { return false }
 
   // This is one call on every disk. On NFS, `rename_new` is two, and loses a save between them.
-  top.rename(name, held) catch io.Error { reason: :missing, .. } { return false }
+  leases.rename(top, name, held) catch io.Error { reason: :missing, .. } { return false }
 
   // Nobody can open it here, so once it has no writer, what's read is final.
-  is_unchanged = top.is_open_for_writing(held) != true and look(top, held) == checked
-  top.rename_new(held, if is_unchanged { target } else { name_to_return_to(top, name) })
+  is_unchanged = leases.is_open_for_writing(top, held) != true and look(top, held) == checked
+  leases.rename_new(top, held, if is_unchanged { target } else { name_to_return_to(top, name) })
   is_unchanged
 }
 
@@ -440,7 +450,7 @@ fn is_taken(top: Folder, name: Str) -> Bool {
 
 // A file that can't be read, for whatever reason, can't be vouched for and has to be replaced.
 fn holds(top: Folder, path: Str, text: Str) -> Bool {
-  saved = top.read(path, text.size) catch _ { return false }
+  saved = leases.read(top, path, text.size) catch _ { return false }
   saved == text.bytes
 }
 

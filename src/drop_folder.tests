@@ -205,38 +205,52 @@ test "a correction that was moved by mistake goes back beside a later one, and n
   expect text_of("a.2.bend") == "first correction" and text_of("a.bend") == "second correction"
 }
 
-// Opens the program just before it's moved, and writes a correction into it just after it's next
-// read.
-type InPlaceProgrammer { file: io.File? = none }
+// Opens the program just before it's moved, and writes a correction into it. A quick one has closed
+// it again just before the check asks whether it's open.
+type InPlaceProgrammer { is_quick: Bool, file: io.File? = none }
 
-InPlaceProgrammer is Fs {
-  fn rename(edit self, from: system.At, to: system.At) -> Fs.rename {
-    @file = Folder.open_to_edit("drop").open_to_write("a.bend", durable: false) catch _ {
-      panic("it should be there")
+fn InPlaceProgrammer.finish(edit self) {
+  if @file.take() is some(file) {
+    file.write_at(0, "correction") catch _ { panic("it's open") }
+  }
+}
+
+InPlaceProgrammer is FileInfo {
+  fn has_writer_in(edit self, folder: system.OpenFile, name: [u8]) -> FileInfo.has_writer_in {
+    if @is_quick { @finish() }
+    answer = FileInfo.has_writer_in(folder, name)
+    is_last_look = Fs.files.has("drop/a.bend") and Fs.files.has("drop/rejected/a.bend.reasons.txt")
+    if is_last_look {
+      @file = Folder.open_to_edit("drop").open_to_write("a.bend", durable: false) catch _ {
+        panic("it's there")
+      }
     }
 
-    Fs.rename(from, to)
+    answer
   }
 
-  fn read(edit self, at: system.At, max_bytes: Int) -> Fs.read {
-    contents = Fs.read(at, max_bytes)
-    if @file.take() is some(file) {
-      file.write_at(0, "correction") catch _ { panic("it's open") }
-    }
-
-    contents
-  }
-
-  forward begin, write, list, list_with_stat, stat_path, prefetch, mkdir, mkdir_above, remove
+  forward stat,
+    stat_of,
+    id_of,
+    open_parent,
+    read_folder,
+    read_names,
+    read_link_in,
+    disk_space,
+    get_attribute,
+    read_attributes,
+    check_access,
+    real_path_of,
+    take_cause,
+    forget_causes,
+    are_new_files_private
 }
 
 test "a correction that's written into the program as it's moved isn't rejected" {
   put("a.bend", "old")
-  with Fs = InPlaceProgrammer {} {
-    expect run("a.bend") == :not_ready
-    _ = text_of("a.bend")  // This lets the programmer finish, if the check didn't read it again.
-  }
-
+  var programmer = InPlaceProgrammer { is_quick: each(false, true) }
+  with FileInfo = edit programmer { expect run("a.bend") == :not_ready }
+  programmer.finish()
   expect dropped_files() == ["a.bend"] and text_of("a.bend") == "correction"
 }
 

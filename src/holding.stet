@@ -1,6 +1,7 @@
 // Clears up the holding folder, where a program is stranded if its rejection is cut short.
 import io { Folder }
 import ./drop_folder
+import ./leases
 import ./names
 
 // Puts every stranded program back in sight, to be checked afresh, and returns their names. One
@@ -52,7 +53,7 @@ fn bring_back(top: Folder, held: Str, name: Str) -> Text {
     if remake_folder(top, name) { name } else { names.last_part(name) },
   )
   drop_folder.withdraw_crowning(top, place)
-  top.rename_new(held, place)
+  leases.rename_new(top, held, place)
   Log.line("brought back {place}")
   place
 }

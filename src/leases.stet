@@ -3,9 +3,15 @@
 import io { Folder }
 import tasks
 
-// The time limit is only on opening the file, since a large one takes a while to read.
+pub fn open(top: Folder, path: Str) -> io.File { tasks.limit_waits(0s, () => top.open(path)) }
+
 pub fn read(top: Folder, path: Str, max_bytes: Int) -> List<u8> {
-  tasks.limit_waits(0s, () => top.open(path)).read_all(max_bytes)
+  open(top, path).read_all(max_bytes)
+}
+
+pub fn is_held(top: Folder, path: Str) -> Bool {
+  _file = open(top, path) catch e { return e.reason is :busy }
+  false
 }
 
 pub fn is_open_for_writing(top: Folder, path: Str) -> Bool? {
@@ -13,9 +19,7 @@ pub fn is_open_for_writing(top: Folder, path: Str) -> Bool? {
 }
 
 // A move opens its file, to sync it. The time limit doesn't cut the syncs short.
-pub fn rename(top: Folder, from: Str, to: Str) {
-  tasks.limit_waits(0s, () => top.rename(from, to))
-}
+pub fn rename(top: Folder, from: Str, to: Str) { tasks.limit_waits(0s, () => top.rename(from, to)) }
 
 pub fn rename_new(top: Folder, from: Str, to: Str) {
   tasks.limit_waits(0s, () => top.rename_new(from, to))

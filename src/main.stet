@@ -28,7 +28,7 @@ claim never uses files except [
 // by a call that would wait for it.
 claim never uses Folder.read
 claim never uses Folder.read_text
-claim never uses Folder.open except [leases.read]
+claim never uses Folder.open except [leases.open]
 claim never uses Folder.is_open_for_writing except [leases.is_open_for_writing]
 claim never uses Folder.rename except [leases.rename]
 claim never uses Folder.rename_new except [leases.rename_new]

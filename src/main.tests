@@ -400,7 +400,7 @@ test "half a file is left while it never stalls for 30 seconds, and rejected onc
   })
 }
 
-const file_operations = 110
+const file_operations = 130
 
 // Starts the watcher, and has a programmer act just before each of its file operations in turn.
 fn interrupt_watcher(act: concurrent fn()) {

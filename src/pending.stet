@@ -8,7 +8,12 @@ const quiet_time = 1s
 // How long a copy over the network may stall before what has arrived is taken for the whole file.
 const stall_time = 30s
 
-type Entry { changed: MonotonicTime, due: MonotonicTime, stat: io.Stat? = none }
+type Entry {
+  changed: MonotonicTime,
+  due: MonotonicTime,
+  stat: io.Stat? = none,
+  was_held: Bool = false,  // Another process has been found holding it, since it last changed.
+}
 
 pub type Pending { entries: Map<Text, Entry> = Map() }
   claim every name, _ in @entries { names.is_program(name) }
@@ -36,6 +41,12 @@ pub fn Pending.postpone(edit self, name: Str, now: MonotonicTime) {
   if edit @entries.get(name) is some(entry) { entry.due = now + quiet_time }
 }
 
+// Returns false if that was known already.
+pub fn Pending.note_held(edit self, name: Str) -> Bool {
+  edit entry = @entries.get(name) else return false
+  not replace(edit entry.was_held, true)
+}
+
 pub fn Pending.is_fresh(self, name: Str, now: MonotonicTime) -> Bool {
   @entries.get(name) is some(entry) and now - entry.changed < stall_time
 }
@@ -49,10 +60,25 @@ pub fn Pending.due_at(self, now: MonotonicTime, most: Size) -> List<Text> {
   claim every name in result { @entries.get(name) is some(entry) and entry.due <= now }
   claim result.size == most or every name, entry in @entries { entry.due > now or result.has(name) }
 
+  // However many programs are held, none takes the place of one that isn't.
+  claim every name in result {
+    @entries.get(name) is some(chosen)
+      and if chosen.was_held {
+        every other, entry in @entries { entry.was_held or entry.due > now or result.has(other) }
+      }
+  }
+
   var due = List<Text>()
   for name, entry in @entries {
-    if due.size == most { break }
-    if entry.due <= now { due.push(name) }
+    if due.size == most { return due }
+    if entry.due <= now and not entry.was_held { due.push(name) }
+  }
+
+  for name, entry in @entries {
+    invariant every other, free in @entries { free.was_held or free.due > now or due.has(other) }
+
+    if due.size == most { return due }
+    if entry.due <= now and entry.was_held { due.push(name) }
   }
 
   due

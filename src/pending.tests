@@ -22,3 +22,12 @@ test "postponing a program doesn't keep it fresh" {
   expect pending.time_to_next(start + 29s) == 1s
   expect pending.is_fresh("a.bend", start + 29s) and not pending.is_fresh("a.bend", start + 30s)
 }
+
+test "held programs only get the places that the others leave" {
+  start = Clock.monotonic()
+  var pending = Pending.new()
+  for name in ["a.bend", "b.bend", "c.bend"] { pending.note_change(name, start) }
+  expect pending.note_held("a.bend") and pending.note_held("b.bend")
+  expect not pending.note_held("a.bend")
+  expect pending.due_at(start + 1s, 2) == ["c.bend", "a.bend"]
+}

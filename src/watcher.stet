@@ -149,7 +149,7 @@ fn Watcher.settle(edit self, name: Str) {
       path == name and (old @put_back).get(name) == seen
     }
 
-  claim if drop_folder.settle returned :not_ready and (old @waiting).has(name) {
+  claim if drop_folder.settle returned :not_ready | :held(_) and (old @waiting).has(name) {
     @waiting.has(name)
   }
 
@@ -183,6 +183,10 @@ fn Watcher.settle(edit self, name: Str) {
     :not_a_file => Log.line("skipped {name}, which isn't a regular file")
     :nothing_to_do => {}
     :not_ready => return @waiting.postpone(name, Clock.monotonic())
+    :held(file) => {
+      if @waiting.note_held(name) { Log.line("{name} has to wait: another process holds {file}") }
+      return @waiting.postpone(name, Clock.monotonic())
+    }
   }
 
   @waiting.finish(name)

@@ -84,3 +84,25 @@ def held_programs_wait_while_the_others_carry_on():
         for lease in leases:
             lease.close()
         wait_for(5, lambda: all(is_accepted(name) for name in names))
+        assert log.read_text().count("another process holds") == 20
+
+
+@case
+def held_crowning_files_reasons_and_stranded_programs_hold_up_nothing():
+    leases = [
+        hold("a.bend.crowning.json", b"old"),
+        hold("rejected/b.bend.reasons.txt", b"old"),
+        hold(".crownwatch-holding/1/c.bend", BRACKET),
+        hold("d.bend", CHUTE),
+    ]
+    (drop / "a.bend").write_bytes(BRACKET)
+    (drop / "b.bend").write_bytes(CHUTE)
+    (drop / "d.bend.crowning.json").write_bytes(b"old")
+    with watcher():
+        wait_for(5, lambda: "accepted a.bend" in log.read_text() and not is_accepted("d.bend"))
+        wait_for(5, lambda: "holds rejected/b.bend.reasons.txt" in log.read_text())
+        assert "can't bring back .crownwatch-holding/1/c.bend" in log.read_text()
+
+        for lease in leases:
+            lease.close()
+        wait_for(5, lambda: is_rejected("b.bend") and is_rejected("d.bend"))
