@@ -400,6 +400,58 @@ test "half a file is left while it never stalls for 30 seconds, and rejected onc
   })
 }
 
+// Writes into a file and closes it again, as `>>` does. At 0 it empties the file first.
+fn write_piece(name: Str, at: Size, piece: [u8]) {
+  as_programmer(() => {
+    file = Folder.open_to_edit("drop").open_to_write(name, durable: false)
+    if at == 0 { file.resize(0) }
+    file.add(piece)
+  })
+}
+
+fn write_the_bracket_slowly(name: Str, after_a_second: fn()) {
+  for count, piece in bracket.chunks(4) {
+    if count == 5 { after_a_second() }
+    write_piece(name, count * 4, piece)
+    wait(200ms)
+  }
+}
+
+fn drop_brackets(folder: Str, count: Size) {
+  for number in 0..count { drop_in("{folder}/{number}.bend", bracket) }
+}
+
+fn rename_job() {
+  as_programmer(() => io.rename("drop/job", "drop/done", durable: false))
+}
+
+// Slow syncs make a few programs as much work as thousands.
+test "a program that's appended to while a folder is renamed stays whole" with scenarios {
+  in_shop(() => {
+    drop_brackets("job", 150)
+    _ = start_watcher()
+    set_disk_fault(:slow(10ms))
+    write_the_bracket_slowly("a.bend", rename_job)
+    wait(10s)
+    expect not files().any(name => name.starts_with("rejected/")) and files().size == 302
+    expect_the_bracket_accepted("a.bend")
+  })
+}
+
+test "a program that's written again while it waits behind others stays whole" with scenarios {
+  in_shop(() => {
+    drop_brackets("job", 12)
+    drop_in("z.bend", bracket)
+    set_disk_fault(:slow(10ms))
+    _ = start_command(arguments)
+    wait(1100ms)
+    write_the_bracket_slowly("z.bend", () => {})
+    wait(2s)
+    expect not files().any(name => name.starts_with("rejected/")) and files().size == 26
+    expect_the_bracket_accepted("z.bend")
+  })
+}
+
 const file_operations = 130
 
 // Starts the watcher, and has a programmer act just before each of its file operations in turn.

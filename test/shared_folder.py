@@ -106,3 +106,48 @@ def held_crowning_files_reasons_and_stranded_programs_hold_up_nothing():
         for lease in leases:
             lease.close()
         wait_for(5, lambda: is_rejected("b.bend") and is_rejected("d.bend"))
+
+
+def append_the_bracket_slowly(name, after_a_second=lambda: None):
+    for count, at in enumerate(range(0, len(BRACKET), 4)):
+        if count == 5:
+            after_a_second()
+        with (drop / name).open("ab") as file:
+            file.write(BRACKET[at : at + 4])
+        time.sleep(0.2)
+
+
+def count_accepted(folder):
+    return len(list((drop / folder).glob("*.crowning.json")))
+
+
+@case
+def a_program_stays_whole_while_a_large_folder_is_renamed():
+    (drop / "job").mkdir()
+    for number in range(6000):
+        (drop / f"job/{number}.bend").write_bytes(BRACKET)
+    with watcher():
+        wait_for(300, lambda: count_accepted("job") == 6000)
+        time.sleep(3)
+        append_the_bracket_slowly("a.bend", lambda: (drop / "job").rename(drop / "done"))
+        assert not (drop / "rejected").exists()
+        wait_for(300, lambda: is_accepted("a.bend") and count_accepted("done") == 6000)
+        assert (drop / "a.bend").read_bytes() == BRACKET and not (drop / "rejected").exists()
+
+
+@case
+def a_program_stays_whole_behind_four_large_ones():
+    bend = '{"length_mm":900,"offset_mm":0,"punch":"gooseneck","die":"V24"}'
+    large = '{"material":"S235","thickness_mm":3,"bends":[%s]}' % ",".join([bend] * 258_000)
+    names = ["1.bend", "2.bend", "3.bend", "4.bend", "z.bend"]
+    for name in names:
+        Path(name).write_bytes(BRACKET if name == "z.bend" else large.encode())
+    with watcher():
+        for name in names:
+            Path(name).rename(drop / name)
+        time.sleep(1.1)
+        (drop / "z.bend").write_bytes(b"")
+        append_the_bracket_slowly("z.bend")
+        assert not (drop / "rejected").exists()
+        wait_for(60, lambda: all(is_accepted(name) for name in names))
+        assert (drop / "z.bend").read_bytes() == BRACKET and not (drop / "rejected").exists()
