@@ -1,8 +1,8 @@
 // These tests run the real main on a simulated machine.
 import sim
 import server/scenarios {
-  CommandResult, HostProcess, main_host, read_file, run_command, set_disk_fault, start_command,
-  wait, write_file,
+  CommandResult, HostProcess, main_host, read_file, read_file_bytes, run_command, set_disk_fault,
+  start_command, wait, write_file,
 }
 import ./reports
 import ./samples {
@@ -449,6 +449,44 @@ test "a program that's written again while it waits behind others stays whole" w
     wait(2s)
     expect not files().any(name => name.starts_with("rejected/")) and files().size == 26
     expect_the_bracket_accepted("z.bend")
+  })
+}
+
+type Change = append | rewrite | append_unseen | rewrite_unseen
+type Gap = Int where 1 <= it <= 9  // in tenths of a second
+type Changes = List<(Change, Gap)> where it.size <= 12
+type Crowd = Int where 0 <= it <= 25
+type SyncMs = Int where 0 <= it <= 100
+
+// The program is never whole, so any check of it ends in a move.
+test "however busy the watcher is, a program stays where it is until it has rested for a second" (
+  changes: Changes,
+  crowd: Crowd,
+  sync_ms: SyncMs,
+) with scenarios {
+  in_shop(() => {
+    var written = copy bracket[..10]
+    drop_in("z.bend", written)
+    drop_brackets("job", crowd)
+    set_disk_fault(:slow(Duration.from_ms(sync_ms)), optional: true)
+    _ = start_command(arguments)
+    for (change, gap) in changes {
+      wait(100ms * gap)
+      expect read_file_bytes("drop/z.bend") == written
+      if change is :append | :append_unseen { written.push(bracket[written.size]) }
+      match change {
+        :append => write_piece("z.bend", written.size - 1, written.last_items(1))
+        :rewrite => write_piece("z.bend", 0, written)
+        :append_unseen | :rewrite_unseen => write_unseen("z.bend", written)
+      }
+    }
+
+    wait(900ms)
+    expect read_file_bytes("drop/z.bend") == written
+    wait(15s)
+    expect files().filter(name => not name.starts_with("job/"))
+      == ["rejected/z.bend", "rejected/z.bend.reasons.txt"]
+    expect read_file_bytes("drop/rejected/z.bend") == written
   })
 }
 
