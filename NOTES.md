@@ -22,6 +22,7 @@
 15. A step never changes which programs pass, their loads, or a rejected program's reasons.
 16. Without a step, crowning values are given to the nearest 0.001 mm.
 17. A held program never holds up another.
+18. However busy the watcher is, a program that keeps changing is left where it is until it has rested for a second.
 
 ## Other rules
 - A program is a JSON file named `*.bend`.

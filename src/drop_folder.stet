@@ -5,6 +5,7 @@ import ./leases
 import ./names
 import ./reports { Report }
 import ./shop { Shop }
+import ./versions { Version }
 
 // A stray file mustn't use up the memory, and so stop every other program from being checked.
 const max_program_mib = 16
@@ -82,6 +83,12 @@ spec fn has_no_known_writer(name: Str) -> Bool {
   any Folder.is_open_for_writing(_, path) returned is_open { path == name and is_open != true }
 }
 
+spec fn is_seen_as(name: Str, version: Version?) -> Bool {
+  version is not none
+    and last versions.of(_, name) returned version
+    and after look returned _ { versions.of called }
+}
+
 spec fn may_be_half_written(name: Str, is_fresh: Bool) -> Bool {
   look(_, name) returned :being_written
     or (is_fresh
@@ -101,11 +108,12 @@ spec fn has_changed_meanwhile(name: Str) -> Bool {
     or (last look(_, place) returned now
       and (Folder.rename(_, name, place) returned _
         or (place == name and Folder.rename never called))
-      and any look(_, at) returned earlier { at == name and earlier != now })
+      and any look(_, at) returned at_first { at == name and at_first != now })
 }
 
-// `is_fresh` says that the file changed so lately that more of it may be on its way.
-pub fn settle(top: Folder, in_shop: Shop, name: Str, is_fresh: Bool) -> Outcome {
+// `earlier` is how the program looked a second or more ago. `is_fresh` says that it changed so
+// lately that more of it may be on its way.
+pub fn settle(top: Folder, in_shop: Shop, name: Str, earlier: Version?, is_fresh: Bool) -> Outcome {
   proved require not name.starts_with("rejected/")
 
   // A check that doesn't fail leaves its program accepted or rejected, unless there's no program or
@@ -117,7 +125,9 @@ pub fn settle(top: Folder, in_shop: Shop, name: Str, is_fresh: Bool) -> Outcome 
       :nothing_to_do => has_kept_crowning(in_shop, name) or look(_, name) returned :nothing
       :not_a_file => look(_, name) returned :special
       :held(file) => look(_, file) returned :held or leases.is_held(_, file) returned true
-      :not_ready => may_be_half_written(name, is_fresh) or has_changed_meanwhile(name)
+      :not_ready => may_be_half_written(name, is_fresh)
+        or has_rested(_, name, earlier) returned false
+        or has_changed_meanwhile(name)
     }
   }
 
@@ -167,6 +177,10 @@ pub fn settle(top: Folder, in_shop: Shop, name: Str, is_fresh: Bool) -> Outcome 
 
   // No program is given a file, and so none is moved, without asking whether it's being written.
   claim before Folder.save { has_no_known_writer(name) }
+
+  // Nor unless it's still the earlier version once it has been read, and again just before a move.
+  claim before Folder.save { is_seen_as(name, earlier) }
+  claim before Folder.rename { is_seen_as(name, earlier) }
 
   // One file is saved at most, so never both kinds. It's the reasons, or else the very text that
   // the check of this program's bytes gave as its crowning.
@@ -275,6 +289,8 @@ pub fn settle(top: Folder, in_shop: Shop, name: Str, is_fresh: Bool) -> Outcome 
     :contents(contents) => reports.report_on(in_shop, contents)
   }
 
+  if not has_rested(top, name, earlier) { return leave(top, name, :not_ready) }
+
   match report {
     :crowning(text, is_limited) => if accept(top, name, text) {
       :accepted(is_limited)
@@ -290,7 +306,7 @@ pub fn settle(top: Folder, in_shop: Shop, name: Str, is_fresh: Bool) -> Outcome 
         return :not_ready
       }
 
-      reject(top, name, found, text)
+      reject(top, name, found, earlier, text)
     }
   }
 }
@@ -346,6 +362,12 @@ fn look(top: Folder, name: Str) -> Found {
   if leases.is_open_for_writing(top, name) == true { :being_written } else { found }
 }
 
+fn has_rested(top: Folder, name: Str, earlier: Version?) -> Bool {
+  claim result == (earlier is not none and last versions.of(_, name) returned earlier)
+
+  versions.of(top, name) == earlier and earlier is not none
+}
+
 // A crowning file tells the operator that a program is safe, so it goes as soon as that's in doubt.
 pub fn withdraw_crowning(top: Folder, name: Str) {
   claim if succeeds and names.has_room_for_crowning(name) {
@@ -388,7 +410,7 @@ fn accept(top: Folder, name: Str, crowning: Str) -> Bool {
   true
 }
 
-fn reject(top: Folder, name: Str, checked: Found, reasons: Str) -> Outcome {
+fn reject(top: Folder, name: Str, checked: Found, earlier: Version?, reasons: Str) -> Outcome {
   remove_old_reasons(top, name)  // Once the program has gone, they'd be left alone for good.
 
   // A run that was killed may have removed the crowning file, and not synced that.
@@ -401,7 +423,7 @@ fn reject(top: Folder, name: Str, checked: Found, reasons: Str) -> Outcome {
   // A save opens the file that it replaces, and would wait for it.
   if leases.is_held(top, reasons_file) { return :held(reasons_file) }
   top.save(reasons_file, reasons)
-  if move_if_unchanged(top, name, checked, target) { return :rejected(target) }
+  if move_if_unchanged(top, name, checked, earlier, target) { return :rejected(target) }
 
   remove_stray_reasons(top, target)
   :not_ready
@@ -410,10 +432,16 @@ fn reject(top: Folder, name: Str, checked: Found, reasons: Str) -> Outcome {
 // A programmer may save a correction at any moment, and the reasons aren't about that. So the
 // program is first taken to where nobody saves, and only then is it known which version it is. A
 // failure may leave it there, for `holding.bring_back_all`.
-fn move_if_unchanged(top: Folder, name: Str, checked: Found, target: Str) -> Bool {
+fn move_if_unchanged(
+  top: Folder,
+  name: Str,
+  checked: Found,
+  earlier: Version?,
+  target: Str,
+) -> Bool {
   held = free_holding_name(top, name)
   top.make_folders(held.cut_last('/').0)
-  if look(top, name) != checked { return false }
+  if look(top, name) != checked or not has_rested(top, name, earlier) { return false }
 
   // This is one call on every disk. On NFS, `rename_new` is two, and loses a save between them.
   leases.rename(top, name, held) catch io.Error { reason: :missing, .. } { return false }

@@ -13,7 +13,8 @@ fn put(name: Str, contents: [u8]) {
 }
 
 fn run(name: Str, in_shop: Shop = example_shop()) -> Outcome {
-  settle(Folder.open_to_edit("drop"), in_shop, name, is_fresh: false)
+  top = Folder.open_to_edit("drop")
+  settle(top, in_shop, name, versions.of(top, name), is_fresh: false)
 }
 
 fn text_of(name: Str) -> Text { Folder.open_to_read("drop").read_text(name) }
@@ -55,6 +56,16 @@ test "the reasons are on the disk, and the crowning is gone, before the program 
   expect before Disk.publish {
     FileControl.remove_in(name: "a.bend.crowning.json".bytes) returned :done
   }
+}
+
+test "a program that has changed since the earlier look waits, with no crowning file" {
+  put("a.bend", bracket)
+  _ = run("a.bend")
+  top = Folder.open_to_edit("drop")
+  earlier = versions.of(top, "a.bend")
+  put("a.bend", each(bracket, chute))
+  expect settle(top, example_shop(), "a.bend", earlier, is_fresh: true) == :not_ready
+  expect dropped_files() == ["a.bend"]
 }
 
 test "an earlier rejected program of the same name is kept" {
@@ -407,13 +418,14 @@ test "whatever fails, a rejected program has its reasons" {
 test "whichever call fails, old reasons aren't left beside a crowning file that can be removed" {
   Fs.files["drop/a.bend"] = copy bracket
   top = Folder.open_to_edit("drop")
-  _ = settle(top, example_shop(), "a.bend", is_fresh: false)
+  _ = run("a.bend")
   Fs.files["drop/a.bend"] = copy each(bracket, chute, bracket[..50])
   Fs.files["drop/a.bend.reasons.txt"] = copy "old".bytes
+  version = versions.of(top, "a.bend")
   calls = each(0..=100)
   Fs.failing_calls = [calls]
 
-  _ = settle(top, example_shop(), "a.bend", is_fresh: true) catch io.Error(e) {
+  _ = settle(top, example_shop(), "a.bend", version, is_fresh: true) catch io.Error(e) {
     if e.path == "drop/a.bend.crowning.json" { return }
   }
 

@@ -1,6 +1,6 @@
 // The programs that have changed and haven't been settled since.
-import io
 import ./names
+import ./versions { Version }
 
 // An editor's save or a copy is several changes in a row, which are best seen as one.
 const quiet_time = 1s
@@ -11,8 +11,10 @@ const stall_time = 30s
 type Entry {
   changed: MonotonicTime,
   due: MonotonicTime,
-  stat: io.Stat? = none,
-  was_held: Bool = false,  // Another process has been found holding it, since it last changed.
+  // How it looked a second or more before it's due. A busy watcher hears of changes late, and not
+  // at all of another machine's, so only a second look can show that it has rested since.
+  version: Version?,
+  was_held: Bool = false,  // It has had to wait for another process's lease.
 }
 
 pub type Pending { entries: Map<Text, Entry> = Map() }
@@ -22,24 +24,21 @@ pub fn Pending.new() -> Pending { Pending {} }
 
 pub spec fn Pending.has(self, name: Str) -> Bool { @entries.has(name) }
 
-pub fn Pending.note_change(edit self, name: Str, now: MonotonicTime) {
+pub fn Pending.note_change(edit self, name: Str, version: Version?, now: MonotonicTime) {
   proved require names.is_program(name)
   claim every other: Text { @has(other) == (other == name or (old self).has(other)) }
 
-  @entries[name] = Entry { changed: now, due: now + quiet_time }
+  @entries[name] = Entry { changed: now, due: now + quiet_time, version }
 }
 
-// Nobody reports what another machine writes, so a file that looks different has changed too.
-pub fn Pending.note_look(edit self, name: Str, stat: io.Stat?, now: MonotonicTime) {
-  if edit @entries.get(name) is some(entry) and entry.stat != stat {
-    entry.stat = stat
-    entry.changed = now
-  }
+pub fn Pending.postpone(edit self, name: Str, version: Version?, now: MonotonicTime) {
+  edit entry = @entries.get(name) else return
+  if entry.version != version { entry.changed = now }
+  entry.version = version
+  entry.due = now + quiet_time
 }
 
-pub fn Pending.postpone(edit self, name: Str, now: MonotonicTime) {
-  if edit @entries.get(name) is some(entry) { entry.due = now + quiet_time }
-}
+pub fn Pending.version_of(self, name: Str) -> Version? { (try @entries.get(name)).version }
 
 // Returns false if that was known already.
 pub fn Pending.note_held(edit self, name: Str) -> Bool {

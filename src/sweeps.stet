@@ -1,15 +1,10 @@
 // Finds what the watch can't report, such as a file that another machine wrote to a network share,
 // by comparing one listing of the drop folder with the last.
-import file_details
 import io { Folder }
-import system
 import ./names
+import ./versions { Version }
 
-// A copy may keep a file's size and modification time. It can't keep `touched`, the time at which
-// the system last changed anything about the file.
-type Version { stat: io.Stat, touched: system.FileTime? }
-
-pub type Sweeper { seen: Map<Text, Version> = Map(), unreadable: Set<Text> = Set() }
+pub type Sweeper { seen: Map<Text, Version?> = Map(), unreadable: Set<Text> = Set() }
 
 pub fn Sweeper.new() -> Sweeper { Sweeper {} }
 
@@ -22,20 +17,20 @@ pub fn Sweeper.sweep(edit self, top: Folder) -> List<Text> {
     if not @unreadable.has(folder) { Log.line("can't look for programs: {e}") }
   })
 
-  var seen = Map<Text, Version>(), changed = Set<Text>()
+  var seen = Map<Text, Version?>(), changed = Set<Text>()
   for entry in entries {
     if names.program_behind(entry.name) is none { continue }
 
     // A file that can't be looked at is reported, so that its check can say what's wrong.
-    details = file_details.metadata_in(top, entry.name) catch _ { none }
-    version = Version { stat: entry.stat, touched: details?.changed }
+    version = versions.of(top, entry.name)
     seen[entry.name] = version
-    if @seen.swap_remove(entry.name) != version or details is none { changed.add(entry.name) }
+    if @seen.swap_remove(entry.name) != some(version) or version is none { changed.add(entry.name) }
   }
 
   // If someone undoes what the watcher did, the folder may look just as it did in the last listing.
-  for path, version in seen {
-    if version.stat.kind is not :file or not names.is_program(path) { continue }
+  for entry in entries {
+    path = entry.name
+    if entry.stat.kind is not :file or not names.is_program(path) { continue }
     is_settled = seen.has(names.crowning_file(path)) and not seen.has(names.reasons_file(path))
     if not is_settled { changed.add(path) }
   }

@@ -11,6 +11,7 @@ import ./names
 import ./pending { Pending }
 import ./shop { Shop }
 import ./sweeps { Sweeper }
+import ./versions
 
 // Changes are read between batches, so that a long backlog doesn't hold up their handling.
 const batch_size = 20
@@ -102,7 +103,12 @@ fn Watcher.handle(edit self, change: unix.Change) {
 }
 
 fn Watcher.note_change(edit self, path: Str) {
-  if names.program_behind(path) is some(name) { @waiting.note_change(name, Clock.monotonic()) }
+  name = names.program_behind(path) else return
+  @waiting.note_change(name, versions.of(@top, name), Clock.monotonic())
+}
+
+fn Watcher.postpone(edit self, name: Str) {
+  @waiting.postpone(name, versions.of(@top, name), Clock.monotonic())
 }
 
 // This can't wait for the new version to be checked, or the old values would seem to approve it.
@@ -162,7 +168,6 @@ fn Watcher.settle(edit self, name: Str) {
   }
 
   stat = @top.stat(name) catch _ { none }  // The check says what's wrong, if this fails.
-  @waiting.note_look(name, stat, Clock.monotonic())
 
   // The watch reports putting a program back as a change. Trying again for that would never end.
   if @put_back.swap_remove(name) is some(earlier) and stat == earlier {
@@ -182,10 +187,10 @@ fn Watcher.settle(edit self, name: Str) {
     :rejected(moved_to) => Log.line("rejected {name}, see {names.reasons_file(moved_to)}")
     :not_a_file => Log.line("skipped {name}, which isn't a regular file")
     :nothing_to_do => {}
-    :not_ready => return @waiting.postpone(name, Clock.monotonic())
+    :not_ready => return @postpone(name)
     :held(file) => {
       if @waiting.note_held(name) { Log.line("{name} has to wait: another process holds {file}") }
-      return @waiting.postpone(name, Clock.monotonic())
+      return @postpone(name)
     }
   }
 
@@ -197,7 +202,8 @@ fn Watcher.check(self, name: Str) -> drop_folder.Outcome {
 
   if is_among_the_rejected(@top, name) { return :nothing_to_do }
   refuse_anothers_folder(@top, name)
-  drop_folder.settle(@top, @in_shop, name, @waiting.is_fresh(name, Clock.monotonic()))
+  is_fresh = @waiting.is_fresh(name, Clock.monotonic())
+  drop_folder.settle(@top, @in_shop, name, @waiting.version_of(name), is_fresh)
 }
 
 // A subfolder may have a watcher of its own, for another machine. That one holds its folder's lock.

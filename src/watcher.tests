@@ -25,10 +25,15 @@ fn Watcher.take_due(edit self) -> List<Text> {
   due.sorted()
 }
 
+fn Watcher.note_and_settle(edit self, name: Str) {
+  @note_change(name)
+  @settle(name)
+}
+
 test "when changes were missed, every program is checked again, even if it looks the same" {
   var watcher = new_watcher()
   watcher.top.save("seen.bend", bracket)
-  watcher.settle("seen.bend")
+  watcher.note_and_settle("seen.bend")
   watcher.sweep()
   expect watcher.take_due() == ["seen.bend"]
 
@@ -51,8 +56,8 @@ test "the log tells of limited crowning, a link and a folder that can't be read"
   watcher.in_shop.machine.crowning.max_mm = 0.1
   watcher.top.save("a.bend", bracket)
   file_details.make_symlink("a.bend", "drop/link.bend")
-  watcher.settle("a.bend")
-  watcher.settle("link.bend")
+  watcher.note_and_settle("a.bend")
+  watcher.note_and_settle("link.bend")
   watcher.handle(change(:unreadable, "private"))
 
   expect dropped_files() == ["a.bend", "a.bend.crowning.json", "link.bend"]
