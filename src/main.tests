@@ -764,6 +764,41 @@ test "running out of watches doesn't stop the checks" with scenarios {
   })
 }
 
+fn run_out_of_watches() {
+  main_host().edit_disk(disk => { disk.max_watches = 0 })
+  as_programmer(() => io.make_folders("drop/new"))
+}
+
+test "an overload loses its crowning file within 5 seconds, though there are no more watches"
+    with scenarios {
+  in_shop(() => {
+    drop_in("a.bend", bracket)
+    process = start_watcher()
+    wait(2s)
+    run_out_of_watches()
+    wait(1s)
+    drop_in("new/b.bend", bracket)
+    drop_in("a.bend", chute)
+    wait(5s)
+    expect not files().has("a.bend.crowning.json")
+
+    wait(5s)
+    expect files() == [
+      "new/b.bend", "new/b.bend.crowning.json", "rejected/a.bend", "rejected/a.bend.reasons.txt",
+    ]
+    expect process.stderr().contains("the system has run out of watches")
+    expect not process.stderr().contains("open")
+  })
+}
+
+test "running out of watches at the start is said plainly" with scenarios {
+  in_shop(() => {
+    run_out_of_watches()
+    message = "crownwatch: can't go on watching: the system has run out of watches\n"
+    expect run_command(arguments) == CommandResult { exit_code: 1, stderr: message }
+  })
+}
+
 test "whatever fails, each program ends up accepted or rejected, and not both" with scenarios {
   in_shop(() => {
     drop_in("a.bend", chute)
