@@ -1101,3 +1101,27 @@ test "however programs and reasons are moved about, each program is shown in one
     }
   })
 }
+
+type BlindRounds = List<(Pause, List<(Act, Part)>)> where it.size <= 4
+
+test "with no watches, whatever is done is settled within 5 seconds, and the log stays quiet" (
+  rounds: BlindRounds,
+) with scenarios {
+  in_shop(() => {
+    for part in Part.all { drop_in(part.path, chute) }
+    process = start_watcher()
+    run_out_of_watches()
+    start = Clock.monotonic()
+    for (pause, acts) in rounds {
+      wait(200ms * pause)
+      for (act, part) in acts { perform(act, part.path) }
+      left = snapshot()
+      wait(5s)
+      expect_settled(left, snapshot())
+    }
+
+    wait(1s)
+    minutes = (Clock.monotonic() - start).seconds() / 60
+    expect 1 <= process.stderr().count("can't watch") <= minutes + 1
+  })
+}
