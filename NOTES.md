@@ -42,9 +42,10 @@
 - A link or a pipe isn't a program. It's logged and left, and links to folders aren't followed.
 - A program is checked once it has gone a second without changing, and nobody has it open for writing.
 - A program that another process holds a lease on stays where it is, with no crowning file. It's logged at its first turn, and tried again each second, after any others that are due. A failing program waits in the same way while the old reasons that it would replace in `rejected/` are held.
-- If the system can't tell whether a file is open, as when it's another user's or on a network share, one that isn't valid JSON is given 30 to 60 seconds from its last change before it's rejected.
+- If the system can't tell whether a file is open, as when it's another user's or on a network share, one that isn't valid JSON is given 30 seconds from when its last change was seen, before it's rejected.
 - A crowning file is removed as soon as its program is seen to be written to, and shortly after its program is removed. One that's edited or deleted by hand is written again.
 - The folder is also listed once a minute, which finds what other machines write to a network share, and anything else that the system didn't report. A program that was changed that way keeps its old crowning file until it's checked, and reasons that came that way stay until then.
+- If the system runs out of watches, or the watch fails in another way, the folder is listed every 2 seconds until it works again. That's logged once a minute at most. Running out at the start exits with 1.
 - A reasons file has a program's exact name plus `.reasons.txt`. Outside `rejected/`, it's removed before its program gets a crowning file or is rejected again, and also if it turns up beside an accepted one. One with no program beside it is left alone, until a program of that name arrives.
 - A link or an empty folder with a reasons file's name is removed like one. A folder with something in it counts as reasons that can't be removed.
 - A program that can't be read, moved, given its file or rid of its old reasons stays where it is with no crowning file, and is logged and tried again each minute. If its crowning file can't be removed either, as in a read-only folder, that stays until it can be. A program can't be moved while a file in `rejected/` has the name of its folder.

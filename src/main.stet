@@ -79,7 +79,8 @@ fn serve(path: Path, take in_shop: Shop) -> u8 {
 
   watcher.run(path, top, in_shop) catch e {
     // A signal also makes file calls fail, which isn't worth reporting.
-    if not tasks.is_canceled() { return io.report(1, "crownwatch: can't go on watching: {e}") }
+    if tasks.is_canceled() { return 0 }
+    return io.report(1, "crownwatch: can't go on watching: {watcher.explain(e)}")
   }
 
   0

@@ -395,7 +395,7 @@ test "half a file is left while it never stalls for 30 seconds, and rejected onc
       expect files() == ["a.bend"]
     }
 
-    wait(35s)  // A sweep may start the 30 seconds again.
+    wait(35s)
     expect files() == ["rejected/a.bend", "rejected/a.bend.reasons.txt"]
   })
 }
@@ -788,6 +788,50 @@ test "an overload loses its crowning file within 5 seconds, though there are no 
     ]
     expect process.stderr().contains("the system has run out of watches")
     expect not process.stderr().contains("open")
+  })
+}
+
+test "with no watches, the waits and the retries take as long as ever" with scenarios {
+  in_shop(() => {
+    drop_in("broken.bend", bracket[..50])
+    drop_in("stuck.bend", bracket)
+    drop_in("stuck.bend.reasons.txt/x", "")
+    main_host().edit_disk(disk => { disk.user = 1000 })  // So the system can't tell if it's open.
+    process = start_watcher()
+    run_out_of_watches()
+    wait(25s)
+    expect files().has("broken.bend")
+    wait(5s)
+    expect files().has("rejected/broken.bend")
+
+    wait(2m)
+    expect process.stderr().count("can't settle stuck.bend") == 3
+    expect process.stderr().count("run out of watches") == 3
+  })
+}
+
+test "the watch is used again once there are watches" with scenarios {
+  in_shop(() => {
+    drop_in("new/a.bend", bracket)
+    _ = start_watcher()
+    main_host().edit_disk(disk => { disk.max_watches = 0 })
+    drop_in("newer/b.bend", bracket)
+    wait(5s)
+    main_host().edit_disk(disk => { disk.max_watches = none })
+    wait(5s)
+    for name in ["new/a.bend", "newer/b.bend"] { drop_in(name, chute) }
+    wait(100ms)
+    expect files() == ["new/a.bend", "newer/b.bend"]
+  })
+}
+
+test "with no watches, the watcher still stops if its folder is moved away" with scenarios {
+  in_shop(() => {
+    process = start_watcher()
+    run_out_of_watches()
+    wait(1s)
+    as_programmer(() => io.rename("drop", "elsewhere"))
+    expect process.wait_for_exit(5s) == 1
   })
 }
 

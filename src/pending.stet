@@ -22,7 +22,7 @@ pub type Pending { entries: Map<Text, Entry> = Map() }
 
 pub fn Pending.new() -> Pending { Pending {} }
 
-pub spec fn Pending.has(self, name: Str) -> Bool { @entries.has(name) }
+pub fn Pending.has(self, name: Str) -> Bool { @entries.has(name) }
 
 pub fn Pending.note_change(edit self, name: Str, version: Version?, now: MonotonicTime) {
   proved require names.is_program(name)

@@ -4,13 +4,27 @@ import io { Folder }
 import ./names
 import ./versions { Version }
 
-pub type Sweeper { seen: Map<Text, Version?> = Map(), unreadable: Set<Text> = Set() }
+pub type Sweeper {
+  seen: Map<Text, Version?> = Map(),
+  unreadable: Set<Text> = Set(),
+  set_aside: Set<Text> = Set(),
+}
 
 pub fn Sweeper.new() -> Sweeper { Sweeper {} }
 
 // Returns the programs, crowning files and reasons files that have come, gone or changed, and the
-// programs that aren't settled.
+// programs that aren't settled or were set aside.
 pub fn Sweeper.sweep(edit self, top: Folder) -> List<Text> {
+  for name in replace(edit @set_aside, Set()) {
+    _ = @seen.swap_remove(name)
+    _ = @seen.swap_remove(names.crowning_file(name))
+  }
+
+  @glance(top)
+}
+
+// Like a sweep, but a program that was set aside is only reported if one of its files has changed.
+pub fn Sweeper.glance(edit self, top: Folder) -> List<Text> {
   var unreadable = Set<Text>()
   entries = top.walk(enter: folder => not names.is_ignored(folder), on_failure: (folder, e) => {
     unreadable.add(folder)
@@ -19,12 +33,13 @@ pub fn Sweeper.sweep(edit self, top: Folder) -> List<Text> {
 
   var seen = Map<Text, Version?>(), changed = Set<Text>()
   for entry in entries {
-    if names.program_behind(entry.name) is none { continue }
+    program = names.program_behind(entry.name) else continue
 
     // A file that can't be looked at is reported, so that its check can say what's wrong.
     version = versions.of(top, entry.name)
     seen[entry.name] = version
-    if @seen.swap_remove(entry.name) != some(version) or version is none { changed.add(entry.name) }
+    is_unknown = version is none and not @set_aside.has(program)
+    if @seen.swap_remove(entry.name) != some(version) or is_unknown { changed.add(entry.name) }
   }
 
   // If someone undoes what the watcher did, the folder may look just as it did in the last listing.
@@ -32,16 +47,13 @@ pub fn Sweeper.sweep(edit self, top: Folder) -> List<Text> {
     path = entry.name
     if entry.stat.kind is not :file or not names.is_program(path) { continue }
     is_settled = seen.has(names.crowning_file(path)) and not seen.has(names.reasons_file(path))
-    if not is_settled { changed.add(path) }
+    if not is_settled and not @set_aside.has(path) { changed.add(path) }
   }
 
   gone = @seen.keys()
-  self = Sweeper { seen, unreadable }
+  (@seen, @unreadable) = (seen, unreadable)
   changed.keys() + gone
 }
 
 // Makes the next sweep report this program again, if it or its crowning file is still there.
-pub fn Sweeper.forget(edit self, name: Str) {
-  _ = @seen.swap_remove(name)
-  _ = @seen.swap_remove(names.crowning_file(name))
-}
+pub fn Sweeper.leave_for_next_sweep(edit self, name: Str) { @set_aside.add(name) }

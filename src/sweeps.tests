@@ -3,7 +3,7 @@ import system { FakeDisk, FakeLog }
 
 with Fs, Disk, FileInfo, FileControl = FakeDisk.new(), Log = FakeLog.new()
 
-test "a sweep reports what has come, changed, gone or been forgotten" {
+test "a sweep reports what has come, changed, gone or been set aside" {
   top = Folder.open_or_create("drop")
   programs = ["a.bend", "b.bend", "c.bend", "d.bend"]
   files = programs.flat_map(name => [copy name, names.crowning_file(name)])
@@ -14,7 +14,7 @@ test "a sweep reports what has come, changed, gone or been forgotten" {
 
   top.save("a.bend", "longer")
   top.remove("b.bend")
-  sweeper.forget("c.bend")
+  sweeper.leave_for_next_sweep("c.bend")
   expect sweeper.sweep(top).sorted() == ["a.bend", "b.bend", "c.bend", "c.bend.crowning.json"]
 }
 

@@ -18,6 +18,10 @@ const batch_size = 20
 
 const sweep_interval = 1m
 
+// While the watch doesn't work, the folder is listed this often, and the log is told that often.
+const glance_interval = 2s
+const complaint_interval = 1m
+
 type Watcher {
   path: Path,
   top: Folder,
@@ -25,6 +29,8 @@ type Watcher {
   waiting: Pending,
   sweeper: Sweeper,
   next_sweep: MonotonicTime,
+  next_glance: MonotonicTime? = none,  // This is none while the watch works.
+  last_complaint: MonotonicTime? = none,
 
   // The programs whose move has failed since the last sweep, and how each looked before it.
   put_back: Map<Text, io.Stat> = Map(),
@@ -55,22 +61,40 @@ pub fn run(path: Path, take top: Folder, take in_shop: Shop) {
   }
 }
 
-fn Watcher.next_changes(self, edit watch: TreeWatch) -> List<unix.Change> {
+fn Watcher.next_changes(edit self, edit watch: TreeWatch) -> List<unix.Change> {
   now = Clock.monotonic()
 
   // With no time at all, the watch wouldn't be read.
   time = max(min(@waiting.time_to_next(now), @next_sweep - now), 1ms)
-  changes = tasks.limit_waits(time, () => watch.next()) catch e {
-    if e.reason is :closed { fail e }
 
-    // The system may have run out of watches. Until it has some again, the sweeps find the
-    // programs.
-    Log.line("can't watch for changes: {e}")
-    _ = tasks.sleep(time)
-    none
+  // A watch that has failed goes through the whole tree at each try, so it's tried once a glance.
+  if @next_glance is some(glance) and now < glance {
+    _ = tasks.sleep(min(time, glance - now))
+    return []
   }
 
+  changes = tasks.limit_waits(time, () => watch.next()) catch e {
+    if e.reason is :closed { fail e }
+    @complain(e)
+    @glance()
+    return []
+  }
+
+  if changes is not none { @next_glance = none }
+  if @next_glance is not none { @glance() }
   changes else []
+}
+
+fn Watcher.complain(edit self, e: io.Error) {
+  now = Clock.monotonic()
+  if @last_complaint is some(earlier) and now - earlier < complaint_interval { return }
+  Log.line("can't watch for changes, and will list the folder instead: {explain(e)}")
+  @last_complaint = now
+}
+
+// The watch reports a lack of watches as if it were of open files.
+pub fn explain(e: io.Error) -> LogLine {
+  if e.reason is :too_many { "the system has run out of watches" } else { "{e}" }
 }
 
 fn Watcher.handle(edit self, change: unix.Change) {
@@ -118,12 +142,15 @@ fn Watcher.withdraw_crowning(self, name: Str) {
   }
 }
 
-fn Watcher.sweep(edit self) {
-  // The watch misses a folder that's replaced while it's empty, or that's mounted over.
+// The watch misses a folder that's replaced while it's empty, or that's mounted over.
+fn Watcher.fail_unless_in_place(self) {
   is_in_place =
     io.stat(@path) is some(named) and @top.stat() is some(open) and named.is_same_file(open)
   if not is_in_place { fail io.error(@path, :missing) }
+}
 
+fn Watcher.sweep(edit self) {
+  @fail_unless_in_place()
   @put_back.clear()
   _ = @bring_back_stranded()
   changed = @sweeper.sweep(@top) catch e {
@@ -131,8 +158,23 @@ fn Watcher.sweep(edit self) {
     []
   }
 
-  for path in changed { @note_change(path) }
+  @note_listed(changed)
   @next_sweep = Clock.monotonic() + sweep_interval
+}
+
+fn Watcher.glance(edit self) {
+  @fail_unless_in_place()
+  changed = @sweeper.glance(@top) catch _ { [] }  // The next sweep logs it, if this lasts.
+  @note_listed(changed)
+  @next_glance = Clock.monotonic() + glance_interval
+}
+
+// A program that's waiting is listed every time. Its own check sees whether it has changed, and
+// starting its wait again could keep it waiting for good.
+fn Watcher.note_listed(edit self, paths: [Text]) {
+  for path in paths {
+    if names.program_behind(path) is some(name) and not @waiting.has(name) { @note_change(path) }
+  }
 }
 
 fn Watcher.bring_back_stranded(self) -> List<Text> {
@@ -162,7 +204,7 @@ fn Watcher.settle(edit self, name: Str) {
   claim (drop_folder.settle never failed _
       and is_among_the_rejected never failed _
       and refuse_anothers_folder never failed _)
-    or Sweeper.forget(_, name) called
+    or Sweeper.leave_for_next_sweep(_, name) called
   claim every other: Text {
     other == name or @waiting.has(other) == (old @waiting).has(other)
   }
@@ -177,7 +219,7 @@ fn Watcher.settle(edit self, name: Str) {
   outcome = @check(name) catch e {
     Log.line("can't settle {name}, and will try again: {e}")
     if @bring_back_stranded().has(name) and stat is some(seen) { @put_back[name] = seen }
-    @sweeper.forget(name)
+    @sweeper.leave_for_next_sweep(name)
     return @waiting.finish(name)
   }
 
