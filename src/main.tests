@@ -308,6 +308,37 @@ test "wherever a second watcher is, each program is settled by the nearest one a
   })
 }
 
+// Another process holds a lock on this folder for as long as `f` runs.
+fn while_locked(folder: Str, f: fn() fails io.Error) {
+  as_programmer(() => {
+    _lock = Folder.open_to_edit("drop").subfolder(folder).lock()
+    f()
+  })
+}
+
+test "an overload in a locked folder loses its crowning file, and is rejected once the lock ends"
+    with scenarios {
+  in_shop(() => {
+    for name in ["job/a.bend", "job/b.bend"] { drop_in(name, bracket) }
+    stop(start_watcher())
+    drop_in("job/a.bend", chute)
+    process = start_command(arguments)
+    while_locked("job", () => {
+      crowning = io.stat("drop/job/b.bend.crowning.json")
+      _ = tasks.sleep(5s)
+      expect dropped_files() == ["job/a.bend", "job/b.bend", "job/b.bend.crowning.json"]
+      expect io.stat("drop/job/b.bend.crowning.json") == crowning
+    })
+
+    expect process.stderr().contains("the folder job is locked, perhaps by another watcher")
+    wait(1m)
+    expect files() == [
+      "job/b.bend", "job/b.bend.crowning.json", "rejected/job/a.bend",
+      "rejected/job/a.bend.reasons.txt",
+    ]
+  })
+}
+
 test "the watcher stops if its folder is moved away" with scenarios {
   in_shop(() => {
     process = start_watcher()
