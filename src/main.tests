@@ -1,4 +1,7 @@
 // These tests run the real main on a simulated machine.
+import codec
+import file_details
+import sha256
 import sim
 import server/scenarios {
   CommandResult, HostProcess, main_host, read_file, read_file_bytes, run_command, set_disk_fault,
@@ -336,6 +339,76 @@ test "an overload in a locked folder loses its crowning file, and is rejected on
       "job/b.bend", "job/b.bend.crowning.json", "rejected/job/a.bend",
       "rejected/job/a.bend.reasons.txt",
     ]
+  })
+}
+
+// What may become of an accepted program while the watcher is off.
+type Fate =
+  | kept
+  | overloaded
+  | corrected
+  | emptied
+  | removed
+  | linked
+  | unreadable
+  | crowning_garbled
+  | crowning_reworded
+
+fn befall(name: Str, fate: Fate) {
+  top = Folder.open_to_edit("drop")
+  crowning = "{name}.crowning.json"
+  match fate {
+    :kept => {}
+    :overloaded => top.save(name, chute)
+    :corrected => top.save(name, one_bend("V24"))
+    :emptied => top.save(name, "")
+    :removed => top.remove(name)
+    :linked => {
+      top.remove(name)
+      file_details.make_symlink_below(top, name, "elsewhere")
+    }
+    :unreadable => {
+      top.save(name, chute)
+      file_details.set_metadata(top, name, mode: 0)
+    }
+    :crowning_garbled => top.save(crowning, top.read(crowning)[..30])
+    :crowning_reworded => top.save(crowning, top.read_text(crowning).replace("\n", ""))
+  }
+}
+
+fn file_stats() -> List<(Text, io.Stat?)> {
+  dropped_files().map(name => (copy name, Folder.open_to_read("drop").stat(name)))
+}
+
+// An operator's own check, as README.md gives it.
+fn has_its_own_crowning(name: Str) -> Bool {
+  top = Folder.open_to_read("drop")
+  program = top.read(name) catch _ { return false }
+  crowning = top.read("{name}.crowning.json") catch _ { return false }
+  crowning.contains(codec.hex(sha256.sha256(program)))
+}
+
+test "whatever became of a program, and whichever folder is locked, no old crowning file outlasts a start"
+    with scenarios {
+  in_shop(() => {
+    name = "job/parts/a.bend"
+    drop_in(name, bracket)
+    as_programmer(() => io.make_folders("drop/other"))
+    stop(start_watcher())
+    fate = each(Fate.all)
+    as_programmer(() => befall(name, fate))
+
+    _ = start_command(arguments)
+    locked = each("job", "job/parts", "other")
+    while_locked(locked, () => {
+      var expected = file_stats()
+      if not has_its_own_crowning(name) { expected.retain(((file, _)) => file == name) }
+      _ = tasks.sleep(5s)
+      expect has_its_own_crowning(name) or not dropped_files().has("{name}.crowning.json")
+
+      // In a locked folder, nothing else changes.
+      if locked != "other" { expect file_stats() == expected }
+    })
   })
 }
 
