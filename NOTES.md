@@ -63,4 +63,5 @@
 - An unknown field is quoted like any other name. If it's over 200 bytes, the reasons say that in place of the name.
 - Millimetres have up to three decimal places, and tonnes two. Lengths and openings are 1 mm to 100 m, thickness is at most 200 mm, and tensile strength is a whole number up to 10,000 MPa.
 - A program over 16 MiB is rejected, and so is one whose name is too long to add `.crowning.json` to. In `rejected/`, the part of a name before `.bend` is cut to 225 bytes.
-- Only one watcher can use a folder at a time. While a subfolder has its own, the one above leaves the programs there alone, and logs them each minute. Watchers on different computers can't see each other.
+- Only one watcher can use a folder at a time. It holds a `flock` on it. Watchers on different computers can't see each other.
+- While a subfolder is locked, by its own watcher or any other process, the programs there are left alone, and logged each minute. A crowning file there is removed unless its `program_sha256` is found to be its program's. So it also goes if the program is missing, or either file is held or can't be read.

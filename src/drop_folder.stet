@@ -10,6 +10,9 @@ import ./versions { Version }
 // A stray file mustn't use up the memory, and so stop every other program from being checked.
 const max_program_mib = 16
 
+// A row of a crowning file is at most about five times the size of its bend.
+const max_crowning_mib = 8 * max_program_mib
+
 pub type Outcome =
   | accepted(is_limited: Bool)
   | rejected(moved_to: Text)
@@ -379,6 +382,24 @@ pub fn withdraw_crowning(top: Folder, name: Str) {
   claim never uses files except [files.read, Folder.remove]
 
   if names.has_room_for_crowning(name) { remove_if_there(top, names.crowning_file(name)) }
+}
+
+// Whether the crowning file has its program's hash. It's false if either can't be read.
+pub fn has_own_crowning(top: Folder, name: Str) -> Bool {
+  claim if result {
+    any leases.read(_, path) returned crowning {
+      path == names.crowning_file(name) and any leases.read(_, at) returned program {
+        at == name and reports.is_about(crowning, program)
+      }
+    }
+  }
+
+  {
+    crowning = leases.read(top, names.crowning_file(name), max_crowning_mib << 20)
+    reports.is_about(crowning, leases.read(top, name, max_program_mib << 20))
+  } catch _ {
+    false
+  }
 }
 
 // Reasons come along when a program is moved back from the rejected folder.

@@ -74,7 +74,10 @@ fn serve(path: Path, take in_shop: Shop) -> u8 {
   // on a folder above takes it for a moment, to see whether it's free.
   _lock = top.lock(1s) catch e {
     if e.reason is not :busy { return io.report(2, "crownwatch: {e}") }
-    return io.report(2, "crownwatch: another watcher is using {path.display()}")
+    return io.report(
+      2,
+      "crownwatch: {path.display()} is locked, perhaps because another watcher is using it",
+    )
   }
 
   watcher.run(path, top, in_shop) catch e {

@@ -259,8 +259,8 @@ test "a bottomed program is rejected after a restart with a shop file that has n
 test "a second watcher refuses to start" with scenarios {
   in_shop(() => {
     _ = start_watcher()
-    expect run_command(arguments)
-      == CommandResult { exit_code: 2, stderr: "crownwatch: another watcher is using drop\n" }
+    message = "crownwatch: drop is locked, perhaps because another watcher is using it\n"
+    expect run_command(arguments) == CommandResult { exit_code: 2, stderr: message }
   })
 }
 

@@ -129,6 +129,16 @@ pub fn report_on(in_shop: Shop, contents: [u8]) -> Report {
   }
 }
 
+// What any crowning file has, whichever shop file or version of the watcher it came from.
+data Heading { program_sha256: Text }
+
+Heading is Json
+
+pub fn is_about(crowning: [u8], program: [u8]) -> Bool {
+  heading = json.decode<Heading>(crowning) catch _ { return false }
+  heading.program_sha256 == codec.hex(sha256.sha256(program))
+}
+
 // The reasons file for something that couldn't be checked bend by bend.
 pub fn refusal(why: Str) -> Text {
   "Rejected: this can't be checked as a bend program.\n\n{why}\n"

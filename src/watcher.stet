@@ -192,7 +192,7 @@ fn Watcher.settle(edit self, name: Str) {
   claim drop_folder.settle(name: name) called
     or is_among_the_rejected(_, name) returned true
     or is_among_the_rejected failed _
-    or refuse_anothers_folder(_, name) failed _
+    or refuse_locked_folder(_, name) failed _
     or any Folder.stat(_, path) returned some(seen) {
       path == name and (old @put_back).get(name) == seen
     }
@@ -203,7 +203,7 @@ fn Watcher.settle(edit self, name: Str) {
 
   claim (drop_folder.settle never failed _
       and is_among_the_rejected never failed _
-      and refuse_anothers_folder never failed _)
+      and refuse_locked_folder never failed _)
     or Sweeper.leave_for_next_sweep(_, name) called
   claim every other: Text {
     other == name or @waiting.has(other) == (old @waiting).has(other)
@@ -242,19 +242,32 @@ fn Watcher.settle(edit self, name: Str) {
 fn Watcher.check(self, name: Str) -> drop_folder.Outcome {
   proved require names.is_program(name)
 
+  // A program in a locked folder isn't checked, but it doesn't keep another version's values.
+  claim if refuse_locked_folder failed _ { drop_folder.settle never called }
+
+  claim after refuse_locked_folder failed _ {
+    drop_folder.has_own_crowning(_, name) returned true
+      or drop_folder.withdraw_crowning(_, name) called
+  }
+
   if is_among_the_rejected(@top, name) { return :nothing_to_do }
-  refuse_anothers_folder(@top, name)
+  refuse_locked_folder(@top, name) catch e {
+    if not drop_folder.has_own_crowning(@top, name) { @withdraw_crowning(name) }
+    fail e
+  }
+
   is_fresh = @waiting.is_fresh(name, Clock.monotonic())
   drop_folder.settle(@top, @in_shop, name, @waiting.version_of(name), is_fresh)
 }
 
-// A subfolder may have a watcher of its own, for another machine. That one holds its folder's lock.
-fn refuse_anothers_folder(top: Folder, name: Str) {
+// A subfolder may have a watcher of its own, for another machine. That one holds its folder's lock,
+// but so may any other process.
+fn refuse_locked_folder(top: Folder, name: Str) {
   claim if fails { Folder.lock failed io.Error { reason: :busy, .. } }
 
   for at, byte in name.bytes {
     if byte == '/' and is_locked(top, name[..at]) {
-      fail error.other("another watcher is using {name[..at]}")
+      fail error.other("the folder {name[..at]} is locked, perhaps by another watcher")
     }
   }
 }

@@ -11,6 +11,8 @@ from pathlib import Path
 EXAMPLE = Path(__file__).resolve().parent.parent / "example"
 BRACKET = (EXAMPLE / "bracket.bend").read_bytes()
 CHUTE = (EXAMPLE / "chute.bend").read_bytes()
+BEND = b'{"length_mm":900,"offset_mm":0,"punch":"gooseneck","die":"V24"}'
+LARGEST = b'{"material":"S235","thickness_mm":3,"bends":[%s]}' % b",".join([BEND] * 258_000)
 
 drop = Path("drop")
 log = Path("log")
@@ -137,11 +139,9 @@ def a_program_stays_whole_while_a_large_folder_is_renamed():
 
 @case
 def a_program_stays_whole_behind_four_large_ones():
-    bend = '{"length_mm":900,"offset_mm":0,"punch":"gooseneck","die":"V24"}'
-    large = '{"material":"S235","thickness_mm":3,"bends":[%s]}' % ",".join([bend] * 258_000)
     names = ["1.bend", "2.bend", "3.bend", "4.bend", "z.bend"]
     for name in names:
-        Path(name).write_bytes(BRACKET if name == "z.bend" else large.encode())
+        Path(name).write_bytes(BRACKET if name == "z.bend" else LARGEST)
     with watcher():
         for name in names:
             Path(name).rename(drop / name)
@@ -151,3 +151,21 @@ def a_program_stays_whole_behind_four_large_ones():
         assert not (drop / "rejected").exists()
         wait_for(60, lambda: all(is_accepted(name) for name in names))
         assert (drop / "z.bend").read_bytes() == BRACKET and not (drop / "rejected").exists()
+
+
+@case
+def the_largest_programs_are_compared_with_their_crowning_in_a_locked_folder():
+    (drop / "job").mkdir()
+    for name in ["job/a.bend", "job/b.bend"]:
+        (drop / name).write_bytes(LARGEST)
+    with watcher():
+        wait_for(60, lambda: count_accepted("job") == 2)
+
+    (drop / "job/a.bend").write_bytes(LARGEST.replace(b"V24", b"V12"))
+    folder = os.open(drop / "job", os.O_RDONLY)
+    fcntl.flock(folder, fcntl.LOCK_EX)
+    with watcher():
+        wait_for(60, lambda: log.read_text().count("is locked") >= 2)
+        assert (drop / "job/a.bend").exists() and not is_accepted("job/a.bend")
+        assert is_accepted("job/b.bend")
+    os.close(folder)
