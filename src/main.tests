@@ -188,6 +188,45 @@ test "an accepted program that's overwritten loses its crowning at once" with sc
   })
 }
 
+fn set_folder(path: Path, mode: Int, user: Int = 1234, group: Int = 4321) {
+  as_programmer(() => {
+    io.make_folders(path)
+    file_details.set_metadata(Folder.open_to_edit(path), mode: mode, user: user, group: group)
+  })
+}
+
+fn mode_owner_and_group(path: Path) -> (Int, Int, Int) {
+  folder = as_programmer(() => file_details.metadata(path, false)) else panic("it's missing")
+  (folder.mode, folder.user, folder.group)
+}
+
+test "a folder that's made in the rejected one is like the one that it stands for" with scenarios {
+  in_shop(() => {
+    main_host().edit_disk(disk => { disk.ignores_modes = true })  // The watcher is root.
+    set_folder("drop", 0o2775)
+    set_folder("drop/team", 0o2775)
+    set_folder("drop/private", 0o700)
+    for name in ["a.bend", "team/a.bend", "private/a.bend"] { drop_in(name, chute) }
+    _ = start_watcher()
+    wait(1s)
+    expect files().count(name => name.starts_with("rejected/")) == 6
+    expect mode_owner_and_group("drop/rejected") == (0o2775, 1234, 4321)
+    expect mode_owner_and_group("drop/rejected/team") == (0o2775, 1234, 4321)
+    expect mode_owner_and_group("drop/rejected/private") == (0o700, 1234, 4321)
+  })
+}
+
+test "a folder that's in the rejected one already is left alone" with scenarios {
+  in_shop(() => {
+    set_folder("drop/team", 0o2775)
+    set_folder("drop/rejected/team", 0o750, user: 0, group: 77)
+    drop_in("team/a.bend", chute)
+    _ = start_watcher()
+    expect files() == ["rejected/team/a.bend", "rejected/team/a.bend.reasons.txt"]
+    expect mode_owner_and_group("drop/rejected/team") == (0o750, 0, 77)
+  })
+}
+
 test "a crowning file follows its program, and comes back if it's changed" with scenarios {
   in_shop(() => {
     drop_in("a.bend", bracket)

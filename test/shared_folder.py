@@ -4,6 +4,7 @@ import contextlib
 import fcntl
 import os
 import signal
+import struct
 import subprocess
 import time
 from pathlib import Path
@@ -169,3 +170,38 @@ def the_largest_programs_are_compared_with_their_crowning_in_a_locked_folder():
         assert (drop / "job/a.bend").exists() and not is_accepted("job/a.bend")
         assert is_accepted("job/b.bend")
     os.close(folder)
+
+
+ACL = "system.posix_acl_access"
+
+
+def acl_that_admits(user):
+    """Only the owner and this user may use the folder, though its mode shows as 770."""
+    entries = [(0x01, 7, -1), (0x02, 7, user), (0x04, 0, -1), (0x10, 7, -1), (0x20, 0, -1)]
+    return struct.pack("<I", 2) + b"".join(struct.pack("<HHi", *entry) for entry in entries)
+
+
+def permissions(folder):
+    stat = folder.stat()
+    acl = os.getxattr(folder, ACL) if ACL in os.listxattr(folder) else None
+    return oct(stat.st_mode), stat.st_uid, stat.st_gid, acl
+
+
+@case
+def rejected_folders_are_like_those_they_stand_for():
+    modes = {".": 0o2775, "team": 0o2775, "private": 0o700, "listed": 0o700}
+    for name, mode in modes.items():
+        (drop / name).mkdir(exist_ok=True)
+        if os.geteuid() == 0:
+            os.chown(drop / name, 1234, 4321)
+        (drop / name).chmod(mode)
+        (drop / name / "a.bend").write_bytes(CHUTE)
+
+    # Every new folder would admit user 999, though none of these does.
+    os.setxattr(drop, "system.posix_acl_default", acl_that_admits(999))
+    os.setxattr(drop / "listed", ACL, acl_that_admits(1000))
+    with watcher():
+        wait_for(60, lambda: all(is_rejected(f"{name}/a.bend") for name in modes))
+        for name in modes:
+            assert permissions(drop / "rejected" / name) == permissions(drop / name), name
+        assert (drop / ".crownwatch-holding").stat().st_mode & 0o777 == 0o700
