@@ -432,3 +432,90 @@ test "whichever call fails, old reasons aren't left beside a crowning file that 
   if calls == 100 { expect not Fs.failing_calls.is_empty() }  // So no call was left out.
   expect file_at("a.bend.crowning.json") is none or file_at("a.bend.reasons.txt") is none
 }
+
+table Owner       | id: Int {
+  watcher_or_root | 0
+  programmer      | 1234
+  colleague       | 1235
+}
+
+type Mode = Int where 0 <= it <= 0o3777
+data Settings { mode: Mode, owner: Owner, is_teams: Bool }
+
+fn set_folder(path: Path, settings: Settings) {
+  io.make_folders(path)
+  group = if settings.is_teams { 4321 } else { 4322 }
+  folder = Folder.open_to_edit(path)
+  file_details.set_metadata(folder, mode: settings.mode, user: settings.owner.id, group: group)
+}
+
+// The people who can get at this file, as a user and its groups. A folder's owner always can, since
+// they may change its mode.
+fn people_who_reach(path: Str) -> List<(Int, List<Int>)> {
+  var people = List<(Int, List<Int>)>()
+  for user in [999, 1234, 1235] {
+    for groups in [List<Int>(), [0], [4321], [4322], [0, 4321], [4321, 4322]] {
+      people.push((user, groups))
+    }
+  }
+
+  top = Folder.open_to_read("drop")
+  for at, byte in path.bytes {
+    if byte != '/' { continue }
+    folder = file_details.metadata_in(top, path[..at]) else panic("it has a file in it")
+    people.retain(((user, groups)) => {
+      bit = if groups.has(folder.group) { 0o010 } else { 0o001 }
+      user == folder.user or folder.mode & bit != 0
+    })
+  }
+
+  people
+}
+
+type Calls = Int where 0 <= it <= 250
+
+test "wherever a rejection stops, nobody can reach the program or its reasons who couldn't before" (
+  outer: Settings,
+  inner: Settings,
+  in_rejected_already: Settings?,
+  is_root: Bool,
+  calls: Calls?,
+  loses_its_folder: Bool,
+) {
+  Fs.ignores_modes = true
+  put("job/parts/a.bend", chute)
+  set_folder("drop/job", outer)
+  set_folder("drop/job/parts", inner)
+  if in_rejected_already is some(settings) { set_folder("drop/rejected/job", settings) }
+  allowed = people_who_reach("job/parts/a.bend")
+  if not is_root { Fs.user = 1000 }
+
+  if calls is some(count) { Fs.failing_calls = [count] + List.filled(1000, 0) }
+  _ = run("job/parts/a.bend") catch _ { :nothing_to_do }
+  Fs.failing_calls.clear()
+  for file in dropped_files() {
+    expect people_who_reach(file).all(person => allowed.has(person))
+  }
+
+  if loses_its_folder and not io.exists("drop/job/parts/a.bend") { io.remove_tree("drop/job") }
+  _ = holding.bring_back_all(Folder.open_to_edit("drop"))
+  _ = run("job/parts/a.bend")
+  expect dropped_files().has("rejected/job/parts/a.bend")
+  for file in dropped_files() {
+    expect people_who_reach(file).all(person => allowed.has(person))
+  }
+}
+
+test "a private program that's stranded comes back to a folder as private, if its own has gone" {
+  put("private/a.bend", chute)
+  set_folder("drop/private", Settings { mode: 0o750, owner: :programmer, is_teams: true })
+  allowed = people_who_reach("private/a.bend")
+  Fs.failing_calls = [each(0..=250)] + List.filled(1000, 0)
+  _ = run("private/a.bend") catch _ { :nothing_to_do }
+  Fs.failing_calls.clear()
+  if not io.exists("drop/.crownwatch-holding/1/private/a.bend") { return }
+
+  io.remove("drop/private")
+  expect holding.bring_back_all(Folder.open_to_edit("drop")) == ["private/a.bend"]
+  expect people_who_reach("private/a.bend") == allowed
+}
