@@ -3,6 +3,7 @@
 ## Open questions
 1. Should a step be allowed if an end of the crowning range isn't a whole number of steps? For now it is. The nearest step could then be outside the range, against rule 4, so the bend gets the nearest one inside it. With a range of 0 to 0.8 and a step of 0.3, a bend that needs 0.790 gets 0.600 and not 0.900, with no warning.
 2. What if no whole number of steps is in the range, as with 0.1 to 0.4 and a step of 0.5? No value could keep both rule 4 and rule 14, so for now the watcher won't start, and the message names `step_mm`.
+3. Should a new folder in `rejected/` get its model's mode even if that breaks rule 19? It would where `private` is 700, `private/job` is 755, and an older `rejected/private` of 755 has to be left alone. For now rule 19 wins, and `rejected/private/job` gets 700. Such a folder admits nobody but its owner and its group, and each only if the closed folder above had the same one and let it in.
 
 ## Rules that must always hold
 1. No bend passes with more tonnage per metre than its punch, its die or the machine is rated for.
@@ -23,6 +24,7 @@
 16. Without a step, crowning values are given to the nearest 0.001 mm.
 17. A held program never holds up another.
 18. However busy the watcher is, a program that keeps changing is left where it is until it has rested for a second.
+19. No folder that the watcher makes lets anyone read a program who couldn't before.
 
 ## Other rules
 - A program is a JSON file named `*.bend`.
@@ -50,8 +52,10 @@
 - A link or an empty folder with a reasons file's name is removed like one. A folder with something in it counts as reasons that can't be removed.
 - A program that can't be read, moved, given its file or rid of its old reasons stays where it is with no crowning file, and is logged and tried again each minute. If its crowning file can't be removed either, as in a read-only folder, that stays until it can be. A program can't be moved while a file in `rejected/` has the name of its folder.
 - A second rejected `a.bend` becomes `a.2.bend`, and so on. A name is also passed over if someone has left a crowning file for it there.
-- A program goes to `rejected/` by way of the hidden folder `.crownwatch-holding`, at the top of the drop folder. So the watcher has to be able to write there. The folder is removed at the next listing.
-- A program that's stranded in that folder is put back and checked afresh: at the start, after any check that fails, and once a minute. Its own folder is made again if it has gone. If a file or a link has that folder's name, it comes back at the top.
+- A folder that the watcher makes in `rejected/` gets the mode, group and access control list of the one that it stands for, and `rejected/` itself stands for the drop folder. It gets the same owner if the watcher may give that and still write there. Otherwise the watcher owns it, with full access. Folders that exist already are left alone.
+- If the watcher can't give the group, the new folder's group and everyone else get only the rights that both had, so 2775 becomes 755 and 770 becomes 700. If it had an access control list, it becomes 700. For rule 19, a folder's owner counts as able to read it, since they may change its mode.
+- A program goes to `rejected/` by way of the hidden folder `.crownwatch-holding`, at the top of the drop folder. So the watcher has to be able to write there. Only the watcher can enter that folder, which is removed within a minute or so.
+- A program that's stranded in that folder is put back and checked afresh: at the start, after any check that fails, and once a minute. Its own folder is made again if it has gone, with the permissions that it had. If a file or a link has that folder's name, it comes back at the top.
 - A power cut in the middle of a move, or on NFS a kill, may leave a second copy of the program. That's checked like any other, and so becomes `a.2.bend`.
 - A correction that's saved just as its program is moved is moved back. Any program that comes back and finds its name taken becomes `a.2.bend`.
 - Nothing in `rejected/` is checked. It has to be a real folder on the same disk. A program that's moved back and passes loses the reasons that it left there.

@@ -5,6 +5,7 @@ import ./leases
 import ./names
 import ./reports { Report }
 import ./shop { Shop }
+import ./twins
 import ./versions { Version }
 
 // A stray file mustn't use up the memory, and so stop every other program from being checked.
@@ -77,7 +78,7 @@ spec fn has_kept_crowning(in_shop: Shop, name: Str) -> Bool {
 spec fn has_moved_with_reasons(name: Str, target: Str) -> Bool {
   target.starts_with("rejected/")
     and any Folder.rename(_, from, held) returned _ {
-      from == name and Folder.rename_new(_, held, target) returned _
+      from == name and leases.rename_new(_, held, target) returned _
     }
     and after Folder.save returned _ { Folder.remove never called }
 }
@@ -121,10 +122,11 @@ pub fn settle(top: Folder, in_shop: Shop, name: Str, earlier: Version?, is_fresh
 
   // A check that doesn't fail leaves its program accepted or rejected, unless there's no program or
   // it has to wait.
+  claim if succeeds and result is :accepted(_) { has_saved_crowning(name) }
+  claim if succeeds and result is :rejected(moved_to) { has_moved_with_reasons(name, moved_to) }
   claim if succeeds {
     match result {
-      :accepted(_) => has_saved_crowning(name)
-      :rejected(moved_to) => has_moved_with_reasons(name, moved_to)
+      :accepted(_) | :rejected(_) => true
       :nothing_to_do => has_kept_crowning(in_shop, name) or look(_, name) returned :nothing
       :not_a_file => look(_, name) returned :special
       :held(file) => look(_, file) returned :held or leases.is_held(_, file) returned true
@@ -139,21 +141,21 @@ pub fn settle(top: Folder, in_shop: Shop, name: Str, earlier: Version?, is_fresh
     look failed _
       or Folder.is_open_for_writing failed _
       or Folder.exists failed _
-      or Folder.make_folders failed _
+      or twins.make failed _
       or Folder.save failed _
       or Folder.remove failed _
       or Folder.sync failed _
       or Folder.rename failed _
-      or Folder.rename_new failed _
+      or leases.rename_new failed _
   }
 
   // A program that has to wait isn't left in the holding folder, or in the rejected one.
   claim if succeeds and result is not :rejected(_) {
-    after Folder.rename(_, _, held) returned _ { Folder.rename_new(_, held) returned _ }
+    after Folder.rename(_, _, held) returned _ { leases.rename_new(_, held) returned _ }
   }
 
   claim if succeeds and result is not :rejected(_) {
-    every Folder.rename_new(_, _, to) returned _ { not to.starts_with("rejected/") }
+    every leases.rename_new(_, _, to) returned _ { not to.starts_with("rejected/") }
   }
 
   // Old crowning values are withdrawn, unless they're found to be right. If the check fails, that's
@@ -166,7 +168,7 @@ pub fn settle(top: Folder, in_shop: Shop, name: Str, earlier: Version?, is_fresh
 
   // A program only leaves its place for a free name in the holding folder, and only once its
   // crowning file is withdrawn. The only other move takes it out again.
-  claim Folder.rename.calls.size <= 1 and Folder.rename_new.calls.size <= 1
+  claim Folder.rename.calls.size <= 1 and leases.rename_new.calls.size <= 1
   claim before Folder.rename(_, from, to) {
     from == name
       and withdraw_crowning(_, name) returned _
@@ -174,7 +176,7 @@ pub fn settle(top: Folder, in_shop: Shop, name: Str, earlier: Version?, is_fresh
       and Folder.exists(_, to) returned false
   }
 
-  claim before Folder.rename_new(_, from) {
+  claim before leases.rename_new(_, from) {
     names.is_in_holding(from) and Folder.rename(_, name, from) returned _
   }
 
@@ -214,7 +216,7 @@ pub fn settle(top: Folder, in_shop: Shop, name: Str, earlier: Version?, is_fresh
 
   // What enters the rejected folder is the very version that the reasons beside it are about. It
   // was last looked at where nobody could save over it.
-  claim before Folder.rename_new(_, from, to) {
+  claim before leases.rename_new(_, from, to) {
     if to.starts_with("rejected/") {
       last look(_, at) returned found
         and at == from
@@ -229,7 +231,7 @@ pub fn settle(top: Folder, in_shop: Shop, name: Str, earlier: Version?, is_fresh
   claim before look(_, at) { at == name or has_no_known_writer(at) }
 
   // It doesn't come upon someone else's crowning file there, which would seem to approve it.
-  claim before Folder.rename_new(_, _, to) {
+  claim before leases.rename_new(_, _, to) {
     if to.starts_with("rejected/") { is_gone(names.crowning_file(to)) }
   }
 
@@ -273,8 +275,8 @@ pub fn settle(top: Folder, in_shop: Shop, name: Str, earlier: Version?, is_fresh
     Folder.remove,
     Folder.sync,
     Folder.rename,
-    Folder.rename_new,
-    Folder.make_folders,
+    leases.rename_new,
+    twins.make,
   ]
 
   found = look(top, name) catch e {
@@ -435,16 +437,20 @@ fn reject(top: Folder, name: Str, checked: Found, earlier: Version?, reasons: St
   remove_old_reasons(top, name)  // Once the program has gone, they'd be left alone for good.
 
   // A run that was killed may have removed the crowning file, and not synced that.
-  top.sync(if name.cut_last('/') is (folder, some(_)) { folder } else { "" })
+  folder = names.folder_of(name)
+  top.sync(folder)
+
+  held = free_holding_name(top, name)
+  twins.make(top, names.folder_of(held), folder)
 
   target = free_name(top, names.in_rejected(name))
   reasons_file = names.reasons_file(target)
-  top.make_folders(target.cut_last('/').0)
+  twins.make(top, names.folder_of(target), folder)
 
   // A save opens the file that it replaces, and would wait for it.
   if leases.is_held(top, reasons_file) { return :held(reasons_file) }
   top.save(reasons_file, reasons)
-  if move_if_unchanged(top, name, checked, earlier, target) { return :rejected(target) }
+  if move_if_unchanged(top, name, checked, earlier, held, target) { return :rejected(target) }
 
   remove_stray_reasons(top, target)
   :not_ready
@@ -458,10 +464,9 @@ fn move_if_unchanged(
   name: Str,
   checked: Found,
   earlier: Version?,
+  held: Str,
   target: Str,
 ) -> Bool {
-  held = free_holding_name(top, name)
-  top.make_folders(held.cut_last('/').0)
   if look(top, name) != checked or not has_rested(top, name, earlier) { return false }
 
   // This is one call on every disk. On NFS, `rename_new` is two, and loses a save between them.

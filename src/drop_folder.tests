@@ -1,10 +1,13 @@
 import file_details
 import sim
 import system { FakeDisk, FakeLog }
+import unix
 import ./holding
 import ./samples { bracket, chute, dropped_files, example_shop }
 
-with Fs, Disk, FileInfo, FileControl = FakeDisk.new(), Log = FakeLog.new()
+with Fs, Disk, FileInfo, FileControl = FakeDisk.new(),
+  Log = FakeLog.new(),
+  Process = unix.FakeProcess.new()
 
 fn put(name: Str, contents: [u8]) {
   top = Folder.open_or_create("drop")
@@ -39,6 +42,10 @@ test "a program that fails is moved, and keeps its subfolder" {
 test "the reasons are on the disk, and the crowning is gone, before the program is moved" {
   Fs.files["drop/a.bend"] = copy chute
   Fs.files["drop/a.bend.crowning.json"] = copy "for an earlier version".bytes
+  for folder in ["rejected", ".crownwatch-holding/1"] {
+    Folder.open_to_edit("drop").make_folders(folder)
+  }
+
   _ = run("a.bend")
 
   // The first move takes it out of sight, and the second puts it in the rejected folder.
@@ -276,6 +283,11 @@ CorrectedMidMove is FileControl {
     to_folder: system.OpenFile,
     to: [u8],
   ) -> FileControl.rename_new_in {
+    // A folder can't be linked.
+    if not from.ends_with(".bend") {
+      return FileControl.rename_new_in(from_folder, from, to_folder, to)
+    }
+
     if FileControl.link_in(from_folder, from, to_folder, to) is :failed(e) { return :failed(e) }
     _ = Fs.rename(:path("drop/.draft"), :path("drop/a.bend"))
     if FileControl.remove_in(from_folder, from) is :failed(e) { :failed(e) } else { :done }
@@ -360,10 +372,10 @@ test "a rejection survives a power cut at any point" {
   put("job/a.bend", chute)
   put("job/a.bend.crowning.json", "for an earlier version")
   if each(false, true) { put("job/a.bend.reasons.txt", "from an earlier rejection") }
-  changes = each(0..=32)
+  changes = each(0..=80)
   Disk.power_loss_after = changes
   finished = (run("job/a.bend") catch _ { :nothing_to_do }) is :rejected(_)
-  if changes == 32 { expect finished }  // So no point was left out.
+  if changes == 80 { expect finished }  // So no point was left out.
   Disk.restart(each(0..8))
   expect is_consistent(chute)
   if finished { expect file_at("job/a.bend") is none }
@@ -374,7 +386,7 @@ test "a crowning file whose removal a kill left unsynced doesn't come back once 
   put("job/a.bend", chute)
   put("job/a.bend.crowning.json", "for an earlier version")
   io.remove("drop/job/a.bend.crowning.json", durable: false)
-  Disk.power_loss_after = each(0..=32)
+  Disk.power_loss_after = each(0..=80)
   _ = run("job/a.bend") catch _ {}
   Disk.restart(each(0..8))
   expect is_consistent(chute)
@@ -422,14 +434,14 @@ test "whichever call fails, old reasons aren't left beside a crowning file that 
   Fs.files["drop/a.bend"] = copy each(bracket, chute, bracket[..50])
   Fs.files["drop/a.bend.reasons.txt"] = copy "old".bytes
   version = versions.of(top, "a.bend")
-  calls = each(0..=100)
+  calls = each(0..=200)
   Fs.failing_calls = [calls]
 
   _ = settle(top, example_shop(), "a.bend", version, is_fresh: true) catch io.Error(e) {
     if e.path == "drop/a.bend.crowning.json" { return }
   }
 
-  if calls == 100 { expect not Fs.failing_calls.is_empty() }  // So no call was left out.
+  if calls == 200 { expect not Fs.failing_calls.is_empty() }  // So no call was left out.
   expect file_at("a.bend.crowning.json") is none or file_at("a.bend.reasons.txt") is none
 }
 
@@ -472,7 +484,7 @@ fn people_who_reach(path: Str) -> List<(Int, List<Int>)> {
   people
 }
 
-type Calls = Int where 0 <= it <= 250
+type Calls = Int where 0 <= it <= 320
 
 test "wherever a rejection stops, nobody can reach the program or its reasons who couldn't before" (
   outer: Settings,
@@ -488,7 +500,10 @@ test "wherever a rejection stops, nobody can reach the program or its reasons wh
   set_folder("drop/job/parts", inner)
   if in_rejected_already is some(settings) { set_folder("drop/rejected/job", settings) }
   allowed = people_who_reach("job/parts/a.bend")
-  if not is_root { Fs.user = 1000 }
+  if not is_root {
+    Fs.user = 1000
+    Process.own_user = 1000
+  }
 
   if calls is some(count) { Fs.failing_calls = [count] + List.filled(1000, 0) }
   _ = run("job/parts/a.bend") catch _ { :nothing_to_do }
@@ -518,4 +533,68 @@ test "a private program that's stranded comes back to a folder as private, if it
   io.remove("drop/private")
   expect holding.bring_back_all(Folder.open_to_edit("drop")) == ["private/a.bend"]
   expect people_who_reach("private/a.bend") == allowed
+}
+
+fn mode_owner_and_group(path: Path) -> (Int, Int, Int) {
+  folder = file_details.metadata(path, false) else panic("it's missing")
+  (folder.mode, folder.user, folder.group)
+}
+
+test "a watcher that isn't root keeps its own access, and gives less if it can't keep the group" {
+  (mode, group, expected) = each(
+    (0o2775, 4321, (0o2775, 1000, 4321)),
+    (0o570, 4321, (0o770, 1000, 4321)),
+    (0o2775, 4322, (0o755, 1000, 4321)),
+    (0o770, 4322, (0o700, 1000, 4321)),
+    (0o1707, 4322, (0o1700, 1000, 4321)),
+  )
+  put("job/a.bend", chute)
+  file_details.set_metadata(
+    Folder.open_to_edit("drop"),
+    "job",
+    mode: mode,
+    user: 1234,
+    group: group,
+  )
+  (Fs.user, Fs.group) = (1000, 4321)
+  Process.own_user = 1000
+  expect run("job/a.bend") == :rejected("rejected/job/a.bend")
+  expect mode_owner_and_group("drop/rejected/job") == expected
+}
+
+test "a new folder only keeps more people out than its model if an old one above it lets them in" {
+  (old_mode, expected) = each((0o750, 0o755), (0o755, 0o750))
+  put("job/parts/a.bend", chute)
+  for (path, mode) in [("job", 0o750), ("job/parts", 0o755), ("rejected/job", old_mode)] {
+    Folder.open_to_edit("drop").make_folders(path)
+    file_details.set_metadata(
+      Folder.open_to_edit("drop"),
+      path,
+      mode: mode,
+      user: 1234,
+      group: 4321,
+    )
+  }
+
+  _ = run("job/parts/a.bend")
+  expect mode_owner_and_group("drop/rejected/job/parts") == (expected, 1234, 4321)
+}
+
+test "wherever the power fails, a folder in the rejected one ends up with all its permissions" {
+  put("job/a.bend", chute)
+  set_folder("drop/job", Settings { mode: 0o2775, owner: :programmer, is_teams: true })
+  io.sync_tree("drop")
+  changes = each(0..=80)
+  Disk.power_loss_after = changes
+  finished = (run("job/a.bend") catch _ { :nothing_to_do }) is :rejected(_)
+  if changes == 80 { expect finished }  // So no point was left out.
+  Disk.restart(each(0..8))
+  start()
+  expect mode_owner_and_group("drop/rejected/job") == (0o2775, 1234, 4321)
+}
+
+test "on a disk that has no modes, a program is still rejected" {
+  Fs.fixed_mode = 0o777
+  put("job/a.bend", chute)
+  expect run("job/a.bend") == :rejected("rejected/job/a.bend")
 }

@@ -3,6 +3,7 @@ import io { Folder }
 import ./drop_folder
 import ./leases
 import ./names
+import ./twins
 
 // Puts every stranded program back in sight, to be checked afresh, and returns their names. One
 // that can't be moved is logged, and doesn't hold up the others.
@@ -37,20 +38,20 @@ pub fn bring_back_all(top: Folder) -> List<Text> {
 
 fn bring_back(top: Folder, held: Str, name: Str) -> Text {
   // It doesn't come upon another version's crowning file, which would seem to approve it.
-  claim before Folder.rename_new(_, _, to) { drop_folder.withdraw_crowning(_, to) returned _ }
+  claim before leases.rename_new(_, _, to) { drop_folder.withdraw_crowning(_, to) returned _ }
   claim before Folder.rename_new(durable: is_durable) { is_durable }
   claim before Folder.make_folders(durable: is_durable) { is_durable }
   claim if succeeds { Folder.rename_new(_, held, result) returned _ }
   claim never uses files except [
     files.read,
-    Folder.make_folders,
-    Folder.rename_new,
+    twins.make,
+    leases.rename_new,
     drop_folder.withdraw_crowning,
   ]
 
   place = drop_folder.name_to_return_to(
     top,
-    if remake_folder(top, name) { name } else { names.last_part(name) },
+    if remake_folder(top, held, name) { name } else { names.last_part(name) },
   )
   drop_folder.withdraw_crowning(top, place)
   leases.rename_new(top, held, place)
@@ -58,11 +59,14 @@ fn bring_back(top: Folder, held: Str, name: Str) -> Text {
   place
 }
 
-// A program's folder looked empty, so someone may have removed it. Returns false if a file or a
-// link has taken its name.
-fn remake_folder(top: Folder, name: Str) -> Bool {
+// A program's folder looked empty, so someone may have removed it. Its twin in the holding folder
+// has its permissions. Returns false if a file or a link has taken its name.
+fn remake_folder(top: Folder, held: Str, name: Str) -> Bool {
   (folder, some(_)) = name.cut_last('/') else return true
-  top.make_folders(folder) catch io.Error { reason: :exists | :not_folder | :link, .. } {
+  twins.make(top, folder, names.folder_of(held)) catch io.Error {
+    reason: :not_folder | :link,
+    ..,
+  } {
     return false
   }
 

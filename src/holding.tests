@@ -1,8 +1,11 @@
 import file_details
 import system { FakeDisk, FakeLog }
+import unix
 import ./samples { dropped_files }
 
-with Fs, Disk, FileInfo, FileControl = FakeDisk.new(), Log = FakeLog.new()
+with Fs, Disk, FileInfo, FileControl = FakeDisk.new(),
+  Log = FakeLog.new(),
+  Process = unix.FakeProcess.new()
 
 fn strand(name: Str, contents: [u8], number: Int = 1) {
   Fs.files["drop/{names.in_holding(name, number)}"] = copy contents

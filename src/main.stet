@@ -8,6 +8,7 @@ import ./holding
 import ./leases
 import ./names
 import ./shop { Shop }
+import ./twins
 import ./watcher
 
 // No program, however odd, may crash the watcher and so leave the others unchecked.
@@ -31,7 +32,10 @@ claim never uses Folder.read_text
 claim never uses Folder.open except [leases.open]
 claim never uses Folder.is_open_for_writing except [leases.is_open_for_writing]
 claim never uses Folder.rename except [leases.rename]
-claim never uses Folder.rename_new except [leases.rename_new]
+claim never uses Folder.rename_new except [leases.rename_new, twins.make]
+
+// No folder is made without a model for its permissions.
+claim never uses Folder.make_folders except [twins.make]
 
 // Nothing in the rejected folder is checked, however its name is spelled.
 claim before drop_folder.settle(_, _, name) {

@@ -633,7 +633,7 @@ test "however busy the watcher is, a program stays where it is until it has rest
   })
 }
 
-const file_operations = 130
+const file_operations = 250
 
 // Starts the watcher, and has a programmer act just before each of its file operations in turn.
 fn interrupt_watcher(act: concurrent fn()) {
@@ -713,8 +713,9 @@ test "a correction that's saved just before the move is accepted, after a kill j
 
 type Mishap = kill | power_cut | failed_call | failing_disk
 
-// A rejection has written its reasons by the first of these operations, and is over by the last.
-type LateOperation = Int where 30 <= it <= file_operations
+// A rejection makes its folders in the early operations, and saves and moves in the late ones.
+type EarlyOperation = Int where 30 <= it < 170
+type LateOperation = Int where 170 <= it <= file_operations
 type Calls = Int where 0 <= it <= 60
 
 fn arrange(mishap: Mishap, calls: Calls) {
@@ -735,11 +736,13 @@ fn expect_own_reasons() {
 }
 
 test "whenever a correction is saved, and whatever fails after that, it gets its own verdict" (
-  operation: LateOperation,
+  early: EarlyOperation,
+  late: LateOperation,
   calls: Calls,
   passes: Bool,
   is_nfs: Bool,
 ) with scenarios {
+  operation = each(early, late)
   mishap = each(Mishap.all)
   correction = if passes { copy bracket } else { one_bend("V99") }
   in_shop(() => {

@@ -7,6 +7,9 @@ pub const rejected_folder = "rejected"
 // people empty.
 pub const holding_folder = ".crownwatch-holding"
 
+// A folder has this name until it has its permissions.
+pub const new_folder = ".crownwatch-holding/new"
+
 const program_suffix = ".bend"
 pub const crowning_suffix = ".crowning.json"
 pub const reasons_suffix = ".reasons.txt"
@@ -101,3 +104,8 @@ fn shortened(stem: Str) -> Text {
 }
 
 pub fn last_part(path: Str) -> Str { path.cut_last('/').1 else path }
+
+// The drop folder itself is "".
+pub fn folder_of(path: Str) -> Str {
+  if path.cut_last('/') is (folder, some(_)) { folder } else { "" }
+}

@@ -2,7 +2,9 @@ import file_details
 import system { FakeDisk, FakeLog }
 import ./samples { bracket, chute, dropped_files, example_shop }
 
-with Fs, Disk, FileInfo, FileControl = FakeDisk.new(), Log = FakeLog.new()
+with Fs, Disk, FileInfo, FileControl = FakeDisk.new(),
+  Log = FakeLog.new(),
+  Process = unix.FakeProcess.new()
 
 fn new_watcher() -> Watcher {
   Watcher {
