@@ -6,6 +6,11 @@ import tasks
 pub fn open(top: Folder, path: Str) -> io.File { tasks.limit_waits(0s, () => top.open(path)) }
 
 pub fn read(top: Folder, path: Str, max_bytes: Int) -> List<u8> {
+  claim before Folder.open(_, opened) { opened == path }
+  claim before io.File.read_all(_, most) { most == max_bytes }
+  claim if succeeds { io.File.read_all returned result }
+  claim if fails { Folder.open failed _ or io.File.read_all failed _ }
+
   open(top, path).read_all(max_bytes)
 }
 
@@ -22,5 +27,9 @@ pub fn is_open_for_writing(top: Folder, path: Str) -> Bool? {
 pub fn rename(top: Folder, from: Str, to: Str) { tasks.limit_waits(0s, () => top.rename(from, to)) }
 
 pub fn rename_new(top: Folder, from: Str, to: Str) {
+  claim Folder.rename_new.calls.size <= 1
+  claim before Folder.rename_new(_, source, target) { source == from and target == to }
+  claim if succeeds { Folder.rename_new returned _ } else { Folder.rename_new failed _ }
+
   tasks.limit_waits(0s, () => top.rename_new(from, to))
 }
