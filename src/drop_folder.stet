@@ -19,12 +19,12 @@ pub type Outcome =
   | rejected(moved_to: Text)
   | nothing_to_do
   | not_ready
-  | held(file: Text)
+  | leased(file: Text)
   | not_a_file
 
 // What's at a program's name. A folder counts as nothing, a link or a pipe is `special`, and a file
-// that another process has a lease on is `held`.
-type Found = nothing | special | held | being_written | oversized | contents(List<u8>)
+// that another process has a lease on is `leased`.
+type Found = nothing | special | leased | being_written | oversized | contents(List<u8>)
 
 spec fn is_crowning_for(in_shop: Shop, name: Str, data: [u8]) -> Bool {
   any reports.report_on(checked_in, checked) returned report {
@@ -38,7 +38,7 @@ spec fn is_crowning_for(in_shop: Shop, name: Str, data: [u8]) -> Bool {
 // Whether what was found fails its check, and `data` is the text that says why.
 spec fn is_reasons_for(in_shop: Shop, name: Str, found: Found, data: [u8]) -> Bool {
   match found {
-    :nothing | :special | :held | :being_written => false
+    :nothing | :special | :leased | :being_written => false
     :oversized => data == too_large_reasons().bytes
     :contents(_) if not names.has_room_for_crowning(name) => data == long_name_reasons().bytes
     :contents(contents) => any reports.report_on(checked_in, checked) returned report {
@@ -129,7 +129,7 @@ pub fn settle(top: Folder, in_shop: Shop, name: Str, earlier: Version?, is_fresh
       :accepted(_) | :rejected(_) => true
       :nothing_to_do => has_kept_crowning(in_shop, name) or look(_, name) returned :nothing
       :not_a_file => look(_, name) returned :special
-      :held(file) => look(_, file) returned :held or leases.is_held(_, file) returned true
+      :leased(file) => look(_, file) returned :leased or leases.is_leased(_, file) returned true
       :not_ready => may_be_half_written(name, is_fresh)
         or has_rested(_, name, earlier) returned false
         or has_changed_meanwhile(name)
@@ -287,7 +287,7 @@ pub fn settle(top: Folder, in_shop: Shop, name: Str, earlier: Version?, is_fresh
   report: Report = match found {
     :nothing => return leave(top, name, :nothing_to_do)
     :special => return leave(top, name, :not_a_file)
-    :held => return leave(top, name, :held(name))
+    :leased => return leave(top, name, :leased(name))
     :being_written => return leave(top, name, :not_ready)
     :oversized => :reasons(too_large_reasons(), false)
     :contents(_) if not names.has_room_for_crowning(name) => :reasons(long_name_reasons(), false)
@@ -337,7 +337,7 @@ fn look(top: Folder, name: Str) -> Found {
       :special => any leases.read(_, path) failed e {
         path == name and e.reason is :link | :not_file
       }
-      :held => any leases.read(_, path) failed e { path == name and e.reason is :busy }
+      :leased => any leases.read(_, path) failed e { path == name and e.reason is :busy }
       :oversized => any leases.read(_, path, most) failed e {
         path == name and most == 16 * 1024 * 1024 and e.reason is :too_large
       }
@@ -358,7 +358,7 @@ fn look(top: Folder, name: Str) -> Found {
     match e.reason {
       :missing | :not_folder | :is_folder => return :nothing
       :link | :not_file => return :special
-      :busy => return :held
+      :busy => return :leased
       :too_large => Found.oversized
       else => fail e
     }
@@ -448,7 +448,7 @@ fn reject(top: Folder, name: Str, checked: Found, earlier: Version?, reasons: St
   twins.make(top, names.folder_of(target), folder)
 
   // A save opens the file that it replaces, and would wait for it.
-  if leases.is_held(top, reasons_file) { return :held(reasons_file) }
+  if leases.is_leased(top, reasons_file) { return :leased(reasons_file) }
   top.save(reasons_file, reasons)
   if move_if_unchanged(top, name, checked, earlier, held, target) { return :rejected(target) }
 

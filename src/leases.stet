@@ -14,7 +14,7 @@ pub fn read(top: Folder, path: Str, max_bytes: Int) -> List<u8> {
   open(top, path).read_all(max_bytes)
 }
 
-pub fn is_held(top: Folder, path: Str) -> Bool {
+pub fn is_leased(top: Folder, path: Str) -> Bool {
   _file = open(top, path) catch e { return e.reason is :busy }
   false
 }

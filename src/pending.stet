@@ -14,7 +14,7 @@ type Entry {
   // How it looked a second or more before it's due. A busy watcher hears of changes late, and not
   // at all of another machine's, so only a second look can show that it has rested since.
   version: Version?,
-  was_held: Bool = false,  // It has had to wait for another process's lease.
+  was_leased: Bool = false,  // It has had to wait for another process's lease.
 }
 
 pub type Pending { entries: Map<Text, Entry> = Map() }
@@ -41,9 +41,9 @@ pub fn Pending.postpone(edit self, name: Str, version: Version?, now: MonotonicT
 pub fn Pending.version_of(self, name: Str) -> Version? { (try @entries.get(name)).version }
 
 // Returns false if that was known already.
-pub fn Pending.note_held(edit self, name: Str) -> Bool {
+pub fn Pending.note_leased(edit self, name: Str) -> Bool {
   edit entry = @entries.get(name) else return false
-  not replace(edit entry.was_held, true)
+  not replace(edit entry.was_leased, true)
 }
 
 pub fn Pending.is_fresh(self, name: Str, now: MonotonicTime) -> Bool {
@@ -62,22 +62,22 @@ pub fn Pending.due_at(self, now: MonotonicTime, most: Size) -> List<Text> {
   // However many programs are held, none takes the place of one that isn't.
   claim every name in result {
     @entries.get(name) is some(chosen)
-      and if chosen.was_held {
-        every other, entry in @entries { entry.was_held or entry.due > now or result.has(other) }
+      and if chosen.was_leased {
+        every other, entry in @entries { entry.was_leased or entry.due > now or result.has(other) }
       }
   }
 
   var due = List<Text>()
   for name, entry in @entries {
     if due.size == most { return due }
-    if entry.due <= now and not entry.was_held { due.push(name) }
+    if entry.due <= now and not entry.was_leased { due.push(name) }
   }
 
   for name, entry in @entries {
-    invariant every other, free in @entries { free.was_held or free.due > now or due.has(other) }
+    invariant every other, free in @entries { free.was_leased or free.due > now or due.has(other) }
 
     if due.size == most { return due }
-    if entry.due <= now and entry.was_held { due.push(name) }
+    if entry.due <= now and entry.was_leased { due.push(name) }
   }
 
   due

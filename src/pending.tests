@@ -27,7 +27,7 @@ test "held programs only get the places that the others leave" {
   start = Clock.monotonic()
   var pending = Pending.new()
   for name in ["a.bend", "b.bend", "c.bend"] { pending.note_change(name, none, start) }
-  expect pending.note_held("a.bend") and pending.note_held("b.bend")
-  expect not pending.note_held("a.bend")
+  expect pending.note_leased("a.bend") and pending.note_leased("b.bend")
+  expect not pending.note_leased("a.bend")
   expect pending.due_at(start + 1s, 2) == ["c.bend", "a.bend"]
 }

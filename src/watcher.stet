@@ -197,7 +197,7 @@ fn Watcher.settle(edit self, name: Str) {
       path == name and (old @put_back).get(name) == seen
     }
 
-  claim if drop_folder.settle returned :not_ready | :held(_) and (old @waiting).has(name) {
+  claim if drop_folder.settle returned :not_ready | :leased(_) and (old @waiting).has(name) {
     @waiting.has(name)
   }
 
@@ -230,8 +230,8 @@ fn Watcher.settle(edit self, name: Str) {
     :not_a_file => Log.line("skipped {name}, which isn't a regular file")
     :nothing_to_do => {}
     :not_ready => return @postpone(name)
-    :held(file) => {
-      if @waiting.note_held(name) { Log.line("{name} has to wait: another process holds {file}") }
+    :leased(file) => {
+      if @waiting.note_leased(name) { Log.line("{name} has to wait: another process holds {file}") }
       return @postpone(name)
     }
   }
