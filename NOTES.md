@@ -1,9 +1,7 @@
 # Notes
 
 ## Open questions
-1. Should a step be allowed if an end of the crowning range isn't a whole number of steps? For now it is. The nearest step could then be outside the range, against rule 4, so the bend gets the nearest one inside it. With a range of 0 to 0.8 and a step of 0.3, a bend that needs 0.790 gets 0.600 and not 0.900, with no warning.
-2. What if no whole number of steps is in the range, as with 0.1 to 0.4 and a step of 0.5? No value could keep both rule 4 and rule 14, so for now the watcher won't start, and the message names `step_mm`.
-3. Should a new folder in `rejected/` get its model's mode even if that breaks rule 19? It would where `private` is 700, `private/job` is 755, and an older `rejected/private` of 755 has to be left alone. For now rule 19 wins, and `rejected/private/job` gets 700. Such a folder admits nobody but its owner and its group, and each only if the closed folder above had the same one and let it in.
+1. Should a new folder in `rejected/` get its model's mode even if that breaks rule 19? It would where `private` is 700, `private/job` is 755, and an older `rejected/private` of 755 has to be left alone. For now rule 19 wins, and `rejected/private/job` gets 700. Such a folder admits nobody but its owner and its group, and each only if the closed folder above had the same one and let it in.
 
 ## Rules that must always hold
 1. No bend passes with more tonnage per metre than its punch, its die or the machine is rated for.
@@ -12,7 +10,7 @@
 4. Every crowning value is within the machine's adjustment range.
 5. A rejected program's reasons list every violated bend, and are written before the program is moved at all.
 6. The watcher never loses or overwrites a program, or leaves one out of sight for good, even on NFS or if the power fails.
-7. Once a program is settled, it never has both crowning values and reasons beside it, however it got there.
+7. Once a program outside `rejected/` is settled, it never has both crowning values and reasons beside it, however it got there.
 8. A program in `rejected/` never loses its reasons to the watcher.
 9. The watcher never leaves a program in `rejected/` with another version's reasons.
 10. A program with a mistake never passes, and a mistake in one bend doesn't hide another bend's overload.
@@ -37,8 +35,8 @@
 - The off-centre limit is a force on each side, with a bend's force shared between the two cylinders by the lever rule.
 - Crowning is proportional to the bend's whole force, wherever the bend is on the bed. The factor is in the shop file, and needs to be set from test bends.
 - A bend that needs more or less crowning than the machine has still passes. It gets the nearest value in the range, with a warning. A step doesn't change which bends get a warning, or the figure in it.
-- With a `step_mm`, the figure to three places is rounded to the nearest whole number of steps from zero that's in the range, whatever the method. One that's exactly halfway goes up.
-- The watcher won't start on a `step_mm` that's outside 0.001 to 1 or has more than three decimal places. The message names the field.
+- With a `step_mm`, the figure to three places is rounded to the nearest whole number of steps from zero that's in the range, whatever the method. One that's exactly halfway goes up. The ends of the range needn't be whole steps, and stopping short of one earns no warning.
+- The watcher won't start on a `step_mm` that's outside 0.001 to 1 or has more than three decimal places, or if no whole number of steps is in the range. The message names the field.
 - Each drop counts as a program of its own. So an earlier copy stays in `rejected/` with its reasons, until someone removes it, even if a later one of that name is accepted.
 - `.bend` may be in capitals. Other files, and anything with a name or a folder that starts with a dot, are ignored.
 - A link or a pipe isn't a program. It's logged and left, and links to folders aren't followed.
@@ -58,7 +56,8 @@
 - A program that's stranded in that folder is put back and checked afresh: at the start, after any check that fails, and once a minute. Its own folder is made again if it has gone, with the permissions that it had. If a file or a link has that folder's name, it comes back at the top.
 - A power cut in the middle of a move, or on NFS a kill, may leave a second copy of the program. That's checked like any other, and so becomes `a.2.bend`.
 - A correction that's saved just as its program is moved is moved back. Any program that comes back and finds its name taken becomes `a.2.bend`.
-- Nothing in `rejected/` is checked. It has to be a real folder on the same disk. A program that's moved back and passes loses the reasons that it left there.
+- Nothing in `rejected/` is checked, and what someone copies there is left alone. It has to be a real folder on the same disk.
+- A program that's moved back to its old place and passes loses the reasons that it left in `rejected/`. One that's moved back to another folder or name leaves them behind.
 - On a disk that ignores capitals, a top folder named `Rejected` is that same folder. On any other disk, it's an ordinary one.
 - A centred bend is held to the side limits too.
 - Names of materials and tools have to match the shop file exactly. One over 200 bytes is a mistake, in either file.
@@ -66,6 +65,7 @@
 - A file that isn't valid JSON, has no bends or has a mistake outside its bends is rejected for that alone, even if a bend has one too. One with mistakes in more than 100 bends is rejected for the first of them alone.
 - An unknown field is quoted like any other name. If it's over 200 bytes, the reasons say that in place of the name.
 - Millimetres have up to three decimal places, and tonnes two. Lengths and openings are 1 mm to 100 m, thickness is at most 200 mm, and tensile strength is a whole number up to 10,000 MPa.
+- A number in quotes, such as `"length_mm": "2500"`, is read as that number, in a program and in the shop file. The exception is `tensile_mpa`, which can't be in quotes.
 - A program over 16 MiB is rejected, and so is one whose name is too long to add `.crowning.json` to. In `rejected/`, the part of a name before `.bend` is cut to 225 bytes.
 - Only one watcher can use a folder at a time. It holds a `flock` on it. Watchers on different computers can't see each other.
 - While a subfolder is locked, by its own watcher or any other process, the programs there are left alone, and logged each minute. A crowning file there is removed unless its `program_sha256` is found to be its program's. So it also goes if the program is missing, or either file is held or can't be read.

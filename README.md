@@ -17,9 +17,11 @@ Build it with `stet release -o out/crownwatch`. Then try it:
     cat drop/bracket.bend.crowning.json drop/rejected/chute.bend.reasons.txt
     kill $!
 
-It logs to standard error, and runs until it gets a signal. It exits with 2 if it can't start, and with 1 if it can't watch the folder, or the folder is removed or replaced.
+It logs to standard error, and runs until it gets a signal. It exits with 2 if it can't start, and with 1 if it can't watch the folder at the start, or the folder is removed or replaced. If the system runs out of watches later, it lists the folder every 2 seconds until there are some again.
 
-To resubmit a rejected program, move it back or drop a corrected one. If its old reasons come with it, the watcher removes them.
+To resubmit a rejected program, move it back or drop a corrected one. If its old reasons come with it, the watcher removes them. The folders that the watcher makes in `rejected/` get the mode and group of those they stand for, and their owner too if it runs as root. If it isn't root, put it in the programmers' groups, or they may not be able to move their programs back.
+
+To archive `rejected/`, move it out of the drop folder. Under another name inside it, its programs would be checked and rejected again.
 
 A program passes through the hidden folder `.crownwatch-holding` on its way to `rejected/`. Don't remove that by hand. If a crash or a failing disk strands a program there, the watcher brings it back at its next start, or within a minute or so of the disk working again.
 
@@ -30,10 +32,16 @@ A program passes through the hidden folder `.crownwatch-holding` on its way to `
 - while the watcher is off
 - until the program's turn comes, after a start or a flood of changes
 - for a minute or so, if another machine changed it on a network share, or it was changed through another hard link
-- for as long as its folder is read-only to the watcher
+- for a few seconds, while the system has run out of watches
+- after a write through a memory map, which the system doesn't report
+- for as long as its folder is read-only to the watcher, or can't be listed by it
 - for good, in a folder that isn't watched: one that's a link, or whose name starts with a dot
 
 To check by hand, run `sha256sum job/a.bend`, or on Windows `certutil -hashfile job\a.bend SHA256`. Only run the program if that prints the `program_sha256` in `job/a.bend.crowning.json`.
+
+**A copy that closes its file and pauses for over a second may be split.** What has arrived is then rejected as broken, and the rest becomes a second program. Keep the file open, or write it under a name that doesn't end in `.bend` and then rename it.
+
+**A folder that's in `rejected/` already keeps its permissions,** even if the one that it stands for is more private. If an earlier version of the watcher made it, or you've changed who may use a folder, set its permissions by hand or archive `rejected/`. And a stranded program comes back at the top of the drop folder, however private its own was, if a file has taken that folder's name.
 
 **One watcher's folder must never be inside another's.** While the inner watcher is stopped, the outer one would check its programs, even the rejected ones, against the wrong shop file. If you have several machines, give each its own watcher, and put their folders side by side.
 
@@ -90,9 +98,10 @@ With a `step_mm`, that figure is then rounded to the nearest whole number of ste
 Splitting a file that has mistakes into its bends is only tested. So is the wording of reasons and warnings, including how their figures are printed.
 
 **The files.** These are about what the watcher does when it checks one program, going by what the system tells it. They rely on two things that are only tested: which names count as programs, and which are too long to have a crowning or reasons file. None of them rules out the old crowning files under [Limits](#limits).
-- A check leaves its program with the right crowning file, or in `rejected/` with its reasons. It only stops short if a file call fails, there's no regular file, or the program may be half written or changes meanwhile.
+- A check leaves its program with the right crowning file, or in `rejected/` with its reasons. It only stops short if a file call fails, there's no regular file, another process holds the program or its old reasons, or the program may be half written or has changed since it was queued.
 - A crowning file is only written for the bytes that were read from its program, and only if they pass against the shop file that was read at the start. A check removes any other crowning file of that program, or at least tries to if a file call fails.
 - One check never writes both a crowning file and reasons. It writes neither if the system says that the program is open for writing.
+- Nor does it write either unless the program, once it has been read, has the same size and times as at an earlier look. That's compared again just before a move. That the earlier look was a second before is only tested.
 - Old reasons beside a program are removed before it's given a crowning file or moved. A check never leaves both beside it, unless the crowning file can't be removed.
 - A program is only moved away if it fails, is too large or has too long a name. First its crowning file is removed and its reasons are saved, each synced to the disk, and then it's looked at again and found unchanged.
 - It goes to the holding folder first, in one step even on NFS. The check only moves it on to `rejected/` if it's still the version that the reasons are about, isn't known to be open for writing, and has no crowning file at its new name.
@@ -101,6 +110,9 @@ Splitting a file that has mistakes into its bends is only tested. So is the word
 - Checking one program never costs another its reasons. Those at any other name are only removed or replaced just after no program was found beside them.
 - Nothing in `rejected/` is checked. Recognizing that folder as `Rejected`, on a disk that ignores capitals, is only tested.
 - When the watcher hears that a program has changed, it queues it. If the program was written to, it also tries to remove its crowning file at once. A program that has to wait stays in the queue.
+- A program that's known to be held only gets a turn along with or after all the others that are due. That the watcher doesn't wait for a held file is only tested.
+- A program in a folder that's found to be locked isn't checked. The watcher tries to remove its crowning file, unless it has read both and found that the hash matches. Finding the lock and comparing the hash are only tested.
+- The mode that's chosen for a new folder gives nobody but its owner a right that they lacked in the folder that it stands for, whichever group it ends up with. Nor does it let them past a closed folder above, if that was found to be more open in `rejected/`. If there's no such folder and the group is kept, it's the same mode, with full access for the owner. Access control lists, the choice of owner, and setting all these on the disk are only tested.
 
 No proof covers what someone else does between the watcher's look at a file and its next step. So a correction that's saved just before the move is taken to the holding folder by mistake, and then moved back. And the watcher can't see that another machine or another user has a program open, so what they write into it after the last look ends up in `rejected/`. That doesn't happen to a save by a rename, as editors make.
 
@@ -111,8 +123,8 @@ Each number in the shop file and in a program is checked against its range as it
 As well as what's named above:
 - that no `method` or `methods` means air, and no `step_mm` means no step
 - noticing a program, a change to it or reasons that arrive later, and that its turn comes
-- the timing of the waits, and trying again after a failure
+- the timing of the waits, trying again after a failure, and carrying on with no watches
 - naming the files, clearing up the holding folder, keeping out of another watcher's folder, and what's logged
 - that over a whole run, each program ends up accepted or rejected, and not both
 
-That last one is tested on a simulated disk, with kills, power cuts and a full disk. There a programmer saves at every possible moment, even just before a crash or in the middle of a move on NFS, and programs and reasons are moved at random while the watcher is on or off. test/run.sh tries real files, up to the largest program.
+That last one is tested on a simulated disk, with kills, power cuts and a full disk. There a programmer saves at every possible moment, even just before a crash or in the middle of a move on NFS, and programs and reasons are moved at random while the watcher is on or off. test/run.sh tries real files, up to the largest program. test/shared_folder.py tries real leases, locks and permissions, and a busy watcher. No test acts as another user: who can reach a file is worked out from its folders' modes, owners and groups.
