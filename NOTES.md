@@ -1,7 +1,7 @@
 # Notes
 
 ## Open questions
-1. Should a new folder in `rejected/` get its model's mode even if that breaks rule 19? It would where `private` is 700, `private/job` is 755, and an older `rejected/private` of 755 has to be left alone. For now rule 19 wins, and `rejected/private/job` gets 700. Such a folder admits nobody but its owner and its group, and each only if the closed folder above had the same one and let it in.
+1. Should a new folder in `rejected/` get the mode of the one that it stands for, even if that breaks rule 19? It would where `private` is 700, `private/job` is 755, and an older `rejected/private` of 755 has to be left alone. For now rule 19 wins, and `rejected/private/job` gets 700. Such a folder admits nobody but its owner and its group, and each only if the closed folder above had the same one and let it in.
 
 ## Rules that must always hold
 1. No bend passes with more tonnage per metre than its punch, its die or the machine is rated for.
