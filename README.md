@@ -101,7 +101,7 @@ Splitting a file that has mistakes into its bends is only tested. So is the word
 - A check leaves its program with the right crowning file, or in `rejected/` with its reasons. It only stops short if a file call fails, there's no regular file, another process holds the program or its old reasons, or the program may be half written or has changed since it was queued.
 - A crowning file is only written for the bytes that were read from its program, and only if they pass against the shop file that was read at the start. A check removes any other crowning file of that program, or at least tries to if a file call fails.
 - One check never writes both a crowning file and reasons. It writes neither if the system says that the program is open for writing.
-- Nor does it write either unless the program, once it has been read, has the same size and times as at an earlier look. That's compared again just before a move. That the earlier look was a second before is only tested.
+- Nor does it write either unless the program, once it has been read, is the same file with the same size and modification time as at an earlier look. That's compared again just before a move. That the earlier look was a second before is only tested.
 - Old reasons beside a program are removed before it's given a crowning file or moved. A check never leaves both beside it, unless the crowning file can't be removed.
 - A program is only moved away if it fails, is too large or has too long a name. First its crowning file is removed and its reasons are saved, each synced to the disk, and then it's looked at again and found unchanged.
 - It goes to the holding folder first, in one step even on NFS. The check only moves it on to `rejected/` if it's still the version that the reasons are about, isn't known to be open for writing, and has no crowning file at its new name.

@@ -87,10 +87,14 @@ spec fn has_no_known_writer(name: Str) -> Bool {
   any Folder.is_open_for_writing(_, path) returned is_open { path == name and is_open != true }
 }
 
+spec fn was_just_seen_as(name: Str, version: Version?) -> Bool {
+  version is some(earlier)
+    and last versions.of(_, name) returned some(now)
+    and now.is_unwritten_since(earlier)
+}
+
 spec fn is_seen_as(name: Str, version: Version?) -> Bool {
-  version is not none
-    and last versions.of(_, name) returned version
-    and after look returned _ { versions.of called }
+  was_just_seen_as(name, version) and after look returned _ { versions.of called }
 }
 
 spec fn may_be_half_written(name: Str, is_fresh: Bool) -> Bool {
@@ -368,9 +372,9 @@ fn look(top: Folder, name: Str) -> Found {
 }
 
 fn has_rested(top: Folder, name: Str, earlier: Version?) -> Bool {
-  claim result == (earlier is not none and last versions.of(_, name) returned earlier)
+  claim result == was_just_seen_as(name, earlier)
 
-  versions.of(top, name) == earlier and earlier is not none
+  versions.of(top, name) is some(now) and earlier is some(then) and now.is_unwritten_since(then)
 }
 
 // A crowning file tells the operator that a program is safe, so it goes as soon as that's in doubt.

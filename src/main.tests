@@ -595,6 +595,18 @@ test "a program that's written again while it waits behind others stays whole" w
   })
 }
 
+test "rejecting one hard link to a program doesn't make the others wait again" with scenarios {
+  in_shop(() => {
+    drop_in("0.bend", chute)
+    for number in 1..4 {
+      as_programmer(() => file_details.make_hard_link("drop/0.bend", "drop/{number}.bend"))
+    }
+
+    _ = start_watcher()
+    expect files().size == 8 and files().all(name => name.starts_with("rejected/"))
+  })
+}
+
 type Change = append | rewrite | append_unseen | rewrite_unseen
 type Gap = Int where 1 <= it <= 9  // in tenths of a second
 type Changes = List<(Change, Gap)> where it.size <= 12
