@@ -1247,6 +1247,17 @@ fn perform(act: Act, name: Str) {
 
 fn snapshot() -> Map<Text, Text> { Map.of(files(), name => (copy name, text_of(name))) }
 
+// Returns the files as people left them. Many acts take over a second, and the watcher would begin
+// to move programs before they were all listed and read, so then it's suspended meanwhile.
+fn perform_all(acts: [(Act, Part)], process: HostProcess) -> Map<Text, Text> {
+  suspends = acts.size > 20 and process.exit_code() is none
+  if suspends { process.signal(:stop) }
+  for (act, part) in acts { perform(act, part.path) }
+  left = snapshot()
+  if suspends { process.signal(:cont) }
+  left
+}
+
 fn copies_of(program: [u8], among: Map<Text, Text>) -> Int {
   among.count((_, contents) => contents.bytes == program)
 }
@@ -1295,8 +1306,7 @@ test "however programs and reasons are moved about, each program is shown in one
     var process = start_watcher()
     for round in rounds {
       if round.is_watcher_off { stop(process) }
-      for (act, part) in round.acts { perform(act, part.path) }
-      left = snapshot()
+      left = perform_all(round.acts, process)
       if round.is_watcher_off { process = start_watcher() }
       wait(62s)
       expect_settled(left, snapshot())
@@ -1316,8 +1326,7 @@ test "with no watches, whatever is done is settled within 5 seconds, and the log
     start = Clock.monotonic()
     for (pause, acts) in rounds {
       wait(200ms * pause)
-      for (act, part) in acts { perform(act, part.path) }
-      left = snapshot()
+      left = perform_all(acts, process)
       wait(5s)
       expect_settled(left, snapshot())
     }
