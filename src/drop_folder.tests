@@ -2,28 +2,21 @@ import file_details
 import sim
 import system { FakeDisk, FakeLog }
 import unix
+import ./disk { all_calls_after, drop_in, dropped_files, mode_owner_and_group, set_folder, text_of }
 import ./holding
-import ./samples { bracket, chute, dropped_files, example_shop }
+import ./samples { bracket, chute, example_shop }
 
 with Fs, Disk, FileInfo, FileControl = FakeDisk.new(),
   Log = FakeLog.new(),
   Process = unix.FakeProcess.new()
-
-fn put(name: Str, contents: [u8]) {
-  top = Folder.open_or_create("drop")
-  if name.cut_last('/') is (folder, some(_)) { top.make_folders(folder) }
-  top.save(name, contents)
-}
 
 fn run(name: Str, in_shop: Shop = example_shop()) -> Outcome {
   top = Folder.open_to_edit("drop")
   settle(top, in_shop, name, versions.of(top, name), is_fresh: false)
 }
 
-fn text_of(name: Str) -> Text { Folder.open_to_read("drop").read_text(name) }
-
 test "a program that passes gets a crowning file beside it, once" {
-  put("job/a.bend", bracket)
+  drop_in("job/a.bend", bracket)
   expect run("job/a.bend") == :accepted(false)
   expect dropped_files() == ["job/a.bend", "job/a.bend.crowning.json"]
   expect text_of("job/a.bend.crowning.json").contains(`"crowning_mm": 0.367`)
@@ -31,7 +24,7 @@ test "a program that passes gets a crowning file beside it, once" {
 }
 
 test "a program that fails is moved, and keeps its subfolder" {
-  put("job/a.bend", chute)
+  drop_in("job/a.bend", chute)
   expect run("job/a.bend") == :rejected("rejected/job/a.bend")
   expect dropped_files() == ["rejected/job/a.bend", "rejected/job/a.bend.reasons.txt"]
   expect text_of("rejected/job/a.bend").bytes == chute
@@ -66,18 +59,18 @@ test "the reasons are on the disk, and the crowning is gone, before the program 
 }
 
 test "a program that has changed since the earlier look waits, with no crowning file" {
-  put("a.bend", bracket)
+  drop_in("a.bend", bracket)
   _ = run("a.bend")
   top = Folder.open_to_edit("drop")
   earlier = versions.of(top, "a.bend")
-  put("a.bend", each(bracket, chute))
+  drop_in("a.bend", each(bracket, chute))
   expect settle(top, example_shop(), "a.bend", earlier, is_fresh: true) == :not_ready
   expect dropped_files() == ["a.bend"]
 }
 
 test "an earlier rejected program of the same name is kept" {
   for contents in [chute, "second".bytes, "third".bytes] {
-    put("a.bend", contents)
+    drop_in("a.bend", contents)
     _ = run("a.bend")
   }
 
@@ -88,14 +81,14 @@ test "an earlier rejected program of the same name is kept" {
 }
 
 test "a program isn't rejected to a name that has an old crowning file" {
-  put("job/a.bend", bracket)
+  drop_in("job/a.bend", bracket)
   _ = run("job/a.bend")
 
   // Someone pulls the job by hand, and a programmer takes the program back to change it.
   io.make_folders("drop/rejected")
   io.rename("drop/job", "drop/rejected/job")
   io.remove("drop/rejected/job/a.bend")
-  put("job/a.bend", chute)
+  drop_in("job/a.bend", chute)
 
   :rejected(target) = run("job/a.bend") else panic("it should be rejected")
   expect dropped_files().has(target) and dropped_files().has("{target}.reasons.txt")
@@ -103,9 +96,9 @@ test "a program isn't rejected to a name that has an old crowning file" {
 }
 
 test "a corrected program leaves the rejected version and its reasons alone" {
-  put("a.bend", chute)
+  drop_in("a.bend", chute)
   _ = run("a.bend")
-  put("a.bend", bracket)
+  drop_in("a.bend", bracket)
   expect run("a.bend") == :accepted(false)
   expect dropped_files()
     == ["a.bend", "a.bend.crowning.json", "rejected/a.bend", "rejected/a.bend.reasons.txt"]
@@ -114,7 +107,7 @@ test "a corrected program leaves the rejected version and its reasons alone" {
 test "a program that's moved back and passes loses its reasons" {
   var weak = example_shop()
   weak.machine.max_t_per_m = 1
-  put("a.bend", bracket)
+  drop_in("a.bend", bracket)
   expect run("a.bend", weak) == :rejected("rejected/a.bend")
   io.rename("drop/rejected/a.bend", "drop/a.bend")
   expect run("a.bend") == :accepted(false)
@@ -122,31 +115,31 @@ test "a program that's moved back and passes loses its reasons" {
 }
 
 test "a crowning file that's wrong is replaced, and one with no program is removed" {
-  put("a.bend", bracket)
-  put("a.bend.crowning.json", each("", "x".repeat(10_000)))
+  drop_in("a.bend", bracket)
+  drop_in("a.bend.crowning.json", each("", "x".repeat(10_000)))
   expect run("a.bend") == :accepted(false)
   io.remove("drop/a.bend")
   expect run("a.bend") == :nothing_to_do and dropped_files().is_empty()
 }
 
 test "a full disk leaves a program where it is, with no crowning file" {
-  put("a.bend", each(bracket, chute))
-  put("a.bend.crowning.json", "old")
+  drop_in("a.bend", each(bracket, chute))
+  drop_in("a.bend.crowning.json", "old")
   Fs.free_bytes = 0
   expect run("a.bend") fails io.Error { reason: :full, .. }
   expect dropped_files() == ["a.bend"]
 }
 
 test "old crowning values don't stay when the rejected folder can't be looked at" {
-  put("a.bend", each(bracket, chute))
-  put("a.bend.crowning.json", "old")
+  drop_in("a.bend", each(bracket, chute))
+  drop_in("a.bend.crowning.json", "old")
   file_details.make_symlink("../elsewhere", "drop/rejected")
   expect run("a.bend") fails io.Error { reason: :link, .. }
   expect dropped_files() == ["a.bend", "rejected"]
 }
 
 test "a program that can't be read loses its crowning file" {
-  put("a.bend", bracket)
+  drop_in("a.bend", bracket)
   _ = run("a.bend")
   Fs.denied = ["drop/a.bend"]
   expect run("a.bend") fails io.Error { reason: :denied, .. }
@@ -154,7 +147,7 @@ test "a program that can't be read loses its crowning file" {
 }
 
 test "links are neither followed nor written through" {
-  put("a.bend", bracket)
+  drop_in("a.bend", bracket)
   io.save("outside", bracket)
   file_details.make_symlink("../outside", "drop/a.bend.crowning.json")
   file_details.make_symlink("../outside", "drop/link.bend")
@@ -165,36 +158,36 @@ test "links are neither followed nor written through" {
 
 test "a name with no room for a crowning file is rejected" {
   name = "{"a".repeat(250)}.bend"
-  put(name, bracket)
+  drop_in(name, bracket)
   :rejected(target) = run(name) else panic("it should be rejected")
   expect text_of(names.reasons_file(target)).contains("name is too long")
 }
 
 test "a name with room for reasons and none for a crowning file loses its old reasons" {
   name = "{"a".repeat(238)}.bend"
-  put(name, bracket)
-  put("{name}.reasons.txt", "old")
+  drop_in(name, bracket)
+  drop_in("{name}.reasons.txt", "old")
   :rejected(target) = run(name) else panic("it should be rejected")
   expect dropped_files() == [target, "{target}.reasons.txt"]
 }
 
 test "reasons beside a link or a folder are left alone" {
-  put("folder.bend/x", "")
+  drop_in("folder.bend/x", "")
   file_details.make_symlink("folder.bend/x", "drop/link.bend")
   name = each("folder.bend", "link.bend")
-  put("{name}.reasons.txt", "old")
+  drop_in("{name}.reasons.txt", "old")
   _ = run(name)
   expect text_of("{name}.reasons.txt") == "old"
 }
 
 test "an oversized file is rejected" {
-  put("a.bend", List.filled((max_program_mib << 20) + 1, u8(' ')))
+  drop_in("a.bend", List.filled((max_program_mib << 20) + 1, u8(' ')))
   expect run("a.bend") == :rejected("rejected/a.bend")
   expect text_of("rejected/a.bend.reasons.txt").contains("larger than 16 MiB")
 }
 
 test "an oversized file isn't moved while it's open for writing" {
-  put("a.bend", List.filled((max_program_mib << 20) + 1, u8(' ')))
+  drop_in("a.bend", List.filled((max_program_mib << 20) + 1, u8(' ')))
   _file = io.open_to_write("drop/a.bend")
   expect run("a.bend") == :not_ready and dropped_files() == ["a.bend"]
 }
@@ -217,7 +210,7 @@ HastyProgrammer is Fs {
 }
 
 test "a correction that was moved by mistake goes back beside a later one, and neither is lost" {
-  put("a.bend", chute)
+  drop_in("a.bend", chute)
   with Fs = HastyProgrammer {} { expect run("a.bend") == :not_ready }
   expect dropped_files() == ["a.2.bend", "a.bend"]
   expect text_of("a.2.bend") == "first correction" and text_of("a.bend") == "second correction"
@@ -265,7 +258,7 @@ InPlaceProgrammer is FileInfo {
 }
 
 test "a correction that's written into the program as it's moved isn't rejected" {
-  put("a.bend", "old")
+  drop_in("a.bend", "old")
   var programmer = InPlaceProgrammer { is_quick: each(false, true) }
   with FileInfo = edit programmer { expect run("a.bend") == :not_ready }
   programmer.finish()
@@ -317,8 +310,8 @@ CorrectedMidMove is FileControl {
 }
 
 test "on NFS, a correction that's saved in the middle of a move is accepted" {
-  put("a.bend", chute)
-  put(".draft", bracket)
+  drop_in("a.bend", chute)
+  drop_in(".draft", bracket)
   with FileControl = CorrectedMidMove {} { _ = run("a.bend") }
   expect run("a.bend") == :accepted(false)
   expect dropped_files()
@@ -369,9 +362,12 @@ fn expect_rejected_after_restart() {
 
 test "a rejection survives a power cut at any point" {
   Fs.supports_new_renames = each(true, false)  // On NFS, a move is a link and then a removal.
-  put("job/a.bend", chute)
-  put("job/a.bend.crowning.json", "for an earlier version")
-  if each(false, true) { put("job/a.bend.reasons.txt", "from an earlier rejection") }
+  drop_in("job/a.bend", chute)
+  drop_in("job/a.bend.crowning.json", "for an earlier version")
+  if each(false, true) {
+    drop_in("job/a.bend.reasons.txt", "from an earlier rejection")
+  }
+
   changes = each(0..=80)
   Disk.power_loss_after = changes
   finished = (run("job/a.bend") catch _ { :nothing_to_do }) is :rejected(_)
@@ -383,8 +379,8 @@ test "a rejection survives a power cut at any point" {
 }
 
 test "a crowning file whose removal a kill left unsynced doesn't come back once its program has moved" {
-  put("job/a.bend", chute)
-  put("job/a.bend.crowning.json", "for an earlier version")
+  drop_in("job/a.bend", chute)
+  drop_in("job/a.bend.crowning.json", "for an earlier version")
   io.remove("drop/job/a.bend.crowning.json", durable: false)
   Disk.power_loss_after = each(0..=80)
   _ = run("job/a.bend") catch _ {}
@@ -393,9 +389,9 @@ test "a crowning file whose removal a kill left unsynced doesn't come back once 
 }
 
 test "an acceptance survives a power cut at any point" {
-  put("job/a.bend", bracket)
-  put("rejected/job/a.bend.reasons.txt", "from before it was moved back")
-  if each(false, true) { put("job/a.bend.reasons.txt", "moved back with it") }
+  drop_in("job/a.bend", bracket)
+  drop_in("rejected/job/a.bend.reasons.txt", "from before it was moved back")
+  if each(false, true) { drop_in("job/a.bend.reasons.txt", "moved back with it") }
   changes = each(0..=20)
   Disk.power_loss_after = changes
   finished = (run("job/a.bend") catch _ { :nothing_to_do }) is :accepted(_)
@@ -412,8 +408,8 @@ test "an acceptance survives a power cut at any point" {
 }
 
 test "whatever fails, a rejected program has its reasons" {
-  put("job/a.bend", chute)
-  put("job/a.bend.crowning.json", "for an earlier version")
+  drop_in("job/a.bend", chute)
+  drop_in("job/a.bend.crowning.json", "for an earlier version")
   always(
     () => is_consistent(chute),
     () => {
@@ -454,11 +450,8 @@ table Owner       | id: Int {
 type Mode = Int where 0 <= it <= 0o3777
 data Settings { mode: Mode, owner: Owner, is_teams: Bool }
 
-fn set_folder(path: Path, settings: Settings) {
-  io.make_folders(path)
-  group = if settings.is_teams { 4321 } else { 4322 }
-  folder = Folder.open_to_edit(path)
-  file_details.set_metadata(folder, mode: settings.mode, user: settings.owner.id, group: group)
+fn Settings.apply_to(self, path: Path) {
+  set_folder(path, @mode, @owner.id, if @is_teams { 4321 } else { 4322 })
 }
 
 // The people who can get at this file, as a user and its groups. A folder's owner always can, since
@@ -495,17 +488,17 @@ test "wherever a rejection stops, nobody can reach the program or its reasons wh
   loses_its_folder: Bool,
 ) {
   Fs.ignores_modes = true
-  put("job/parts/a.bend", chute)
-  set_folder("drop/job", outer)
-  set_folder("drop/job/parts", inner)
-  if in_rejected_already is some(settings) { set_folder("drop/rejected/job", settings) }
+  drop_in("job/parts/a.bend", chute)
+  outer.apply_to("drop/job")
+  inner.apply_to("drop/job/parts")
+  if in_rejected_already is some(settings) { settings.apply_to("drop/rejected/job") }
   allowed = people_who_reach("job/parts/a.bend")
   if not is_root {
     Fs.user = 1000
     Process.own_user = 1000
   }
 
-  if calls is some(count) { Fs.failing_calls = [count] + List.filled(1000, 0) }
+  if calls is some(count) { Fs.failing_calls = all_calls_after(count) }
   _ = run("job/parts/a.bend") catch _ { :nothing_to_do }
   Fs.failing_calls.clear()
   for file in dropped_files() {
@@ -522,10 +515,10 @@ test "wherever a rejection stops, nobody can reach the program or its reasons wh
 }
 
 test "a private program that's stranded comes back to a folder as private, if its own has gone" {
-  put("private/a.bend", chute)
-  set_folder("drop/private", Settings { mode: 0o750, owner: :programmer, is_teams: true })
+  drop_in("private/a.bend", chute)
+  set_folder("drop/private", 0o750)
   allowed = people_who_reach("private/a.bend")
-  Fs.failing_calls = [each(0..=250)] + List.filled(1000, 0)
+  Fs.failing_calls = all_calls_after(each(0..=250))
   _ = run("private/a.bend") catch _ { :nothing_to_do }
   Fs.failing_calls.clear()
   if not io.exists("drop/.crownwatch-holding/1/private/a.bend") { return }
@@ -533,11 +526,6 @@ test "a private program that's stranded comes back to a folder as private, if it
   io.remove("drop/private")
   expect holding.bring_back_all(Folder.open_to_edit("drop")) == ["private/a.bend"]
   expect people_who_reach("private/a.bend") == allowed
-}
-
-fn mode_owner_and_group(path: Path) -> (Int, Int, Int) {
-  folder = file_details.metadata(path, false) else panic("it's missing")
-  (folder.mode, folder.user, folder.group)
 }
 
 test "a watcher that isn't root keeps its own access, and gives less if it can't keep the group" {
@@ -548,14 +536,8 @@ test "a watcher that isn't root keeps its own access, and gives less if it can't
     (0o770, 4322, (0o700, 1000, 4321)),
     (0o1707, 4322, (0o1700, 1000, 4321)),
   )
-  put("job/a.bend", chute)
-  file_details.set_metadata(
-    Folder.open_to_edit("drop"),
-    "job",
-    mode: mode,
-    user: 1234,
-    group: group,
-  )
+  drop_in("job/a.bend", chute)
+  set_folder("drop/job", mode, group: group)
   (Fs.user, Fs.group) = (1000, 4321)
   Process.own_user = 1000
   expect run("job/a.bend") == :rejected("rejected/job/a.bend")
@@ -564,25 +546,17 @@ test "a watcher that isn't root keeps its own access, and gives less if it can't
 
 test "a new folder only keeps more people out than its model if an old one above it lets them in" {
   (old_mode, expected) = each((0o750, 0o755), (0o755, 0o750))
-  put("job/parts/a.bend", chute)
-  for (path, mode) in [("job", 0o750), ("job/parts", 0o755), ("rejected/job", old_mode)] {
-    Folder.open_to_edit("drop").make_folders(path)
-    file_details.set_metadata(
-      Folder.open_to_edit("drop"),
-      path,
-      mode: mode,
-      user: 1234,
-      group: 4321,
-    )
-  }
-
+  drop_in("job/parts/a.bend", chute)
+  set_folder("drop/job", 0o750)
+  set_folder("drop/job/parts", 0o755)
+  set_folder("drop/rejected/job", old_mode)
   _ = run("job/parts/a.bend")
   expect mode_owner_and_group("drop/rejected/job/parts") == (expected, 1234, 4321)
 }
 
 test "wherever the power fails, a folder in the rejected one ends up with all its permissions" {
-  put("job/a.bend", chute)
-  set_folder("drop/job", Settings { mode: 0o2775, owner: :programmer, is_teams: true })
+  drop_in("job/a.bend", chute)
+  set_folder("drop/job", 0o2775)
   io.sync_tree("drop")
   changes = each(0..=80)
   Disk.power_loss_after = changes
@@ -595,6 +569,6 @@ test "wherever the power fails, a folder in the rejected one ends up with all it
 
 test "on a disk that has no modes, a program is still rejected" {
   Fs.fixed_mode = 0o777
-  put("job/a.bend", chute)
+  drop_in("job/a.bend", chute)
   expect run("job/a.bend") == :rejected("rejected/job/a.bend")
 }

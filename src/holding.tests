@@ -1,7 +1,7 @@
 import file_details
 import system { FakeDisk, FakeLog }
 import unix
-import ./samples { dropped_files }
+import ./disk { dropped_files }
 
 with Fs, Disk, FileInfo, FileControl = FakeDisk.new(),
   Log = FakeLog.new(),

@@ -7,9 +7,10 @@ import server/scenarios {
   CommandResult, HostProcess, main_host, read_file, read_file_bytes, run_command, set_disk_fault,
   start_command, wait, write_file,
 }
+import ./disk { all_calls_after, dropped_files, mode_owner_and_group, set_folder }
 import ./reports
 import ./samples {
-  air_shop_file, bottomed_channel, bracket, chute, dropped_files, example_shop, shop_file,
+  air_shop_file, bottomed_channel, bracket, chute, example_shop, one_bend, shop_file,
   stepped_shop_file,
 }
 
@@ -27,12 +28,11 @@ fn as_programmer<R, E>(f: fn() -> R fails E) -> R {
   main_host().run_function(() => f() catch _ { panic("a file call of the test's failed") })
 }
 
-fn drop_in(name: Str, contents: [u8]) {
-  as_programmer(() => {
-    top = Folder.open_to_edit("drop")
-    if name.cut_last('/') is (folder, some(_)) { top.make_folders(folder) }
-    top.save(name, contents)
-  })
+fn drop_in(name: Str, contents: [u8]) { as_programmer(() => disk.drop_in(name, contents)) }
+fn text_of(name: Str) -> Text { as_programmer(() => disk.text_of(name)) }
+
+fn move(from: Str, to: Str) {
+  as_programmer(() => Folder.open_to_edit("drop").rename(from, to))
 }
 
 fn files() -> List<Text> { as_programmer(() => dropped_files()) }
@@ -188,42 +188,40 @@ test "an accepted program that's overwritten loses its crowning at once" with sc
   })
 }
 
-fn set_folder(path: Path, mode: Int, user: Int = 1234, group: Int = 4321) {
-  as_programmer(() => {
-    io.make_folders(path)
-    file_details.set_metadata(Folder.open_to_edit(path), mode: mode, user: user, group: group)
-  })
-}
-
-fn mode_owner_and_group(path: Path) -> (Int, Int, Int) {
-  folder = as_programmer(() => file_details.metadata(path, false)) else panic("it's missing")
-  (folder.mode, folder.user, folder.group)
-}
-
 test "a folder that's made in the rejected one is like the one that it stands for" with scenarios {
   in_shop(() => {
-    main_host().edit_disk(disk => { disk.ignores_modes = true })  // The watcher is root.
-    set_folder("drop", 0o2775)
-    set_folder("drop/team", 0o2775)
-    set_folder("drop/private", 0o700)
+    main_host().edit_disk(fake => { fake.ignores_modes = true })  // The watcher is root.
+    as_programmer(() => {
+      set_folder("drop", 0o2775)
+      set_folder("drop/team", 0o2775)
+      set_folder("drop/private", 0o700)
+    })
+
     for name in ["a.bend", "team/a.bend", "private/a.bend"] { drop_in(name, chute) }
     _ = start_watcher()
     wait(1s)
     expect files().count(name => name.starts_with("rejected/")) == 6
-    expect mode_owner_and_group("drop/rejected") == (0o2775, 1234, 4321)
-    expect mode_owner_and_group("drop/rejected/team") == (0o2775, 1234, 4321)
-    expect mode_owner_and_group("drop/rejected/private") == (0o700, 1234, 4321)
+    as_programmer(() => {
+      expect mode_owner_and_group("drop/rejected") == (0o2775, 1234, 4321)
+      expect mode_owner_and_group("drop/rejected/team") == (0o2775, 1234, 4321)
+      expect mode_owner_and_group("drop/rejected/private") == (0o700, 1234, 4321)
+    })
   })
 }
 
 test "a folder that's in the rejected one already is left alone" with scenarios {
   in_shop(() => {
-    set_folder("drop/team", 0o2775)
-    set_folder("drop/rejected/team", 0o750, user: 0, group: 77)
+    as_programmer(() => {
+      set_folder("drop/team", 0o2775)
+      set_folder("drop/rejected/team", 0o750, user: 0, group: 77)
+    })
+
     drop_in("team/a.bend", chute)
     _ = start_watcher()
     expect files() == ["rejected/team/a.bend", "rejected/team/a.bend.reasons.txt"]
-    expect mode_owner_and_group("drop/rejected/team") == (0o750, 0, 77)
+    as_programmer(() => {
+      expect mode_owner_and_group("drop/rejected/team") == (0o750, 0, 77)
+    })
   })
 }
 
@@ -487,7 +485,7 @@ test "half a file is given time when the system can't tell whether it's open" wi
   in_shop(() => {
     drop_in("stalled.bend", bracket[..50])
     drop_in("broken.bend", bracket[..50])
-    main_host().edit_disk(disk => { disk.user = 1000 })  // So the files are another user's.
+    main_host().edit_disk(fake => { fake.user = 1000 })  // So the files are another user's.
     _ = start_watcher()
     wait(25s)
     expect files() == ["broken.bend", "stalled.bend"]
@@ -503,13 +501,13 @@ test "half a file is given time when the system can't tell whether it's open" wi
 
 // Writes as another machine does on a network share: the watch doesn't report it.
 fn write_unseen(name: Str, contents: [u8]) {
-  main_host().edit_disk(disk => disk.write_file("drop/{name}", contents))
+  main_host().edit_disk(fake => fake.write_file("drop/{name}", contents))
 }
 
 test "a slow copy from another machine isn't rejected while it's growing" with scenarios {
   in_shop(() => {
     drop_in("a.bend", bracket[..50])
-    main_host().edit_disk(disk => { disk.user = 1000 })  // So the system can't tell if it's open.
+    main_host().edit_disk(fake => { fake.user = 1000 })  // So the system can't tell if it's open.
     _ = start_watcher()
     wait(20s)
     write_unseen("a.bend", bracket[..100])
@@ -530,7 +528,7 @@ test "half a file is left while it never stalls for 30 seconds, and rejected onc
 ) with scenarios {
   in_shop(() => {
     drop_in("a.bend", bracket[..1])
-    main_host().edit_disk(disk => { disk.user = 1000 })
+    main_host().edit_disk(fake => { fake.user = 1000 })
     _ = start_watcher()
     for at, pause in pauses + [29] {
       write_unseen("a.bend", bracket[..at + 2])
@@ -658,7 +656,7 @@ fn interrupt_watcher(act: concurrent fn()) {
 
 // On NFS, a move that mustn't replace a file is two calls: a link, and then a removal.
 fn use_nfs(is_nfs: Bool) {
-  main_host().edit_disk(disk => { disk.supports_new_renames = not is_nfs })
+  main_host().edit_disk(fake => { fake.supports_new_renames = not is_nfs })
 }
 
 fn expect_the_bracket_accepted(name: Str) {
@@ -684,16 +682,14 @@ test "a correction that arrives during a rejection is accepted" with scenarios {
   })
 }
 
-// Lets this many more file calls through, and fails all the rest. What that leaves on the disk is
-// what a kill at that moment would.
 fn fail_calls_after(calls: Int) {
-  main_host().edit_disk(disk => { disk.failing_calls = [calls] + List.filled(10_000, 0) })
+  main_host().edit_disk(fake => { fake.failing_calls = all_calls_after(calls) })
 }
 
 fn mend_disk() {
-  main_host().edit_disk(disk => {
-    disk.failing_calls.clear()
-    disk.power_loss_after = -1
+  main_host().edit_disk(fake => {
+    fake.failing_calls.clear()
+    fake.power_loss_after = -1
   })
 }
 
@@ -733,8 +729,8 @@ type Calls = Int where 0 <= it <= 60
 fn arrange(mishap: Mishap, calls: Calls) {
   match mishap {
     :kill | :failing_disk => fail_calls_after(calls)
-    :power_cut => main_host().edit_disk(disk => { disk.power_loss_after = calls / 4 })
-    :failed_call => main_host().edit_disk(disk => { disk.failing_calls = [calls] })
+    :power_cut => main_host().edit_disk(fake => { fake.power_loss_after = calls / 4 })
+    :failed_call => main_host().edit_disk(fake => { fake.failing_calls = [calls] })
   }
 }
 
@@ -862,9 +858,9 @@ test "a change that the watch doesn't report is found within a minute" with scen
     drop_in("a.bend", bracket)
     _ = start_watcher()
     wait(5s)  // The watcher looks at a program once more, when it sees its crowning file arrive.
-    main_host().edit_disk(disk => {
-      disk.files["drop/a.bend"] = copy chute
-      disk.files["drop/b.bend"] = copy bracket
+    main_host().edit_disk(fake => {
+      fake.files["drop/a.bend"] = copy chute
+      fake.files["drop/b.bend"] = copy bracket
     })
 
     wait(30s)
@@ -895,7 +891,7 @@ test "programs are tried again after the disk was full" with scenarios {
 test "a program that can't be moved stays in sight, and is tried again each minute" with scenarios {
   in_shop(() => {
     as_programmer(() => io.make_folders("drop/rejected"))
-    main_host().edit_disk(disk => disk.mount("drop/rejected"))  // So it's on another disk.
+    main_host().edit_disk(fake => fake.mount("drop/rejected"))  // So it's on another disk.
     drop_in("a.bend", chute)
     process = start_watcher()
     for _ in 0..18 {
@@ -913,7 +909,7 @@ test "a program that can't be moved stays in sight, and is tried again each minu
 
 test "running out of watches doesn't stop the checks" with scenarios {
   in_shop(() => {
-    main_host().edit_disk(disk => { disk.max_watches = 1 })
+    main_host().edit_disk(fake => { fake.max_watches = 1 })
     process = start_watcher()
     drop_in("job/a.bend", bracket)
     wait(62s)
@@ -923,7 +919,7 @@ test "running out of watches doesn't stop the checks" with scenarios {
 }
 
 fn run_out_of_watches() {
-  main_host().edit_disk(disk => { disk.max_watches = 0 })
+  main_host().edit_disk(fake => { fake.max_watches = 0 })
   as_programmer(() => io.make_folders("drop/new"))
 }
 
@@ -954,7 +950,7 @@ test "with no watches, the waits and the retries take as long as ever" with scen
     drop_in("broken.bend", bracket[..50])
     drop_in("stuck.bend", bracket)
     drop_in("stuck.bend.reasons.txt/x", "")
-    main_host().edit_disk(disk => { disk.user = 1000 })  // So the system can't tell if it's open.
+    main_host().edit_disk(fake => { fake.user = 1000 })  // So the system can't tell if it's open.
     process = start_watcher()
     run_out_of_watches()
     wait(25s)
@@ -972,10 +968,10 @@ test "the watch is used again once there are watches" with scenarios {
   in_shop(() => {
     drop_in("new/a.bend", bracket)
     _ = start_watcher()
-    main_host().edit_disk(disk => { disk.max_watches = 0 })
+    main_host().edit_disk(fake => { fake.max_watches = 0 })
     drop_in("newer/b.bend", bracket)
     wait(5s)
-    main_host().edit_disk(disk => { disk.max_watches = none })
+    main_host().edit_disk(fake => { fake.max_watches = none })
     wait(5s)
     for name in ["new/a.bend", "newer/b.bend"] { drop_in(name, chute) }
     wait(100ms)
@@ -1045,7 +1041,7 @@ test "the watcher stops if another folder takes the place of its own" with scena
 test "on a disk that ignores capitals, a folder named Rejected is the rejected folder"
     with scenarios {
   in_shop(() => {
-    main_host().edit_disk(disk => { disk.ignores_case = true })
+    main_host().edit_disk(fake => { fake.ignores_case = true })
     as_programmer(() => io.make_folders("drop/Rejected"))
     drop_in("a.bend", chute)
     drop_in("Rejected/b.bend", bracket)
@@ -1071,28 +1067,14 @@ test "on other disks, it's an ordinary folder" with scenarios {
   })
 }
 
-// The example shop has the die V24, and neither V30 nor V99.
-fn one_bend(die: Str) -> List<u8> {
-  bend = `{"length_mm":1000,"offset_mm":0,"punch":"straight","die":"` + die + `"}`
-  concat([`{"material":"S235","thickness_mm":3,"bends":[`, bend, "]}"])
-}
-
 fn add_die_v30() {
   v30 = `"V30": { "opening_mm": 30, "max_t_per_m": 100 }, "V50"`
   write_file("shop.json", shop_file().replace(`"V50"`, v30))
 }
 
-fn move(from: Str, to: Str) {
-  as_programmer(() => Folder.open_to_edit("drop").rename(from, to))
-}
-
 fn move_with_reasons(from: Str, to: Str) {
   move(from, to)
   move("{from}.reasons.txt", "{to}.reasons.txt")
-}
-
-fn text_of(name: Str) -> Text {
-  as_programmer(() => Folder.open_to_read("drop").read_text(name))
 }
 
 fn expect_crowning(name: Str, t_per_m: Str, side_t: Str, crowning_mm: Str) {
@@ -1232,7 +1214,7 @@ fn perform(act: Act, name: Str) {
     :drop_failing => drop_in(name, chute)
     :drop_reasons => drop_in("{name}.reasons.txt", "old")
     :drop_reasons_unseen =>
-      main_host().edit_disk(disk => { disk.files["drop/{name}.reasons.txt"] = copy "old".bytes })
+      main_host().edit_disk(fake => { fake.files["drop/{name}.reasons.txt"] = copy "old".bytes })
     :drop_other_files => for suffix in [
       "REASONS.TXT", "reasons.txt~", "crowning.json.reasons.txt",
     ] {

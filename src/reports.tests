@@ -127,6 +127,7 @@ test "the longest name is given in full" {
   expect text.contains(json.quote(longest))
 }
 
+// In 4 mm of 304, the first of these passes, and the others are over a rating and a side limit.
 const good = `{"length_mm": 600, "offset_mm": 0, "punch": "straight", "die": "V50"}`
 const over = `{"length_mm": 600, "offset_mm": 0, "punch": "gooseneck", "die": "V12"}`
 const lopsided = `{"length_mm": 1400, "offset_mm": 800, "punch": "straight", "die": "V24"}`
@@ -138,13 +139,8 @@ const over_lines = """
 
   """
 
-// Each bend has a line of its own, from line 2 on. `more` goes on the line after them.
-fn program_of(bends: [Text], more: Str = "") -> Text {
-  `{"material": "304", "thickness_mm": 4, "bends": [` + "\n{bends.join(",\n")}\n]{more}}"
-}
-
 test "a mistake in one bend doesn't hide another's overload" {
-  expect reasons_for(program_of([good.replace("600", "0"), good, over])) == """
+  expect reasons_for(program_text("304", "4", [good.replace("600", "0"), good, over])) == """
     Rejected: 2 of 3 bends failed.
 
     Bend 1:
@@ -158,7 +154,7 @@ test "a mistake in one bend doesn't hide another's overload" {
 test "an unknown field and a missing one are named, under their bends' numbers" {
   with_angle = good.replace("}", `, "angle": 90}`)
   without_offset = good.replace(`"offset_mm": 0, `, "")
-  expect reasons_for(program_of([good, with_angle, without_offset, lopsided])) == """
+  expect reasons_for(program_text("304", "4", [good, with_angle, without_offset, lopsided])) == """
     Rejected: 3 of 4 bends failed.
 
     Bend 2:
@@ -174,27 +170,28 @@ test "an unknown field and a missing one are named, under their bends' numbers" 
 }
 
 test "a bend that isn't an object is listed like any other" {
-  expect reasons_for(program_of(["7", over]))
+  expect reasons_for(program_text("304", "4", ["7", over]))
     == "Rejected: 2 of 2 bends failed.\n\nBend 1:\n  it must be an object\n\nBend 2:\n{over_lines}"
 }
 
 test "a mistake outside the bends is given alone, even if a bend has one too" {
   bends: List<Text> = [good.replace("600", "0"), good, over]
-  expect reasons_for(program_of(bends, `, "customer": "x"`))
+  expect reasons_for(program_text("304", "4", bends, `, "customer": "x"`))
     == refusal(`Line 5: unknown field "customer"`)
-  expect reasons_for(program_of(bends).replace(`"thickness_mm": 4`, `"thickness_mm": 1.5875`))
-    == refusal(`Line 1: "thickness_mm": must have at most 3 digits after the point`)
+  expect reasons_for(
+    program_text("304", "4", bends).replace(`"thickness_mm": 4`, `"thickness_mm": 1.5875`)
+  ) == refusal(`Line 1: "thickness_mm": must have at most 3 digits after the point`)
 }
 
 test "mistakes in 100 bends are listed, and with more only the first is given" {
   empty = List<Text>.filled(100, `{}`)
-  text = reasons_for(program_of(empty + [over]))
+  text = reasons_for(program_text("304", "4", empty + [over]))
   expect text.starts_with("Rejected: 101 of 101 bends failed.\n")
   expect text.ends_with("\nBend 101:\n{over_lines}")
 
-  expect reasons_for(program_of(empty + [`{}`]))
+  expect reasons_for(program_text("304", "4", empty + [`{}`]))
     == refusal(`Line 2: bend 1: "length_mm": is needed`)
-  expect reasons_for(program_of([over, "7"] + empty))
+  expect reasons_for(program_text("304", "4", [over, "7"] + empty))
     == refusal("Line 3: bend 2: it must be an object")
 }
 
@@ -251,7 +248,8 @@ test "each bend that fails is listed with its own lines, whatever is wrong with 
     if written_and_lines(bend).1 is some(lines) { sections.push("\nBend {at + 1}:\n{lines}") }
   }
 
-  contents = each("", "\u{feff} ") + program_of(bends.map(bend => written_and_lines(bend).0))
+  contents =
+    each("", "\u{feff} ") + program_text("304", "4", bends.map(bend => written_and_lines(bend).0))
   if sections.is_empty() {
     expect report_on(example_shop(), contents) is :crowning(_, _)
   } else {
@@ -268,11 +266,12 @@ test "whatever is wrong with the bends, a mistake elsewhere is given alone" (ben
     (`, "material": "304"`, `"material": appears twice`),
     (`, "bends": [7]`, `"bends": appears twice`),
   )
-  expect reasons_for(program_of(written, more)) == refusal("Line {bends.size + 2}: {line}")
+  expect reasons_for(program_text("304", "4", written, more))
+    == refusal("Line {bends.size + 2}: {line}")
 
   // It may be half written, so it has to be known for broken.
-  broken =
-    concat([program_of(written, `, "note": "?"`)]).replace("?", each(`\x`.bytes, `"`.bytes, [0xe4]))
+  broken = concat([program_text("304", "4", written, `, "note": "?"`)])
+    .replace("?", each(`\x`.bytes, `"`.bytes, [0xe4]))
   expect report_on(example_shop(), broken) is :reasons(text, true) and not text.contains("Bend")
 }
 

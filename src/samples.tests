@@ -1,5 +1,4 @@
 // The files that several modules' tests share.
-import io
 import json
 import ./shop { Shop }
 
@@ -30,8 +29,15 @@ pub fn bend_text(method: Str?, length: Int, punch: Str, die: Str, offset: Int = 
   (if method is some(name) { bend.put("method", name) } else { bend }).finish()
 }
 
-pub fn program_text(material: Str, thickness: Str, bends: [Text]) -> Text {
-  "\{\"material\": \"{material}\", \"thickness_mm\": {thickness}, \"bends\": [{bends.join(", ")}]}"
+// Each bend has a line of its own, from line 2 on. `more` goes on the line after them.
+pub fn program_text(material: Str, thickness: Str, bends: [Text], more: Str = "") -> Text {
+  start = "\{\"material\": \"{material}\", \"thickness_mm\": {thickness}, \"bends\": ["
+  "{start}\n{bends.join(",\n")}\n]{more}}"
+}
+
+// A metre of air bend. The example shop passes it with the die V24, and has neither V30 nor V99.
+pub fn one_bend(die: Str) -> List<u8> {
+  program_text("S235", "3", [bend_text(none, 1000, "straight", die)]).into_bytes()
 }
 
 // It passes in the example shop, with two bends that are bottomed and one that isn't.
@@ -41,10 +47,4 @@ pub fn bottomed_channel() -> Text {
     bend_text("bottom", 3000, "straight", "V12"),
     bend_text("air", 2000, "straight", "V12"),
   ])
-}
-
-// Every file below drop/, in order.
-pub fn dropped_files() -> List<Text> {
-  entries = io.walk("drop", _ => true)
-  entries.filter(entry => entry.stat.kind is not :folder).map(entry => entry.name).sorted()
 }

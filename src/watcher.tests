@@ -1,6 +1,7 @@
 import file_details
 import system { FakeDisk, FakeLog }
-import ./samples { bracket, chute, dropped_files, example_shop }
+import ./disk { dropped_files }
+import ./samples { bracket, chute, example_shop }
 
 with Fs, Disk, FileInfo, FileControl = FakeDisk.new(),
   Log = FakeLog.new(),
