@@ -15,6 +15,27 @@ fn run(name: Str, in_shop: Shop = example_shop()) -> Outcome {
   settle(top, in_shop, name, versions.of(top, name), is_fresh: false)
 }
 
+// Some tests stop a check at every point, so they have to count past its last one. A rejection
+// makes about 130 file calls, and 90 more for each folder that the program is in, which is two at
+// most.
+pub const most_calls = 320
+
+// A power cut is counted in just the calls that change the disk. A rejection from one folder makes
+// about 60 of those, and an acceptance about 10.
+pub const most_rejection_changes = 80
+const most_acceptance_changes = 20
+
+// Each seed has the disk keep a different part of what wasn't synced.
+pub fn restart_in_each_way() { Disk.restart(each(0..8)) }
+
+test "the longest rejection in these tests is over before they stop counting its calls" {
+  drop_in("job/parts/a.bend", chute)
+  set_folder("drop/job", 0o2775)
+  set_folder("drop/job/parts", 0o2775)
+  Fs.failing_calls = all_calls_after(most_calls)
+  expect run("job/parts/a.bend") == :rejected("rejected/job/parts/a.bend")
+}
+
 test "a program that passes gets a crowning file beside it, once" {
   drop_in("job/a.bend", bracket)
   expect run("job/a.bend") == :accepted(false)
@@ -368,11 +389,13 @@ test "a rejection survives a power cut at any point" {
     drop_in("job/a.bend.reasons.txt", "from an earlier rejection")
   }
 
-  changes = each(0..=80)
+  changes = each(0..=most_rejection_changes)
   Disk.power_loss_after = changes
   finished = (run("job/a.bend") catch _ { :nothing_to_do }) is :rejected(_)
-  if changes == 80 { expect finished }  // So no point was left out.
-  Disk.restart(each(0..8))
+
+  // The last count is past the end, so no point was left out.
+  if changes == most_rejection_changes { expect finished }
+  restart_in_each_way()
   expect is_consistent(chute)
   if finished { expect file_at("job/a.bend") is none }
   expect_rejected_after_restart()
@@ -382,9 +405,9 @@ test "a crowning file whose removal a kill left unsynced doesn't come back once 
   drop_in("job/a.bend", chute)
   drop_in("job/a.bend.crowning.json", "for an earlier version")
   io.remove("drop/job/a.bend.crowning.json", durable: false)
-  Disk.power_loss_after = each(0..=80)
+  Disk.power_loss_after = each(0..=most_rejection_changes)
   _ = run("job/a.bend") catch _ {}
-  Disk.restart(each(0..8))
+  restart_in_each_way()
   expect is_consistent(chute)
 }
 
@@ -392,11 +415,13 @@ test "an acceptance survives a power cut at any point" {
   drop_in("job/a.bend", bracket)
   drop_in("rejected/job/a.bend.reasons.txt", "from before it was moved back")
   if each(false, true) { drop_in("job/a.bend.reasons.txt", "moved back with it") }
-  changes = each(0..=20)
+  changes = each(0..=most_acceptance_changes)
   Disk.power_loss_after = changes
   finished = (run("job/a.bend") catch _ { :nothing_to_do }) is :accepted(_)
-  if changes == 20 { expect finished }
-  Disk.restart(each(0..8))
+
+  // The last count is past the end, so no point was left out.
+  if changes == most_acceptance_changes { expect finished }
+  restart_in_each_way()
   expect file_at("job/a.bend.crowning.json") is none
     or (file_at("rejected/job/a.bend.reasons.txt") is none
       and file_at("job/a.bend.reasons.txt") is none)
@@ -430,14 +455,14 @@ test "whichever call fails, old reasons aren't left beside a crowning file that 
   Fs.files["drop/a.bend"] = copy each(bracket, chute, bracket[..50])
   Fs.files["drop/a.bend.reasons.txt"] = copy "old".bytes
   version = versions.of(top, "a.bend")
-  calls = each(0..=200)
+  calls = each(0..=most_calls)
   Fs.failing_calls = [calls]
 
   _ = settle(top, example_shop(), "a.bend", version, is_fresh: true) catch io.Error(e) {
     if e.path == "drop/a.bend.crowning.json" { return }
   }
 
-  if calls == 200 { expect not Fs.failing_calls.is_empty() }  // So no call was left out.
+  if calls == most_calls { expect not Fs.failing_calls.is_empty() }  // So no call was left out.
   expect file_at("a.bend.crowning.json") is none or file_at("a.bend.reasons.txt") is none
 }
 
@@ -477,7 +502,7 @@ fn people_who_reach(path: Str) -> List<(Int, List<Int>)> {
   people
 }
 
-type Calls = Int where 0 <= it <= 320
+type Calls = Int where 0 <= it <= most_calls
 
 test "wherever a rejection stops, nobody can reach the program or its reasons who couldn't before" (
   outer: Settings,
@@ -518,7 +543,7 @@ test "a private program that's stranded comes back to a folder as private, if it
   drop_in("private/a.bend", chute)
   set_folder("drop/private", 0o750)
   allowed = people_who_reach("private/a.bend")
-  Fs.failing_calls = all_calls_after(each(0..=250))
+  Fs.failing_calls = all_calls_after(each(0..=most_calls))
   _ = run("private/a.bend") catch _ { :nothing_to_do }
   Fs.failing_calls.clear()
   if not io.exists("drop/.crownwatch-holding/1/private/a.bend") { return }
@@ -558,11 +583,13 @@ test "wherever the power fails, a folder in the rejected one ends up with all it
   drop_in("job/a.bend", chute)
   set_folder("drop/job", 0o2775)
   io.sync_tree("drop")
-  changes = each(0..=80)
+  changes = each(0..=most_rejection_changes)
   Disk.power_loss_after = changes
   finished = (run("job/a.bend") catch _ { :nothing_to_do }) is :rejected(_)
-  if changes == 80 { expect finished }  // So no point was left out.
-  Disk.restart(each(0..8))
+
+  // The last count is past the end, so no point was left out.
+  if changes == most_rejection_changes { expect finished }
+  restart_in_each_way()
   start()
   expect mode_owner_and_group("drop/rejected/job") == (0o2775, 1234, 4321)
 }

@@ -643,7 +643,30 @@ test "however busy the watcher is, a program stays where it is until it has rest
   })
 }
 
+// These count the watcher's file operations from its start, as it rejects job/a.bend. It has listed
+// the drop folder by about the 30th, makes folders until about the 180th, and then saves the
+// reasons and moves the program, which is over by about the 240th. A test below checks all three.
+const before_any_folder = 30
+const before_the_reasons = 170
 const file_operations = 250
+
+test "a rejection's stages come where these tests look for them" with scenarios {
+  in_shop(() => {
+    use_nfs(each(false, true))
+    drop_in("job/a.bend", chute)
+    (operation, expected) = each(
+      (before_any_folder, some((false, false))),
+      (before_the_reasons, some((true, false))),
+      (file_operations, none),
+    )
+    (_, seen) = sim.pause_at_file_operation(operation, 1m, start_watcher, _ => {
+      has_a_folder = as_programmer(() => io.exists("drop/.crownwatch-holding"))
+      (has_a_folder, files().has("rejected/job/a.bend.reasons.txt"))
+    })
+
+    expect seen == expected
+  })
+}
 
 // Starts the watcher, and has a programmer act just before each of its file operations in turn.
 fn interrupt_watcher(act: concurrent fn()) {
@@ -705,7 +728,7 @@ test "a correction that's saved just before the move is accepted, after a kill j
       _ => {
         if files() != ["a.bend", "rejected/a.bend.reasons.txt"] { return false }
         drop_in("a.bend", bracket)
-        fail_calls_after(each(0..12))
+        fail_calls_after(each(0..12))  // So it stops at the move, or a few calls after it.
         true
       },
     )
@@ -721,14 +744,17 @@ test "a correction that's saved just before the move is accepted, after a kill j
 
 type Mishap = kill | power_cut | failed_call | failing_disk
 
-// A rejection makes its folders in the early operations, and saves and moves in the late ones.
-type EarlyOperation = Int where 30 <= it < 170
-type LateOperation = Int where 170 <= it <= file_operations
+// The late operations are few, and are where a program could be lost, so they're drawn apart.
+type EarlyOperation = Int where before_any_folder <= it < before_the_reasons
+type LateOperation = Int where before_the_reasons <= it <= file_operations
+
+// How many more calls work before the mishap. The late operations take about this many in all.
 type Calls = Int where 0 <= it <= 60
 
 fn arrange(mishap: Mishap, calls: Calls) {
   match mishap {
     :kill | :failing_disk => fail_calls_after(calls)
+    // About one call in four changes the disk.
     :power_cut => main_host().edit_disk(fake => { fake.power_loss_after = calls / 4 })
     :failed_call => main_host().edit_disk(fake => { fake.failing_calls = [calls] })
   }
@@ -1229,10 +1255,13 @@ fn perform(act: Act, name: Str) {
 
 fn snapshot() -> Map<Text, Text> { Map.of(files(), name => (copy name, text_of(name))) }
 
-// Returns the files as people left them. Many acts take over a second, and the watcher would begin
-// to move programs before they were all listed and read, so then it's suspended meanwhile.
+// This many acts are over well within the second that the watcher waits.
+const most_quick_acts = 20
+
+// Returns the files as people left them. With many acts, the watcher would begin to move programs
+// before they were all listed and read, so then it's suspended meanwhile.
 fn perform_all(acts: [(Act, Part)], process: HostProcess) -> Map<Text, Text> {
-  suspends = acts.size > 20 and process.exit_code() is none
+  suspends = acts.size > most_quick_acts and process.exit_code() is none
   if suspends { process.signal(:stop) }
   for (act, part) in acts { perform(act, part.path) }
   left = snapshot()
