@@ -5,24 +5,13 @@ import ../main { arguments, in_shop }
 import ../samples { bracket, chute }
 import ./scene { as_programmer, drop_in, files, run_out_of_watches, start_watcher }
 
-test "running out of watches doesn't stop the checks" with scenarios {
-  in_shop(() => {
-    main_host().edit_disk(fake => { fake.max_watches = 1 })
-    process = start_watcher()
-    drop_in("job/a.bend", bracket)
-    wait(62s)
-    expect files() == ["job/a.bend", "job/a.bend.crowning.json"]
-    expect process.stderr().contains("can't watch for changes") and process.exit_code() is none
-  })
-}
-
 test "an overload loses its crowning file within 5 seconds, though there are no more watches"
     with scenarios {
   in_shop(() => {
     drop_in("a.bend", bracket)
     process = start_watcher()
     wait(2s)
-    run_out_of_watches()
+    run_out_of_watches(limit: each(0, 1))  // With 1, there's still room for the drop folder's own.
     wait(1s)
     drop_in("new/b.bend", bracket)
     drop_in("a.bend", chute)
@@ -33,8 +22,15 @@ test "an overload loses its crowning file within 5 seconds, though there are no 
     expect files() == [
       "new/b.bend", "new/b.bend.crowning.json", "rejected/a.bend", "rejected/a.bend.reasons.txt",
     ]
-    expect process.stderr().contains("the system has run out of watches")
+    expect process.stderr()
+      .lines()
+      .has(
+        "can't watch for changes, and will list the folder instead: the system has run out of watches"
+      )
     expect not process.stderr().contains("open")
+
+    wait(1m)
+    expect files().has("new/b.bend.crowning.json") and process.exit_code() is none
   })
 }
 

@@ -41,8 +41,8 @@ pub fn expect_the_bracket_accepted(name: Str) {
   expect values.contains(`"crowning_mm": 0.367`) and values.contains(`"crowning_mm": 0.059`)
 }
 
-pub fn run_out_of_watches() {
-  main_host().edit_disk(fake => { fake.max_watches = 0 })
+pub fn run_out_of_watches(limit: Int = 0) {
+  main_host().edit_disk(fake => { fake.max_watches = limit })
   as_programmer(() => io.make_folders("drop/new"))
 }
 
