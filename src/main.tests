@@ -1,8 +1,9 @@
 // These tests, and those in watching/, run the real main on a simulated machine. Here it starts and
 // stops.
+import unix
 import server/scenarios { CommandResult, run_command, write_file }
 import ./samples { bracket, chute, shop_file, stepped_shop_file }
-import ./watching/scene { as_programmer, drop_in, files, start_watcher }
+import ./watching/scene { as_programmer, drop_in, files, start_watcher, text_of }
 
 pub const arguments = "--shop shop.json drop"
 
@@ -24,6 +25,32 @@ test "a shop file that's missing or wrong stops the start, and so does a missing
     write_file("bad.json", shop_file().replace("450", "0"))
     result = run_command("--shop bad.json drop")
     expect result.exit_code == 2 and result.stderr.contains("must be 1 to 10000")
+  })
+}
+
+test "it won't start without a shop file" with scenarios {
+  in_shop(() => {
+    expect run_command("drop")
+      == CommandResult { exit_code: 2, stderr: "crownwatch: --shop is needed (see --help)\n" }
+  })
+}
+
+test "a number may be in quotes, in the shop file or a program, unless it's a tensile strength"
+    with scenarios {
+  in_shop(() => {
+    write_file("bad.json", shop_file().replace(`"tensile_mpa": 450`, `"tensile_mpa": "450"`))
+    result = run_command("--shop bad.json drop")
+    expect result.exit_code == 2 and result.stderr.contains("tensile_mpa")
+    expect result.stderr.contains("must be a whole number")
+
+    quoted_shop = shop_file().replace(`"max_t_per_m": 120`, `"max_t_per_m": "120"`)
+    quoted_bracket = bracket.replace("2500", `"2500"`)
+    expect quoted_shop != shop_file() and quoted_bracket != bracket
+    write_file("shop.json", quoted_shop)
+    drop_in("a.bend", quoted_bracket)
+    _ = start_watcher()
+    values = text_of("a.bend.crowning.json")
+    expect values.contains(`"crowning_mm": 0.367`) and values.contains(`"crowning_mm": 0.059`)
   })
 }
 
@@ -113,6 +140,16 @@ test "a second watcher refuses to start" with scenarios {
     _ = start_watcher()
     message = "crownwatch: drop is locked, perhaps because another watcher is using it\n"
     expect run_command(arguments) == CommandResult { exit_code: 2, stderr: message }
+  })
+}
+
+test "an idle watcher ends by the signal that it gets, and logs nothing more" with scenarios {
+  in_shop(() => {
+    process = start_watcher()
+    (signal, number) = each((unix.SignalKind.hup, 1), (:int, 2), (:term, 15))
+    process.signal(signal)
+    expect process.wait_for_exit(1s) == 128 + number
+    expect process.stderr() == "watching drop\n"
   })
 }
 

@@ -28,14 +28,20 @@ def case(test):
     os.chdir("..")
 
 
+def heed_signals():
+    """A script that's run in the background or by nohup passes these on as ignored."""
+    for number in [signal.SIGINT, signal.SIGHUP]:
+        signal.signal(number, signal.SIG_DFL)
+
+
 @contextlib.contextmanager
 def watcher():
     command = [os.environ["PROGRAM"], "--shop", EXAMPLE / "shop.json", drop]
     with log.open("w") as stderr:
-        process = subprocess.Popen(command, stderr=stderr)
+        process = subprocess.Popen(command, stderr=stderr, preexec_fn=heed_signals)
     try:
         wait_for(60, lambda: "watching" in log.read_text())
-        yield
+        yield process
     finally:
         process.kill()
         process.wait()
@@ -55,6 +61,15 @@ def is_accepted(name):
 def is_rejected(name):
     files = [drop / "rejected" / name, drop / "rejected" / f"{name}.reasons.txt"]
     return all(file.exists() for file in files) and not is_accepted(name)
+
+
+@case
+def an_idle_watcher_ends_by_the_signal_that_it_gets():
+    for number in [signal.SIGINT, signal.SIGHUP]:
+        with watcher() as process:
+            process.send_signal(number)
+            assert process.wait(60) == -number  # An exit with 128 + number would be positive.
+            assert log.read_text() == "watching drop\n"
 
 
 def hold(name, contents):

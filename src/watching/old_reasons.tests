@@ -1,9 +1,12 @@
 // Reasons that turn up outside the rejected folder, as when a program is moved back.
+import file_details
 import io
-import server/scenarios { wait, write_file }
+import server/scenarios { read_file, wait, write_file }
 import ../main { in_shop }
-import ../samples { one_bend, shop_file }
-import ./scene { as_programmer, drop_in, files, move, start_watcher, stop, text_of }
+import ../samples { bracket, chute, one_bend, shop_file }
+import ./scene {
+  expect_the_bracket_accepted, as_programmer, drop_in, files, move, start_watcher, stop, text_of,
+}
 
 fn add_die_v30() {
   v30 = `"V30": { "opening_mm": 30, "max_t_per_m": 100 }, "V50"`
@@ -52,6 +55,45 @@ test "a program that's rejected again leaves no reasons where it was" with scena
     wait(2s)
     expect files() == ["rejected/job7/b.bend", "rejected/job7/b.bend.reasons.txt"]
     expect text_of("rejected/job7/b.bend.reasons.txt").contains(`the shop has no die "V99"`)
+  })
+}
+
+test "a program that's moved back to another folder leaves its reasons, for the next to replace"
+    with scenarios {
+  in_shop(() => {
+    drop_in("job/b.bend", chute)
+    _ = start_watcher()
+    reasons = text_of("rejected/job/b.bend.reasons.txt")
+    drop_in("rejected/job/b.bend", bracket)
+    move("rejected/job/b.bend", "b.bend")
+    wait(2s)
+    expect files() == ["b.bend", "b.bend.crowning.json", "rejected/job/b.bend.reasons.txt"]
+    expect_the_bracket_accepted("b.bend")
+    expect text_of("rejected/job/b.bend.reasons.txt") == reasons
+
+    drop_in("job/b.bend", chute.replace("V12", "V99"))
+    wait(2s)
+    expect files() == [
+      "b.bend", "b.bend.crowning.json", "rejected/job/b.bend", "rejected/job/b.bend.reasons.txt",
+    ]
+    expect text_of("rejected/job/b.bend.reasons.txt").contains(`the shop has no die "V99"`)
+  })
+}
+
+test "a link or an empty folder with a reasons file's name is removed like one" with scenarios {
+  in_shop(() => {
+    write_file("outside", "someone's own")
+    as_programmer(() => {
+      file_details.make_symlink("../outside", "drop/a.bend.reasons.txt")
+      io.make_folders("drop/b.bend.reasons.txt")
+    })
+
+    _ = start_watcher()
+    for name in ["a.bend", "b.bend"] { drop_in(name, bracket) }
+    wait(2s)
+    expect as_programmer(() => io.list_names("drop"))
+      == ["a.bend", "a.bend.crowning.json", "b.bend", "b.bend.crowning.json"]
+    expect read_file("outside") == "someone's own"
   })
 }
 

@@ -4,7 +4,7 @@ import server/scenarios { main_host, wait }
 import ../disk { mode_owner_and_group, set_folder }
 import ../main { in_shop }
 import ../samples { bracket, chute }
-import ./scene { as_programmer, drop_in, files, start_watcher }
+import ./scene { move, text_of, as_programmer, drop_in, files, start_watcher }
 
 test "a folder that's made in the rejected one is like the one that it stands for" with scenarios {
   in_shop(() => {
@@ -40,6 +40,24 @@ test "a folder that's in the rejected one already is left alone" with scenarios 
     as_programmer(() => {
       expect mode_owner_and_group("drop/rejected/team") == (0o750, 0, 77)
     })
+  })
+}
+
+test "it can be archived outside the drop folder, but inside it, its programs are rejected again"
+    with scenarios {
+  in_shop(() => {
+    drop_in("job/c.bend", chute)
+    _ = start_watcher()
+    as_programmer(() => io.rename("drop/rejected", "archive"))
+    drop_in("job/c.bend", chute)
+    wait(2s)
+    expect files() == ["rejected/job/c.bend", "rejected/job/c.bend.reasons.txt"]
+
+    move("rejected", "old")
+    wait(2s)
+    expect files() == ["rejected/old/job/c.bend", "rejected/old/job/c.bend.reasons.txt"]
+    expect text_of("rejected/old/job/c.bend").bytes == chute
+    expect as_programmer(() => io.list_names("archive/job")) == ["c.bend", "c.bend.reasons.txt"]
   })
 }
 

@@ -41,6 +41,21 @@ test "a program that can't be moved stays in sight, and is tried again each minu
   })
 }
 
+test "a program waits while a file in the rejected folder has the name of its folder"
+    with scenarios {
+  in_shop(() => {
+    drop_in("rejected/job", "")
+    drop_in("job/a.bend", chute)
+    process = start_watcher()
+    expect files() == ["job/a.bend", "rejected/job"]
+    expect process.stderr().contains("can't settle job/a.bend, and will try again")
+
+    as_programmer(() => io.remove("drop/rejected/job"))
+    wait(62s)
+    expect files() == ["rejected/job/a.bend", "rejected/job/a.bend.reasons.txt"]
+  })
+}
+
 // A folder with something in it can't be removed, even by root.
 test "a program whose old reasons can't be removed has no crowning, and is tried again"
     with scenarios {

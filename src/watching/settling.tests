@@ -1,7 +1,10 @@
 // Programs get their verdicts as they come and change, and again at each start.
+import file_details
 import io
+import json
 import server/scenarios { main_host, read_file, wait, write_file }
 import ../main { in_shop }
+import ../reports { CrowningFile }
 import ../samples { air_shop_file, bottomed_channel, bracket, chute, shop_file, stepped_shop_file }
 import ./scene {
   as_programmer, drop_in, expect_the_bracket_accepted, files, start_watcher, stop, text_of,
@@ -37,6 +40,48 @@ test "programs are settled whether they came before the start or after it" with 
       "rejected old/early.bend, see rejected/old/early.bend.reasons.txt",
       "watching drop",
     ]
+  })
+}
+
+test "a bend that needs less crowning than the machine's least gets that, with a warning"
+    with scenarios {
+  in_shop(() => {
+    write_file("shop.json", shop_file().replace(`"min_mm": 0`, `"min_mm": 0.1`))
+    drop_in("a.bend", bracket)
+    process = start_watcher()
+
+    text = text_of("a.bend.crowning.json")
+    rows = json.decode<CrowningFile>(text).bends
+    expect rows.map(row => row.crowning_mm) == [0.367, 0.1] and text.contains("0.100")
+    expect rows[0].warning is none
+    expect rows[1].warning == "needs 0.059 mm, which is outside the machine's range"
+    expect process.stderr().lines()
+      == ["watching drop", "accepted a.bend, which needs crowning outside the range"]
+  })
+}
+
+test "programs behind a link, in a hidden folder or in the rejected one are left alone"
+    with scenarios {
+  in_shop(() => {
+    process = start_watcher()
+    as_programmer(() => {
+      io.make_folders("outside")
+      io.save("outside/a.bend", chute)
+      file_details.make_symlink("../outside", "drop/linked")
+    })
+
+    drop_in(".old/a.bend", chute)
+    drop_in("rejected/g.bend", bracket)
+    for is_restarted in [false, true] {
+      if is_restarted {
+        stop(process)
+        _ = start_watcher()
+      }
+
+      wait(2m)
+      expect files() == [".old/a.bend", "linked", "rejected/g.bend"]
+      expect as_programmer(() => io.list_names("outside")) == ["a.bend"]
+    }
   })
 }
 
