@@ -1,18 +1,15 @@
 // Brings the files of one program into line with its verdict. The files are the only state, and the
 // changes are made in an order that's safe to cut short and to start again.
 import io { Folder }
+import ./free_names
 import ./leases
+import ./looks { Found, has_rested, look }
 import ./names
 import ./reports { Report }
 import ./shop { Shop }
+import ./sidecars { withdraw_crowning }
 import ./twins
 import ./versions { Version }
-
-// A stray file mustn't use up the memory, and so stop every other program from being checked.
-const max_program_mib = 16
-
-// A row of a crowning file is at most about five times the size of its bend.
-const max_crowning_mib = 8 * max_program_mib
 
 pub type Outcome =
   | accepted(is_limited: Bool)
@@ -21,10 +18,6 @@ pub type Outcome =
   | not_ready
   | leased(file: Text)
   | not_a_file
-
-// What's at a program's name. A folder counts as nothing, a link or a pipe is `special`, and a file
-// that another process has a lease on is `leased`.
-type Found = nothing | special | leased | being_written | oversized | contents(List<u8>)
 
 spec fn is_crowning_for(in_shop: Shop, name: Str, data: [u8]) -> Bool {
   any reports.report_on(checked_in, checked) returned report {
@@ -81,20 +74,6 @@ spec fn has_moved_with_reasons(name: Str, target: Str) -> Bool {
       from == name and leases.rename_new(_, held, target) returned _
     }
     and after Folder.save returned _ { Folder.remove never called }
-}
-
-spec fn has_no_known_writer(name: Str) -> Bool {
-  any Folder.is_open_for_writing(_, path) returned is_open { path == name and is_open != true }
-}
-
-spec fn was_just_seen_as(name: Str, version: Version?) -> Bool {
-  version is some(earlier)
-    and last versions.of(_, name) returned some(now)
-    and now.is_unwritten_since(earlier)
-}
-
-spec fn is_seen_as(name: Str, version: Version?) -> Bool {
-  was_just_seen_as(name, version) and after look returned _ { versions.of called }
 }
 
 spec fn may_be_half_written(name: Str, is_fresh: Bool) -> Bool {
@@ -185,11 +164,11 @@ pub fn settle(top: Folder, in_shop: Shop, name: Str, earlier: Version?, is_fresh
   }
 
   // No program is given a file, and so none is moved, without asking whether it's being written.
-  claim before Folder.save { has_no_known_writer(name) }
+  claim before Folder.save { looks.has_no_known_writer(name) }
 
   // Nor unless it's still the earlier version once it has been read, and again just before a move.
-  claim before Folder.save { is_seen_as(name, earlier) }
-  claim before Folder.rename { is_seen_as(name, earlier) }
+  claim before Folder.save { looks.is_seen_as(name, earlier) }
+  claim before Folder.rename { looks.is_seen_as(name, earlier) }
 
   // One file is saved at most, so never both kinds. It's the reasons, or else the very text that
   // the check of this program's bytes gave as its crowning.
@@ -232,7 +211,7 @@ pub fn settle(top: Folder, in_shop: Shop, name: Str, earlier: Version?, is_fresh
   }
 
   // Nor could anyone write into it: it had no known writer before that look began.
-  claim before look(_, at) { at == name or has_no_known_writer(at) }
+  claim before look(_, at) { at == name or looks.has_no_known_writer(at) }
 
   // It doesn't come upon someone else's crowning file there, which would seem to approve it.
   claim before leases.rename_new(_, _, to) {
@@ -320,7 +299,9 @@ pub fn settle(top: Folder, in_shop: Shop, name: Str, earlier: Version?, is_fresh
   }
 }
 
-fn too_large_reasons() -> Text { reports.refusal("It's larger than {max_program_mib} MiB.") }
+fn too_large_reasons() -> Text {
+  reports.refusal("It's larger than {looks.max_program_mib} MiB.")
+}
 
 fn long_name_reasons() -> Text {
   reports.refusal("Its name is too long to name a crowning file after.")
@@ -331,99 +312,13 @@ fn leave(top: Folder, name: Str, outcome: Outcome) -> Outcome {
   outcome
 }
 
-fn look(top: Folder, name: Str) -> Found {
-  // It only reports what the system said of this name.
-  claim if succeeds {
-    match result {
-      :nothing => any leases.read(_, path) failed e {
-        path == name and e.reason is :missing | :not_folder | :is_folder
-      }
-      :special => any leases.read(_, path) failed e {
-        path == name and e.reason is :link | :not_file
-      }
-      :leased => any leases.read(_, path) failed e { path == name and e.reason is :busy }
-      :oversized => any leases.read(_, path, most) failed e {
-        path == name and most == 16 * 1024 * 1024 and e.reason is :too_large
-      }
-      :being_written => Folder.is_open_for_writing(_, name) returned some(true)
-      :contents(contents) => leases.read(_, name) returned contents
-    }
-  }
-
-  claim if succeeds and result is :contents(_) | :oversized { has_no_known_writer(name) }
-
-  claim if fails {
-    Folder.is_open_for_writing failed _ or any leases.read failed e {
-      e.reason is not :missing | :not_folder | :is_folder | :link | :not_file | :busy | :too_large
-    }
-  }
-
-  found = Found.contents(leases.read(top, name, max_program_mib << 20)) catch e {
-    match e.reason {
-      :missing | :not_folder | :is_folder => return :nothing
-      :link | :not_file => return :special
-      :busy => return :leased
-      :too_large => Found.oversized
-      else => fail e
-    }
-  }
-
-  if leases.is_open_for_writing(top, name) == true { :being_written } else { found }
-}
-
-fn has_rested(top: Folder, name: Str, earlier: Version?) -> Bool {
-  claim result == was_just_seen_as(name, earlier)
-
-  versions.of(top, name) is some(now) and earlier is some(then) and now.is_unwritten_since(then)
-}
-
-// A crowning file tells the operator that a program is safe, so it goes as soon as that's in doubt.
-pub fn withdraw_crowning(top: Folder, name: Str) {
-  claim if succeeds and names.has_room_for_crowning(name) {
-    Folder.exists(_, names.crowning_file(name)) returned false
-      or Folder.remove(_, names.crowning_file(name)) returned _
-  }
-
-  claim before Folder.remove(_, path) { path == names.crowning_file(name) }
-  claim never uses files except [files.read, Folder.remove]
-
-  if names.has_room_for_crowning(name) { remove_if_there(top, names.crowning_file(name)) }
-}
-
-// Whether the crowning file has its program's hash. It's false if either can't be read.
-pub fn has_own_crowning(top: Folder, name: Str) -> Bool {
-  claim if result {
-    any leases.read(_, path) returned crowning {
-      path == names.crowning_file(name) and any leases.read(_, at) returned program {
-        at == name and reports.is_about(crowning, program)
-      }
-    }
-  }
-
-  {
-    crowning = leases.read(top, names.crowning_file(name), max_crowning_mib << 20)
-    reports.is_about(crowning, leases.read(top, name, max_program_mib << 20))
-  } catch _ {
-    false
-  }
-}
-
-// Reasons come along when a program is moved back from the rejected folder.
-fn remove_old_reasons(top: Folder, name: Str) {
-  if names.has_room_for_reasons(name) { remove_if_there(top, names.reasons_file(name)) }
-}
-
-// Someone may move a program into the rejected folder at any moment, so that's looked for last.
-fn remove_stray_reasons(top: Folder, rejected: Str) {
-  reasons = names.reasons_file(rejected)
-  if top.exists(reasons) and not top.exists(rejected) { top.remove(reasons) }
-}
-
 // Returns false if the program had this crowning file already.
 fn accept(top: Folder, name: Str, crowning: Str) -> Bool {
-  had_it = holds(top, names.crowning_file(name), crowning)
-  if not had_it { withdraw_crowning(top, name) }  // Old values mustn't stay if a later step fails.
-  remove_old_reasons(top, name) catch e {
+  had_it = sidecars.has_crowning_text(top, name, crowning)
+
+  // Old values mustn't stay if a later step fails.
+  if not had_it { withdraw_crowning(top, name) }
+  sidecars.remove_old_reasons(top, name) catch e {
     withdraw_crowning(top, name)
     fail e
   }
@@ -432,13 +327,14 @@ fn accept(top: Folder, name: Str, crowning: Str) -> Bool {
 
   // There are reasons with no program beside them if this one was moved back from the rejected
   // folder, or if its rejection was cut short.
-  remove_stray_reasons(top, free_name(top, names.in_rejected(name)))
+  sidecars.remove_stray_reasons(top, free_names.find(top, names.in_rejected(name)))
   top.save(names.crowning_file(name), crowning)
   true
 }
 
 fn reject(top: Folder, name: Str, checked: Found, earlier: Version?, reasons: Str) -> Outcome {
-  remove_old_reasons(top, name)  // Once the program has gone, they'd be left alone for good.
+  // Once the program has gone, they'd be left alone for good.
+  sidecars.remove_old_reasons(top, name)
 
   // A run that was killed may have removed the crowning file, and not synced that.
   folder = names.folder_of(name)
@@ -447,7 +343,7 @@ fn reject(top: Folder, name: Str, checked: Found, earlier: Version?, reasons: St
   held = free_holding_name(top, name)
   twins.make(top, names.folder_of(held), folder)
 
-  target = free_name(top, names.in_rejected(name))
+  target = free_names.find(top, names.in_rejected(name))
   reasons_file = names.reasons_file(target)
   twins.make(top, names.folder_of(target), folder)
 
@@ -456,7 +352,7 @@ fn reject(top: Folder, name: Str, checked: Found, earlier: Version?, reasons: St
   top.save(reasons_file, reasons)
   if move_if_unchanged(top, name, checked, earlier, held, target) { return :rejected(target) }
 
-  remove_stray_reasons(top, target)
+  sidecars.remove_stray_reasons(top, target)
   :not_ready
 }
 
@@ -491,28 +387,5 @@ fn free_holding_name(top: Folder, name: Str) -> Text {
 pub fn name_to_return_to(top: Folder, name: Str) -> Text {
   claim if succeeds and result.starts_with("rejected/") { name.starts_with("rejected/") }
 
-  if top.exists(name) { free_name(top, name) } else { name }
-}
-
-// A rejection that was cut short gets the same name again, and replaces the reasons that it left.
-fn free_name(top: Folder, wanted: Str) -> Text {
-  var number = 1
-  while is_taken(top, names.numbered(wanted, number)) { number += 1 }
-  names.numbered(wanted, number)
-}
-
-// A crowning file that someone left in the rejected folder would seem to approve a newcomer.
-fn is_taken(top: Folder, name: Str) -> Bool {
-  top.exists(names.crowning_file(name)) or top.exists(name)
-}
-
-// A file that can't be read, for whatever reason, can't be vouched for and has to be replaced.
-fn holds(top: Folder, path: Str, text: Str) -> Bool {
-  saved = leases.read(top, path, text.size) catch _ { return false }
-  saved == text.bytes
-}
-
-// A removal syncs its folder even if there's nothing to remove, so this looks first.
-fn remove_if_there(top: Folder, path: Str) {
-  if top.exists(path) { top.remove(path) }
+  if top.exists(name) { free_names.find(top, name) } else { name }
 }

@@ -4,6 +4,7 @@ import system { FakeDisk, FakeLog }
 import unix
 import ./disk { all_calls_after, drop_in, dropped_files, set_folder, text_of }
 import ./holding
+import ./looks
 import ./samples { bracket, chute, example_shop }
 
 with Fs, Disk, FileInfo, FileControl = FakeDisk.new(),
@@ -202,13 +203,13 @@ test "reasons beside a link or a folder are left alone" {
 }
 
 test "an oversized file is rejected" {
-  drop_in("a.bend", List.filled((max_program_mib << 20) + 1, u8(' ')))
+  drop_in("a.bend", List.filled((looks.max_program_mib << 20) + 1, u8(' ')))
   expect run("a.bend") == :rejected("rejected/a.bend")
   expect text_of("rejected/a.bend.reasons.txt").contains("larger than 16 MiB")
 }
 
 test "an oversized file isn't moved while it's open for writing" {
-  drop_in("a.bend", List.filled((max_program_mib << 20) + 1, u8(' ')))
+  drop_in("a.bend", List.filled((looks.max_program_mib << 20) + 1, u8(' ')))
   _file = io.open_to_write("drop/a.bend")
   expect run("a.bend") == :not_ready and dropped_files() == ["a.bend"]
 }

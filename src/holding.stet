@@ -3,6 +3,7 @@ import io { Folder }
 import ./drop_folder
 import ./leases
 import ./names
+import ./sidecars
 import ./twins
 
 // Puts every stranded program back in sight, to be checked afresh, and returns their names. One
@@ -38,7 +39,7 @@ pub fn bring_back_all(top: Folder) -> List<Text> {
 
 fn bring_back(top: Folder, held: Str, name: Str) -> Text {
   // It doesn't come upon another version's crowning file, which would seem to approve it.
-  claim before leases.rename_new(_, _, to) { drop_folder.withdraw_crowning(_, to) returned _ }
+  claim before leases.rename_new(_, _, to) { sidecars.withdraw_crowning(_, to) returned _ }
   claim before Folder.rename_new(durable: is_durable) { is_durable }
   claim before Folder.make_folders(durable: is_durable) { is_durable }
   claim if succeeds { Folder.rename_new(_, held, result) returned _ }
@@ -46,14 +47,14 @@ fn bring_back(top: Folder, held: Str, name: Str) -> Text {
     files.read,
     twins.make,
     leases.rename_new,
-    drop_folder.withdraw_crowning,
+    sidecars.withdraw_crowning,
   ]
 
   place = drop_folder.name_to_return_to(
     top,
     if remake_folder(top, held, name) { name } else { names.last_part(name) },
   )
-  drop_folder.withdraw_crowning(top, place)
+  sidecars.withdraw_crowning(top, place)
   leases.rename_new(top, held, place)
   Log.line("brought back {place}")
   place

@@ -8,6 +8,7 @@ import ./holding
 import ./leases
 import ./names
 import ./shop { Shop }
+import ./sidecars
 import ./twins
 import ./watcher
 
@@ -21,7 +22,7 @@ claim never uses files except [
   Folder.open_to_edit,
   Folder.lock,
   drop_folder.settle,
-  drop_folder.withdraw_crowning,
+  sidecars.withdraw_crowning,
   holding.bring_back_all,
 ]
 

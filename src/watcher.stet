@@ -10,6 +10,7 @@ import ./holding
 import ./names
 import ./pending { Pending }
 import ./shop { Shop }
+import ./sidecars
 import ./sweeps { Sweeper }
 import ./versions
 
@@ -107,7 +108,7 @@ fn Watcher.handle(edit self, change: unix.Change) {
 
   claim if names.is_program(changed)
       and change.kind is :created | :written | :closed_after_write | :moved_here {
-    drop_folder.withdraw_crowning(_, changed) called
+    sidecars.withdraw_crowning(_, changed) called
   }
 
   path = system.decode_file_name(change.name)
@@ -137,7 +138,7 @@ fn Watcher.postpone(edit self, name: Str) {
 
 // This can't wait for the new version to be checked, or the old values would seem to approve it.
 fn Watcher.withdraw_crowning(self, name: Str) {
-  tasks.uncanceled(forever, () => drop_folder.withdraw_crowning(@top, name)) catch e {
+  tasks.uncanceled(forever, () => sidecars.withdraw_crowning(@top, name)) catch e {
     Log.line("can't remove the old crowning file of {name}: {e}")
   }
 }
@@ -246,13 +247,12 @@ fn Watcher.check(self, name: Str) -> drop_folder.Outcome {
   claim if refuse_locked_folder failed _ { drop_folder.settle never called }
 
   claim after refuse_locked_folder failed _ {
-    drop_folder.has_own_crowning(_, name) returned true
-      or drop_folder.withdraw_crowning(_, name) called
+    sidecars.has_own_crowning(_, name) returned true or sidecars.withdraw_crowning(_, name) called
   }
 
   if is_among_the_rejected(@top, name) { return :nothing_to_do }
   refuse_locked_folder(@top, name) catch e {
-    if not drop_folder.has_own_crowning(@top, name) { @withdraw_crowning(name) }
+    if not sidecars.has_own_crowning(@top, name) { @withdraw_crowning(name) }
     fail e
   }
 
