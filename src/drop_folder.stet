@@ -2,6 +2,7 @@
 // changes are made in an order that's safe to cut short and to start again.
 import io { Folder }
 import ./free_names
+import ./holding
 import ./leases
 import ./looks { Found, has_rested, look }
 import ./names
@@ -340,8 +341,7 @@ fn reject(top: Folder, name: Str, checked: Found, earlier: Version?, reasons: St
   folder = names.folder_of(name)
   top.sync(folder)
 
-  held = free_holding_name(top, name)
-  twins.make(top, names.folder_of(held), folder)
+  held = holding.make_room_for(top, name)
 
   target = free_names.find(top, names.in_rejected(name))
   reasons_file = names.reasons_file(target)
@@ -350,42 +350,11 @@ fn reject(top: Folder, name: Str, checked: Found, earlier: Version?, reasons: St
   // A save opens the file that it replaces, and would wait for it.
   if leases.is_leased(top, reasons_file) { return :leased(reasons_file) }
   top.save(reasons_file, reasons)
-  if move_if_unchanged(top, name, checked, earlier, held, target) { return :rejected(target) }
+  is_unchanged = look(top, name) == checked and has_rested(top, name, earlier)
+  if is_unchanged and holding.move_if_unchanged(top, name, checked, held, target) {
+    return :rejected(target)
+  }
 
   sidecars.remove_stray_reasons(top, target)
   :not_ready
-}
-
-// A programmer may save a correction at any moment, and the reasons aren't about that. So the
-// program is first taken to where nobody saves, and only then is it known which version it is. A
-// failure may leave it there, for `holding.bring_back_all`.
-fn move_if_unchanged(
-  top: Folder,
-  name: Str,
-  checked: Found,
-  earlier: Version?,
-  held: Str,
-  target: Str,
-) -> Bool {
-  if look(top, name) != checked or not has_rested(top, name, earlier) { return false }
-
-  // This is one call on every disk. On NFS, `rename_new` is two, and loses a save between them.
-  leases.rename(top, name, held) catch io.Error { reason: :missing, .. } { return false }
-
-  // Nobody can open it here, so once it has no writer, what's read is final.
-  is_unchanged = leases.is_open_for_writing(top, held) != true and look(top, held) == checked
-  leases.rename_new(top, held, if is_unchanged { target } else { name_to_return_to(top, name) })
-  is_unchanged
-}
-
-fn free_holding_name(top: Folder, name: Str) -> Text {
-  var number = 1
-  while top.exists(names.in_holding(name, number)) { number += 1 }
-  names.in_holding(name, number)
-}
-
-pub fn name_to_return_to(top: Folder, name: Str) -> Text {
-  claim if succeeds and result.starts_with("rejected/") { name.starts_with("rejected/") }
-
-  if top.exists(name) { free_names.find(top, name) } else { name }
 }

@@ -1,13 +1,43 @@
-// Clears up the holding folder, where a program is stranded if its rejection is cut short.
+// The holding folder, which a program passes through on its way to the rejected one. A programmer
+// may save a correction at any moment, and the reasons aren't about that. So the program is first
+// taken to where nobody saves, and only then is it known which version it is.
 import io { Folder }
-import ./drop_folder
+import ./free_names
 import ./leases
+import ./looks { Found, look }
 import ./names
 import ./sidecars
 import ./twins
 
+// Returns a free name for this program in the holding folder, and makes the folders above that.
+pub fn make_room_for(top: Folder, name: Str) -> Text {
+  var number = 1
+  while top.exists(names.in_holding(name, number)) { number += 1 }
+  held = names.in_holding(name, number)
+  twins.make(top, names.folder_of(held), names.folder_of(name))
+  held
+}
+
+// Moves a program to `held`, and on to `target` if it's still what was checked. Otherwise it's put
+// back, and this returns false. A failure may strand it, for `bring_back_all`.
+pub fn move_if_unchanged(top: Folder, name: Str, checked: Found, held: Str, target: Str) -> Bool {
+  // This is one call on every disk. On NFS, `rename_new` is two, and loses a save between them.
+  leases.rename(top, name, held) catch io.Error { reason: :missing, .. } { return false }
+
+  // Nobody can open it here, so once it has no writer, what's read is final.
+  is_unchanged = leases.is_open_for_writing(top, held) != true and look(top, held) == checked
+  leases.rename_new(top, held, if is_unchanged { target } else { name_to_return_to(top, name) })
+  is_unchanged
+}
+
+fn name_to_return_to(top: Folder, name: Str) -> Text {
+  claim if succeeds and result.starts_with("rejected/") { name.starts_with("rejected/") }
+
+  if top.exists(name) { free_names.find(top, name) } else { name }
+}
+
 // Puts every stranded program back in sight, to be checked afresh, and returns their names. One
-// that can't be moved is logged, and doesn't hold up the others.
+// that can't be moved is logged, and doesn't delay the others.
 pub fn bring_back_all(top: Folder) -> List<Text> {
   claim before Folder.rename_new(_, from) { names.is_in_holding(from) }
   claim never uses files except [files.read, Folder.sync, Folder.remove_folder_if_empty, bring_back]
@@ -50,7 +80,7 @@ fn bring_back(top: Folder, held: Str, name: Str) -> Text {
     sidecars.withdraw_crowning,
   ]
 
-  place = drop_folder.name_to_return_to(
+  place = name_to_return_to(
     top,
     if remake_folder(top, held, name) { name } else { names.last_part(name) },
   )
