@@ -80,7 +80,7 @@ spec fn has_moved_with_reasons(name: Str, target: Str) -> Bool {
 spec fn may_be_half_written(name: Str, is_fresh: Bool) -> Bool {
   look(_, name) returned :being_written
     or (is_fresh
-      and reports.report_on returned :reasons(_, true)
+      and reports.report_on returned :reasons(_, is_broken_json: true)
       and any Folder.is_open_for_writing(_, path) returned is_open {
         path == name and is_open != false
       })
@@ -273,19 +273,16 @@ pub fn settle(top: Folder, in_shop: Shop, name: Str, earlier: Version?, is_fresh
     :special => return leave(top, name, :not_a_file)
     :leased => return leave(top, name, :leased(name))
     :being_written => return leave(top, name, :not_ready)
-    :oversized => :reasons(too_large_reasons(), false)
-    :contents(_) if not names.has_room_for_crowning(name) => :reasons(long_name_reasons(), false)
+    :oversized => :reasons(too_large_reasons(), is_broken_json: false)
+    :contents(_) if not names.has_room_for_crowning(name) =>
+      :reasons(long_name_reasons(), is_broken_json: false)
     :contents(contents) => reports.report_on(in_shop, contents)
   }
 
   if not has_rested(top, name, earlier) { return leave(top, name, :not_ready) }
 
   match report {
-    :crowning(text, is_limited) => if accept(top, name, text) {
-      :accepted(is_limited)
-    } else {
-      :nothing_to_do
-    }
+    :crowning(text, is_limited) => accept(top, name, text, is_limited)
     :reasons(text, is_broken_json) => {
       withdraw_crowning(top, name)
 
@@ -313,8 +310,7 @@ fn leave(top: Folder, name: Str, outcome: Outcome) -> Outcome {
   outcome
 }
 
-// Returns false if the program had this crowning file already.
-fn accept(top: Folder, name: Str, crowning: Str) -> Bool {
+fn accept(top: Folder, name: Str, crowning: Str, is_limited: Bool) -> Outcome {
   had_it = sidecars.has_crowning_text(top, name, crowning)
 
   // Old values mustn't stay if a later step fails.
@@ -324,13 +320,13 @@ fn accept(top: Folder, name: Str, crowning: Str) -> Bool {
     fail e
   }
 
-  if had_it { return false }
+  if had_it { return :nothing_to_do }
 
   // There are reasons with no program beside them if this one was moved back from the rejected
   // folder, or if its rejection was cut short.
   sidecars.remove_stray_reasons(top, free_names.find(top, names.in_rejected(name)))
   top.save(names.crowning_file(name), crowning)
-  true
+  :accepted(is_limited)
 }
 
 fn reject(top: Folder, name: Str, checked: Found, earlier: Version?, reasons: Str) -> Outcome {

@@ -39,7 +39,7 @@ test "the longest rejection in these tests is over before they stop counting its
 
 test "a program that passes gets a crowning file beside it, once" {
   drop_in("job/a.bend", bracket)
-  expect run("job/a.bend") == :accepted(false)
+  expect run("job/a.bend") == :accepted(is_limited: false)
   expect dropped_files() == ["job/a.bend", "job/a.bend.crowning.json"]
   expect text_of("job/a.bend.crowning.json").contains(`"crowning_mm": 0.367`)
   expect run("job/a.bend") == :nothing_to_do
@@ -121,7 +121,7 @@ test "a corrected program leaves the rejected version and its reasons alone" {
   drop_in("a.bend", chute)
   _ = run("a.bend")
   drop_in("a.bend", bracket)
-  expect run("a.bend") == :accepted(false)
+  expect run("a.bend") == :accepted(is_limited: false)
   expect dropped_files()
     == ["a.bend", "a.bend.crowning.json", "rejected/a.bend", "rejected/a.bend.reasons.txt"]
 }
@@ -132,14 +132,14 @@ test "a program that's moved back and passes loses its reasons" {
   drop_in("a.bend", bracket)
   expect run("a.bend", weak) == :rejected("rejected/a.bend")
   io.rename("drop/rejected/a.bend", "drop/a.bend")
-  expect run("a.bend") == :accepted(false)
+  expect run("a.bend") == :accepted(is_limited: false)
   expect dropped_files() == ["a.bend", "a.bend.crowning.json"]
 }
 
 test "a crowning file that's wrong is replaced, and one with no program is removed" {
   drop_in("a.bend", bracket)
   drop_in("a.bend.crowning.json", each("", "x".repeat(10_000)))
-  expect run("a.bend") == :accepted(false)
+  expect run("a.bend") == :accepted(is_limited: false)
   io.remove("drop/a.bend")
   expect run("a.bend") == :nothing_to_do and dropped_files().is_empty()
 }
@@ -173,7 +173,7 @@ test "links are neither followed nor written through" {
   io.save("outside", bracket)
   file_details.make_symlink("../outside", "drop/a.bend.crowning.json")
   file_details.make_symlink("../outside", "drop/link.bend")
-  expect run("a.bend") == :accepted(false) and run("link.bend") == :not_a_file
+  expect run("a.bend") == :accepted(is_limited: false) and run("link.bend") == :not_a_file
   expect io.read("outside") == bracket
   expect dropped_files() == ["a.bend", "a.bend.crowning.json", "link.bend"]
 }
@@ -335,7 +335,7 @@ test "on NFS, a correction that's saved in the middle of a move is accepted" {
   drop_in("a.bend", chute)
   drop_in(".draft", bracket)
   with FileControl = CorrectedMidMove {} { _ = run("a.bend") }
-  expect run("a.bend") == :accepted(false)
+  expect run("a.bend") == :accepted(is_limited: false)
   expect dropped_files()
     == ["a.bend", "a.bend.crowning.json", "rejected/a.bend", "rejected/a.bend.reasons.txt"]
   expect text_of("a.bend").bytes == bracket and text_of("rejected/a.bend").bytes == chute

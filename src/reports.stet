@@ -125,7 +125,7 @@ pub fn report_on(in_shop: Shop, contents: [u8]) -> Report {
 
       :crowning(json.pretty(json.encode(file)) + "\n", passed.any(bend => bend.is_limited))
     }
-    :rejected(violated) => :reasons(list_violations(program, violated), false)
+    :rejected(violated) => :reasons(list_violations(program, violated), is_broken_json: false)
   }
 }
 

@@ -31,7 +31,7 @@ test "the crowning file has each bend's value and loads" {
     }
 
     """
-  expect report_on(example_shop(), bracket) == :crowning(expected, false)
+  expect report_on(example_shop(), bracket) == :crowning(expected, is_limited: false)
 }
 
 test "a value that's held to the machine's range has a warning" {
@@ -39,7 +39,8 @@ test "a value that's held to the machine's range has a warning" {
     `2500, "offset_mm": 0, "punch": "straight", "die": "V24"`,
     `3000, "offset_mm": 0, "punch": "straight", "die": "V12"`,
   )
-  :crowning(text, true) = report_on(example_shop(), long_bend) else panic("it should be limited")
+  :crowning(text, is_limited: true) =
+    report_on(example_shop(), long_bend) else panic("it should be limited")
   rows = json.decode<CrowningFile>(text).bends
   expect rows[0].crowning_mm == 0.8
   expect rows[0].warning == "needs 0.880 mm, which is outside the machine's range"
@@ -254,7 +255,8 @@ test "each bend that fails is listed with its own lines, whatever is wrong with 
     expect report_on(example_shop(), contents) is :crowning(_, _)
   } else {
     summary = "Rejected: {sections.size} of {bends.size.with_noun("bend", "bends")} failed.\n"
-    expect report_on(example_shop(), contents) == :reasons(summary + sections.join(""), false)
+    expect report_on(example_shop(), contents)
+      == :reasons(summary + sections.join(""), is_broken_json: false)
   }
 }
 
@@ -272,7 +274,8 @@ test "whatever is wrong with the bends, a mistake elsewhere is given alone" (ben
   // It may be half written, so it has to be known for broken.
   broken = concat([program_text("304", "4", written, `, "note": "?"`)])
     .replace("?", each(`\x`.bytes, `"`.bytes, [0xe4]))
-  expect report_on(example_shop(), broken) is :reasons(text, true) and not text.contains("Bend")
+  expect report_on(example_shop(), broken) is :reasons(text, is_broken_json: true)
+    and not text.contains("Bend")
 }
 
 fn rows_for(contents: [u8], in_shop: Shop = example_shop()) -> Text {
@@ -302,8 +305,10 @@ test "a bottomed bend passes right at the die's rating, and not a hundredth abov
       it would pass as an air bend
 
     """
-  expect report_on(rated, bottomed_channel())
-    == :reasons("Rejected: 2 of 3 bends failed.\n\nBend 1:\n{lines}\nBend 2:\n{lines}", false)
+  expect report_on(rated, bottomed_channel()) == :reasons(
+    "Rejected: 2 of 3 bends failed.\n\nBend 1:\n{lines}\nBend 2:\n{lines}",
+    is_broken_json: false,
+  )
 }
 
 test "a hem's two bends each get a row" {
@@ -460,5 +465,6 @@ test "near the end of the range, a step gives no value past it and changes no wa
 }
 
 test "a step doesn't change a rejected program's reasons" {
-  expect report_on(stepped_shop("0.05"), chute) == :reasons(reasons_for(chute), false)
+  expect report_on(stepped_shop("0.05"), chute)
+    == :reasons(reasons_for(chute), is_broken_json: false)
 }

@@ -225,8 +225,9 @@ fn Watcher.settle(edit self, name: Str) {
   }
 
   match outcome {
-    :accepted(false) => Log.line("accepted {name}")
-    :accepted(true) => Log.line("accepted {name}, which needs crowning outside the range")
+    :accepted(is_limited: false) => Log.line("accepted {name}")
+    :accepted(is_limited: true) =>
+      Log.line("accepted {name}, which needs crowning outside the range")
     :rejected(moved_to) => Log.line("rejected {name}, see {names.reasons_file(moved_to)}")
     :not_a_file => Log.line("skipped {name}, which isn't a regular file")
     :nothing_to_do => {}

@@ -126,7 +126,7 @@ fn expect_own_reasons() {
   for name in files() {
     if not name.starts_with("rejected/") or not name.ends_with(".bend") { continue }
     expect reports.report_on(example_shop(), text_of(name))
-      == :reasons(text_of("{name}.reasons.txt"), false)
+      == :reasons(text_of("{name}.reasons.txt"), is_broken_json: false)
   }
 }
 
