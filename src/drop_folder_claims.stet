@@ -1,5 +1,8 @@
 // What's proved about the check of one program. The claims are grouped by the rule that they
 // uphold, and the numbers are those of NOTES.md. The terms that they use are defined after them.
+//
+// A program goes into the holding folder by `leases.rename`, and out by `leases.rename_new`. The
+// claims name those, and not the system's calls, because `twins.make` moves new folders too.
 part of drop_folder
 
 // `earlier` is how the program looked a second or more ago. `is_fresh` says that it changed so
@@ -34,7 +37,7 @@ pub fn settle(top: Folder, in_shop: Shop, name: Str, earlier: Version?, is_fresh
       or Folder.save failed _
       or Folder.remove failed _
       or Folder.sync failed _
-      or Folder.rename failed _
+      or leases.rename failed _
       or leases.rename_new failed _
   }
 
@@ -49,7 +52,8 @@ pub fn settle(top: Folder, in_shop: Shop, name: Str, earlier: Version?, is_fresh
   // Old reasons are gone before the program gets a new file of either kind, and so before it moves.
   claim before Folder.save(_, _, _) { has_no_reasons(name) }
 
-  // It doesn't come upon someone else's crowning file there, which would seem to approve it.
+  // Nor does it come upon another's crowning file in the rejected folder, which would seem to
+  // approve it.
   claim before leases.rename_new(_, _, to) {
     if to.starts_with("rejected/") { is_gone(names.crowning_file(to)) }
   }
@@ -84,7 +88,7 @@ pub fn settle(top: Folder, in_shop: Shop, name: Str, earlier: Version?, is_fresh
 
   // So a program that passes isn't moved. Its reasons are saved first, a look after that found the
   // very version that they're about, and they haven't been removed since.
-  claim before Folder.rename {
+  claim before leases.rename {
     last look(_, at) returned found
       and at == name
       and any Folder.save(_, path, data) returned _ {
@@ -126,8 +130,8 @@ pub fn settle(top: Folder, in_shop: Shop, name: Str, earlier: Version?, is_fresh
 
   // A program only leaves its place for a free name in the holding folder, and only once its
   // crowning file is withdrawn. The only other move takes it out again.
-  claim Folder.rename.calls.size <= 1 and leases.rename_new.calls.size <= 1
-  claim before Folder.rename(_, from, to) {
+  claim leases.rename.calls.size <= 1 and leases.rename_new.calls.size <= 1
+  claim before leases.rename(_, from, to) {
     from == name
       and withdraw_crowning(_, name) returned _
       and names.is_in_holding(to)
@@ -135,12 +139,12 @@ pub fn settle(top: Folder, in_shop: Shop, name: Str, earlier: Version?, is_fresh
   }
 
   claim before leases.rename_new(_, from) {
-    names.is_in_holding(from) and Folder.rename(_, name, from) returned _
+    names.is_in_holding(from) and leases.rename(_, name, from) returned _
   }
 
   // A program that has to wait isn't left in the holding folder, or in the rejected one.
   claim if succeeds and result is not :rejected(_) {
-    after Folder.rename(_, _, held) returned _ { leases.rename_new(_, held) returned _ }
+    after leases.rename(_, _, held) returned _ { leases.rename_new(_, held) returned _ }
   }
 
   claim if succeeds and result is not :rejected(_) {
@@ -157,26 +161,27 @@ pub fn settle(top: Folder, in_shop: Shop, name: Str, earlier: Version?, is_fresh
     Folder.save,
     Folder.remove,
     Folder.sync,
-    Folder.rename,
+    leases.rename,
     leases.rename_new,
     twins.make,
   ]
 
-  // Each change is on the disk before the next is made, so a power cut can't reorder them.
+  // Each change is on the disk before the next is made, so a power cut can't reorder them. That
+  // goes for new folders too, so these name the system's calls.
   claim before Folder.save(durable: is_durable) { is_durable }
   claim before Folder.remove(durable: is_durable) { is_durable }
   claim before Folder.rename(durable: is_durable) { is_durable }
   claim before Folder.rename_new(durable: is_durable) { is_durable }
   claim before Folder.make_folders(durable: is_durable) { is_durable }
 
-  // --- Rule 10: a program that is still changing is left where it is ---
+  // --- Rule 10: a program that's still changing is left where it is ---
 
   // No program is given a file, and so none is moved, without asking whether it's being written.
   claim before Folder.save { looks.has_no_known_writer(name) }
 
   // Nor unless it's still the earlier version once it has been read, and again just before a move.
   claim before Folder.save { looks.is_seen_as(name, earlier) }
-  claim before Folder.rename { looks.is_seen_as(name, earlier) }
+  claim before leases.rename { looks.is_seen_as(name, earlier) }
 
   accept_or_reject(top, in_shop, name, earlier, is_fresh)
 }
@@ -189,7 +194,7 @@ spec fn has_saved_crowning(name: Str) -> Bool {
 // It was moved there, and the reasons that were saved for it are still there.
 spec fn has_moved_with_reasons(name: Str, target: Str) -> Bool {
   target.starts_with("rejected/")
-    and any Folder.rename(_, from, held) returned _ {
+    and any leases.rename(_, from, held) returned _ {
       from == name and leases.rename_new(_, held, target) returned _
     }
     and after Folder.save returned _ { Folder.remove never called }
@@ -214,13 +219,13 @@ spec fn may_be_half_written(name: Str, is_fresh: Bool) -> Bool {
 // A second look, at wherever the program was by then, found something else. Or it had gone, or
 // been opened for writing.
 spec fn has_changed_meanwhile(name: Str) -> Bool {
-  Folder.rename(_, name) failed io.Error { reason: :missing, .. }
-    or any Folder.rename(_, from, held) returned _ {
+  leases.rename(_, name) failed io.Error { reason: :missing, .. }
+    or any leases.rename(_, from, held) returned _ {
       from == name and Folder.is_open_for_writing(_, held) returned some(true)
     }
     or (last look(_, place) returned now
-      and (Folder.rename(_, name, place) returned _
-        or (place == name and Folder.rename never called))
+      and (leases.rename(_, name, place) returned _
+        or (place == name and leases.rename never called))
       and any look(_, at) returned at_first { at == name and at_first != now })
 }
 

@@ -72,7 +72,7 @@ fn bring_back(top: Folder, held: Str, name: Str) -> Text {
   claim before leases.rename_new(_, _, to) { sidecars.withdraw_crowning(_, to) returned _ }
   claim before Folder.rename_new(durable: is_durable) { is_durable }
   claim before Folder.make_folders(durable: is_durable) { is_durable }
-  claim if succeeds { Folder.rename_new(_, held, result) returned _ }
+  claim if succeeds { leases.rename_new(_, held, result) returned _ }
   claim never uses files except [
     files.read,
     twins.make,

@@ -24,7 +24,18 @@ pub fn is_open_for_writing(top: Folder, path: Str) -> Bool? {
 }
 
 // A move opens its file, to sync it. The time limit doesn't cut the syncs short.
-pub fn rename(top: Folder, from: Str, to: Str) { tasks.limit_waits(0s, () => top.rename(from, to)) }
+pub fn rename(top: Folder, from: Str, to: Str) {
+  claim Folder.rename.calls.size <= 1
+  claim before Folder.rename(_, source, target) { source == from and target == to }
+  claim if succeeds { Folder.rename returned _ } else { Folder.rename failed _ }
+  claim if fails io.Error { reason: :missing, .. } {
+    Folder.rename failed io.Error { reason: :missing, .. }
+  }
+
+  claim never uses files except [Folder.rename]
+
+  tasks.limit_waits(0s, () => top.rename(from, to))
+}
 
 pub fn rename_new(top: Folder, from: Str, to: Str) {
   claim Folder.rename_new.calls.size <= 1
