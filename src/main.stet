@@ -7,6 +7,7 @@ import ./drop_folder
 import ./holding
 import ./leases
 import ./names
+import ./off_limits
 import ./shop { Shop }
 import ./sidecars
 import ./twins
@@ -40,7 +41,8 @@ claim never uses Folder.make_folders except [twins.make]
 
 // Nothing in the rejected folder is checked, however its name is spelled.
 claim before drop_folder.settle(_, _, name) {
-  not name.starts_with("rejected/") and last watcher.is_among_the_rejected(_, name) returned false
+  not name.starts_with("rejected/")
+    and last off_limits.is_among_the_rejected(_, name) returned false
 }
 
 // No program is ever removed or overwritten.

@@ -1,5 +1,4 @@
 // The event loop. It notes which programs change, and settles each one when it has gone quiet.
-import error
 import file_watch { TreeWatch }
 import io { Folder }
 import system
@@ -8,6 +7,7 @@ import unix
 import ./drop_folder
 import ./holding
 import ./names
+import ./off_limits { is_among_the_rejected, refuse_locked_folder }
 import ./pending { Pending }
 import ./shop { Shop }
 import ./sidecars
@@ -259,35 +259,4 @@ fn Watcher.check(self, name: Str) -> drop_folder.Outcome {
 
   is_fresh = @waiting.is_fresh(name, Clock.monotonic())
   drop_folder.settle(@top, @in_shop, name, @waiting.version_of(name), is_fresh)
-}
-
-// A subfolder may have a watcher of its own, for another machine. That one holds its folder's lock,
-// but so may any other process.
-fn refuse_locked_folder(top: Folder, name: Str) {
-  claim if fails { Folder.lock failed io.Error { reason: :busy, .. } }
-
-  for at, byte in name.bytes {
-    if byte == '/' and is_locked(top, name[..at]) {
-      fail error.other("the folder {name[..at]} is locked, perhaps by another watcher")
-    }
-  }
-}
-
-// If the folder can't be opened, the check has to go ahead, and withdraw the crowning file.
-fn is_locked(top: Folder, folder: Str) -> Bool {
-  subfolder = top.subfolder(folder) catch _ { return false }
-  _lock = subfolder.lock(0s, shared: true) catch e { return e.reason is :busy }
-  false
-}
-
-// On a disk that ignores capitals, such as a Windows share, the rejected folder may be listed as
-// `Rejected`. On any other disk, that's an ordinary folder.
-fn is_among_the_rejected(top: Folder, name: Str) -> Bool {
-  claim if succeeds and result { name.cut('/').0.equals_no_case_ascii("rejected") }
-
-  folder = name.cut('/').0
-  folder.equals_no_case_ascii(names.rejected_folder)
-    and top.stat(folder) is some(named)
-    and top.stat(names.rejected_folder) is some(rejected)
-    and named.is_same_file(rejected)
 }
