@@ -12,6 +12,7 @@ import ./shop { Shop }
 import ./sidecars
 import ./twins
 import ./watcher
+import ./watches
 
 // No program, however odd, may crash the watcher and so leave the others unchecked.
 must only panic explicitly
@@ -90,7 +91,7 @@ fn serve(path: Path, take in_shop: Shop) -> u8 {
   watcher.run(path, top, in_shop) catch e {
     // A signal also makes file calls fail, which isn't worth reporting.
     if tasks.is_canceled() { return 0 }
-    return io.report(1, "crownwatch: can't go on watching: {watcher.explain(e)}")
+    return io.report(1, "crownwatch: can't go on watching: {watches.explain(e)}")
   }
 
   0

@@ -1,5 +1,4 @@
 // The event loop. It notes which programs change, and settles each one when it has gone quiet.
-import file_watch { TreeWatch }
 import io { Folder }
 import system
 import tasks
@@ -13,15 +12,12 @@ import ./shop { Shop }
 import ./sidecars
 import ./sweeps { Sweeper }
 import ./versions
+import ./watches { Watch }
 
 // Changes are read between batches, so that a long backlog doesn't hold up their handling.
 const batch_size = 20
 
 const sweep_interval = 1m
-
-// While the watch doesn't work, the folder is listed this often, and the log is told that often.
-const glance_interval = 2s
-const complaint_interval = 1m
 
 type Watcher {
   path: Path,
@@ -30,8 +26,6 @@ type Watcher {
   waiting: Pending,
   sweeper: Sweeper,
   next_sweep: MonotonicTime,
-  next_glance: MonotonicTime? = none,  // This is none while the watch works.
-  last_complaint: MonotonicTime? = none,
 
   // The programs whose move has failed since the last sweep, and how each looked before it.
   put_back: Map<Text, io.Stat> = Map(),
@@ -40,7 +34,7 @@ type Watcher {
 // Runs until the task is canceled, and fails if the drop folder is removed or moved.
 pub fn run(path: Path, take top: Folder, take in_shop: Shop) {
   // The watch begins before the first listing, so that no program can arrive unseen between them.
-  var watch = file_watch.watch_tree(path, ["/{names.rejected_folder}", "/{names.holding_folder}"])
+  var watch = Watch.start(path)
   var watcher = Watcher {
     path,
     top,
@@ -54,7 +48,15 @@ pub fn run(path: Path, take top: Folder, take in_shop: Shop) {
 
   while not tasks.is_canceled() {
     if Clock.monotonic() >= watcher.next_sweep { watcher.sweep() }
-    for change in watcher.next_changes(edit watch) { watcher.handle(change) }
+
+    match watch.next(watcher.time_to_spare()) {
+      :changes(changes) => for change in changes { watcher.handle(change) }
+      :not_working => {
+        watcher.glance()
+        watch.rest()
+      }
+    }
+
     for name in watcher.waiting.due_at(Clock.monotonic(), batch_size) {
       if tasks.is_canceled() { break }
       tasks.uncanceled(forever, () => watcher.settle(name))
@@ -62,40 +64,11 @@ pub fn run(path: Path, take top: Folder, take in_shop: Shop) {
   }
 }
 
-fn Watcher.next_changes(edit self, edit watch: TreeWatch) -> List<unix.Change> {
+fn Watcher.time_to_spare(self) -> Duration {
   now = Clock.monotonic()
 
   // With no time at all, the watch wouldn't be read.
-  time = max(min(@waiting.time_to_next(now), @next_sweep - now), 1ms)
-
-  // A watch that has failed goes through the whole tree at each try, so it's tried once a glance.
-  if @next_glance is some(glance) and now < glance {
-    _ = tasks.sleep(min(time, glance - now))
-    return []
-  }
-
-  changes = tasks.limit_waits(time, () => watch.next()) catch e {
-    if e.reason is :closed { fail e }
-    @complain(e)
-    @glance()
-    return []
-  }
-
-  if changes is not none { @next_glance = none }
-  if @next_glance is not none { @glance() }
-  changes else []
-}
-
-fn Watcher.complain(edit self, e: io.Error) {
-  now = Clock.monotonic()
-  if @last_complaint is some(earlier) and now - earlier < complaint_interval { return }
-  Log.line("can't watch for changes, and will list the folder instead: {explain(e)}")
-  @last_complaint = now
-}
-
-// The watch reports a lack of watches as if it were of open files.
-pub fn explain(e: io.Error) -> LogLine {
-  if e.reason is :too_many { "the system has run out of watches" } else { "{e}" }
+  max(min(@waiting.time_to_next(now), @next_sweep - now), 1ms)
 }
 
 fn Watcher.handle(edit self, change: unix.Change) {
@@ -167,7 +140,6 @@ fn Watcher.glance(edit self) {
   @fail_unless_in_place()
   changed = @sweeper.glance(@top) catch _ { [] }  // The next sweep logs it, if this lasts.
   @note_listed(changed)
-  @next_glance = Clock.monotonic() + glance_interval
 }
 
 // A program that's waiting is listed every time. Its own check sees whether it has changed, and
