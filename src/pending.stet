@@ -1,4 +1,7 @@
-// The programs that have changed and haven't been settled since.
+// The programs that are still to be settled, and when each gets its next try. One that has changed,
+// or wasn't ready at its turn, is queued for a second later. One whose check failed is set aside
+// until the watcher's next round of retries, and is only queued before then if it changes.
+import io
 import ./names
 import ./versions { Version }
 
@@ -17,7 +20,11 @@ type Entry {
   was_leased: Bool = false,  // It has had to wait for another process's lease.
 }
 
-pub type Pending { entries: Map<Text, Entry> = Map() }
+// A failed check may have moved its program, and then put it back. `put_back_as` is how it looked
+// before that. It can't be a Version, since the moves alone change that one's `touched`.
+type Failure { put_back_as: io.Stat? }
+
+pub type Pending { entries: Map<Text, Entry> = Map(), failures: Map<Text, Failure> = Map() }
   claim every name, _ in @entries { names.is_program(name) }
 
 pub fn Pending.new() -> Pending { Pending {} }
@@ -51,6 +58,29 @@ pub fn Pending.is_fresh(self, name: Str, now: MonotonicTime) -> Bool {
 }
 
 pub fn Pending.finish(edit self, name: Str) { _ = @entries.swap_remove(name) }
+
+pub fn Pending.set_aside(edit self, name: Str, put_back_as: io.Stat?) {
+  @failures[name] = Failure { put_back_as }
+}
+
+pub fn Pending.is_set_aside(self, name: Str) -> Bool { @failures.has(name) }
+
+pub fn Pending.take_set_aside(edit self) -> List<Text> { replace(edit @failures, Map()).keys() }
+
+pub spec fn Pending.was_put_back_as(self, name: Str, stat: io.Stat) -> Bool {
+  @failures.get(name) is some(failure) and failure.put_back_as == stat
+}
+
+// The watch reports putting a program back as a change, and trying again for that would never end.
+// This says whether that's why the program has a turn, which can only be so of its first one since.
+pub fn Pending.take_false_alarm(edit self, name: Str, stat: io.Stat?) -> Bool {
+  claim if result {
+    stat is some(seen) and (old self).was_put_back_as(name, seen)
+  }
+
+  edit failure = @failures.get(name) else return false
+  failure.put_back_as.take() is some(earlier) and stat == earlier
+}
 
 pub fn Pending.due_at(self, now: MonotonicTime, most: Size) -> List<Text> {
   claim every name in result { names.is_program(name) }

@@ -7,24 +7,20 @@ import ./versions { Version }
 pub type Sweeper {
   seen: Map<Text, Version?> = Map(),
   unreadable: Set<Text> = Set(),
-  set_aside: Set<Text> = Set(),
+  requested: Set<Text> = Set(),  // The next listing reports these files, if they're there.
 }
 
 pub fn Sweeper.new() -> Sweeper { Sweeper {} }
 
-// Returns the programs, crowning files and reasons files that have come, gone or changed, and the
-// programs that aren't settled or were set aside.
-pub fn Sweeper.sweep(edit self, top: Folder) -> List<Text> {
-  for name in replace(edit @set_aside, Set()) {
-    _ = @seen.swap_remove(name)
-    _ = @seen.swap_remove(names.crowning_file(name))
-  }
-
-  @glance(top)
+// Has the next listing report this program and its crowning file, even if they haven't changed.
+pub fn Sweeper.request(edit self, name: Str) {
+  @requested.add(name)
+  @requested.add(names.crowning_file(name))
 }
 
-// Like a sweep, but a program that was set aside is only reported if one of its files has changed.
-pub fn Sweeper.glance(edit self, top: Folder) -> List<Text> {
+// Returns the programs, crowning files and reasons files that have come, gone or changed, or were
+// requested. It also returns the programs that aren't settled, unless they're set aside.
+pub fn Sweeper.changes(edit self, top: Folder, is_set_aside: fn(Str) -> Bool) -> List<Text> {
   var unreadable = Set<Text>()
   entries = top.walk(enter: folder => not names.is_ignored(folder), on_failure: (folder, e) => {
     unreadable.add(folder)
@@ -38,8 +34,9 @@ pub fn Sweeper.glance(edit self, top: Folder) -> List<Text> {
     // A file that can't be looked at is reported, so that its check can say what's wrong.
     version = versions.of(top, entry.name)
     seen[entry.name] = version
-    is_unknown = version is none and not @set_aside.has(program)
-    if @seen.swap_remove(entry.name) != some(version) or is_unknown { changed.add(entry.name) }
+    is_unknown = version is none and not is_set_aside(program)
+    has_changed = @seen.swap_remove(entry.name) != some(version)
+    if has_changed or is_unknown or @requested.has(entry.name) { changed.add(entry.name) }
   }
 
   // If someone undoes what the watcher did, the folder may look just as it did in the last listing.
@@ -47,13 +44,11 @@ pub fn Sweeper.glance(edit self, top: Folder) -> List<Text> {
     path = entry.name
     if entry.stat.kind is not :file or not names.is_program(path) { continue }
     is_settled = seen.has(names.crowning_file(path)) and not seen.has(names.reasons_file(path))
-    if not is_settled and not @set_aside.has(path) { changed.add(path) }
+    if not is_settled and not is_set_aside(path) { changed.add(path) }
   }
 
-  gone = @seen.keys()
-  (@seen, @unreadable) = (seen, unreadable)
+  // What's left of the last listing has gone. If that was requested, it needs no other try.
+  gone = @seen.keys().filter(path => not @requested.has(path))
+  (@seen, @unreadable, @requested) = (seen, unreadable, Set())
   changed.keys() + gone
 }
-
-// Makes the next sweep report this program again, if it or its crowning file is still there.
-pub fn Sweeper.leave_for_next_sweep(edit self, name: Str) { @set_aside.add(name) }

@@ -26,9 +26,6 @@ type Watcher {
   waiting: Pending,
   sweeper: Sweeper,
   next_sweep: MonotonicTime,
-
-  // The programs whose move has failed since the last sweep, and how each looked before it.
-  put_back: Map<Text, io.Stat> = Map(),
 }
 
 // Runs until the task is canceled, and fails if the drop folder is removed or moved.
@@ -125,26 +122,21 @@ fn Watcher.fail_unless_in_place(self) {
 
 fn Watcher.sweep(edit self) {
   @fail_unless_in_place()
-  @put_back.clear()
+  for name in @waiting.take_set_aside() { @sweeper.request(name) }
   _ = @bring_back_stranded()
-  changed = @sweeper.sweep(@top) catch e {
-    Log.line("can't look for programs: {e}")
-    []
-  }
-
-  @note_listed(changed)
+  @queue_listed_changes() catch e { Log.line("can't look for programs: {e}") }
   @next_sweep = Clock.monotonic() + sweep_interval
 }
 
 fn Watcher.glance(edit self) {
   @fail_unless_in_place()
-  changed = @sweeper.glance(@top) catch _ { [] }  // The next sweep logs it, if this lasts.
-  @note_listed(changed)
+  @queue_listed_changes() catch _ {}  // The next sweep logs it, if this lasts.
 }
 
 // A program that's waiting is listed every time. Its own check sees whether it has changed, and
 // starting its wait again could keep it waiting for good.
-fn Watcher.note_listed(edit self, paths: [Text]) {
+fn Watcher.queue_listed_changes(edit self) {
+  paths = @sweeper.changes(@top, name => @waiting.is_set_aside(name))
   for path in paths {
     if names.program_behind(path) is some(name) and not @waiting.has(name) { @note_change(path) }
   }
@@ -160,14 +152,14 @@ fn Watcher.bring_back_stranded(self) -> List<Text> {
 fn Watcher.settle(edit self, name: Str) {
   proved require names.is_program(name)
 
-  // A program that has to wait stays in the queue, and one whose check failed is left to the next
-  // sweep. No other program leaves the queue.
+  // A program that has to wait stays in the queue, and one whose check failed is set aside. No
+  // other program leaves the queue.
   claim drop_folder.settle(name: name) called
     or is_among_the_rejected(_, name) returned true
     or is_among_the_rejected failed _
     or refuse_locked_folder(_, name) failed _
     or any Folder.stat(_, path) returned some(seen) {
-      path == name and (old @put_back).get(name) == seen
+      path == name and (old @waiting).was_put_back_as(name, seen)
     }
 
   claim if drop_folder.settle returned :not_ready | :leased(_) and (old @waiting).has(name) {
@@ -177,22 +169,18 @@ fn Watcher.settle(edit self, name: Str) {
   claim (drop_folder.settle never failed _
       and is_among_the_rejected never failed _
       and refuse_locked_folder never failed _)
-    or Sweeper.leave_for_next_sweep(_, name) called
+    or Pending.set_aside(_, name) called
   claim every other: Text {
     other == name or @waiting.has(other) == (old @waiting).has(other)
   }
 
   stat = @top.stat(name) catch _ { none }  // The check says what's wrong, if this fails.
-
-  // The watch reports putting a program back as a change. Trying again for that would never end.
-  if @put_back.swap_remove(name) is some(earlier) and stat == earlier {
-    return @waiting.finish(name)
-  }
+  if @waiting.take_false_alarm(name, stat) { return @waiting.finish(name) }
 
   outcome = @check(name) catch e {
     Log.line("can't settle {name}, and will try again: {e}")
-    if @bring_back_stranded().has(name) and stat is some(seen) { @put_back[name] = seen }
-    @sweeper.leave_for_next_sweep(name)
+    was_put_back = @bring_back_stranded().has(name)
+    @waiting.set_aside(name, put_back_as: if was_put_back { stat } else { none })
     return @waiting.finish(name)
   }
 
