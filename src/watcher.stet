@@ -5,27 +5,27 @@ import tasks
 import unix
 import ./drop_folder
 import ./holding
+import ./listings { Lister }
 import ./names
 import ./off_limits { is_among_the_rejected, refuse_locked_folder }
 import ./pending { Pending }
 import ./shop { Shop }
 import ./sidecars
-import ./sweeps { Sweeper }
 import ./versions
 import ./watches { Watch }
 
-// Changes are read between batches, so that a long backlog doesn't hold up their handling.
+// Changes are read between batches, so that a long backlog doesn't delay their handling.
 const batch_size = 20
 
-const sweep_interval = 1m
+const retry_interval = 1m
 
 type Watcher {
   path: Path,
   top: Folder,
   in_shop: Shop,
   waiting: Pending,
-  sweeper: Sweeper,
-  next_sweep: MonotonicTime,
+  lister: Lister,
+  next_retries: MonotonicTime,
 }
 
 // Runs until the task is canceled, and fails if the drop folder is removed or moved.
@@ -37,19 +37,19 @@ pub fn run(path: Path, take top: Folder, take in_shop: Shop) {
     top,
     in_shop,
     waiting: Pending.new(),
-    sweeper: Sweeper.new(),
-    next_sweep: Clock.monotonic(),
+    lister: Lister.new(),
+    next_retries: Clock.monotonic(),
   }
 
   Log.line("watching {path.display()}")
 
   while not tasks.is_canceled() {
-    if Clock.monotonic() >= watcher.next_sweep { watcher.sweep() }
+    if Clock.monotonic() >= watcher.next_retries { watcher.retry_and_list() }
 
     match watch.next(watcher.time_to_spare()) {
       :changes(changes) => for change in changes { watcher.handle(change) }
       :not_working => {
-        watcher.glance()
+        watcher.list_instead_of_watching()
         watch.rest()
       }
     }
@@ -65,7 +65,7 @@ fn Watcher.time_to_spare(self) -> Duration {
   now = Clock.monotonic()
 
   // With no time at all, the watch wouldn't be read.
-  max(min(@waiting.time_to_next(now), @next_sweep - now), 1ms)
+  max(min(@waiting.time_to_next(now), @next_retries - now), 1ms)
 }
 
 fn Watcher.handle(edit self, change: unix.Change) {
@@ -85,8 +85,8 @@ fn Watcher.handle(edit self, change: unix.Change) {
   match change.kind {
     :watch_ended => fail io.error(@path, :missing)
     :events_lost => {
-      @sweeper = Sweeper.new()
-      @sweep()
+      @lister = Lister.new()
+      @retry_and_list()
     }
     :unreadable => Log.line("can't read the folder {path}")
     :created | :written | :closed_after_write | :moved_here => {
@@ -120,23 +120,25 @@ fn Watcher.fail_unless_in_place(self) {
   if not is_in_place { fail io.error(@path, :missing) }
 }
 
-fn Watcher.sweep(edit self) {
+// Gives another try to the programs that are stranded or set aside, and finds what the watch
+// missed.
+fn Watcher.retry_and_list(edit self) {
   @fail_unless_in_place()
-  for name in @waiting.take_set_aside() { @sweeper.request(name) }
+  for name in @waiting.take_set_aside() { @lister.request(name) }
   _ = @bring_back_stranded()
   @queue_listed_changes() catch e { Log.line("can't look for programs: {e}") }
-  @next_sweep = Clock.monotonic() + sweep_interval
+  @next_retries = Clock.monotonic() + retry_interval
 }
 
-fn Watcher.glance(edit self) {
+fn Watcher.list_instead_of_watching(edit self) {
   @fail_unless_in_place()
-  @queue_listed_changes() catch _ {}  // The next sweep logs it, if this lasts.
+  @queue_listed_changes() catch _ {}  // `retry_and_list` logs it, if this lasts.
 }
 
 // A program that's waiting is listed every time. Its own check sees whether it has changed, and
 // starting its wait again could keep it waiting for good.
 fn Watcher.queue_listed_changes(edit self) {
-  paths = @sweeper.changes(@top, name => @waiting.is_set_aside(name))
+  paths = @lister.changes(@top, name => @waiting.is_set_aside(name))
   for path in paths {
     if names.program_behind(path) is some(name) and not @waiting.has(name) { @note_change(path) }
   }

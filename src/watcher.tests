@@ -13,8 +13,8 @@ fn new_watcher() -> Watcher {
     top: Folder.open_or_create("drop"),
     in_shop: example_shop(),
     waiting: Pending.new(),
-    sweeper: Sweeper.new(),
-    next_sweep: Clock.monotonic(),
+    lister: Lister.new(),
+    next_retries: Clock.monotonic(),
   }
 }
 
@@ -37,7 +37,7 @@ test "when changes were missed, every program is checked again, even if it looks
   var watcher = new_watcher()
   watcher.top.save("seen.bend", bracket)
   watcher.note_and_settle("seen.bend")
-  watcher.sweep()
+  watcher.retry_and_list()
   expect watcher.take_due() == ["seen.bend"]
 
   watcher.top.save("missed.bend", bracket)
@@ -71,28 +71,29 @@ test "the log tells of limited crowning, a link and a folder that can't be read"
   ]
 }
 
-// With no watch, only the sweeps find a change, as when another machine writes to a network share.
-fn Watcher.sweep_and_settle(edit self) {
-  @sweep()
+// With no watch, only the listings find a change, as when another machine writes to a network
+// share.
+fn Watcher.list_and_settle(edit self) {
+  @retry_and_list()
   _ = tasks.sleep(1s)
   for name in @waiting.due_at(Clock.monotonic(), batch_size) { @settle(name) }
 }
 
-test "a crowning file that's deleted before any sweep has seen it is written again" {
+test "a crowning file that's deleted before any listing has seen it is written again" {
   var watcher = new_watcher()
   watcher.top.save("a.bend", bracket)
-  watcher.sweep_and_settle()
+  watcher.list_and_settle()
   watcher.top.remove("a.bend.crowning.json")
-  watcher.sweep_and_settle()
+  watcher.list_and_settle()
   expect dropped_files() == ["a.bend", "a.bend.crowning.json"]
 }
 
-test "a program that's moved back before any sweep has missed it is checked again" {
+test "a program that's moved back before any listing has missed it is checked again" {
   var watcher = new_watcher()
   watcher.top.save("a.bend", chute)
-  watcher.sweep_and_settle()
+  watcher.list_and_settle()
   watcher.top.rename("rejected/a.bend", "a.bend")
-  watcher.sweep_and_settle()
+  watcher.list_and_settle()
   expect dropped_files() == ["rejected/a.bend", "rejected/a.bend.reasons.txt"]
 }
 
@@ -108,12 +109,12 @@ fn overload() -> List<u8> { bracket.replace(`"thickness_mm": 3`, `"thickness_mm"
 test "an overload that's copied over a program with its size and time is rejected" {
   var watcher = new_watcher()
   overwrite("drop/a.bend", bracket)
-  for _ in 0..2 { watcher.sweep_and_settle() }
+  for _ in 0..2 { watcher.list_and_settle() }
 
   earlier = io.stat("drop/a.bend") else panic("it's accepted")
   overwrite("drop/a.bend", overload())
   file_details.set_metadata(watcher.top, "a.bend", modified: earlier.modified)
-  watcher.sweep_and_settle()
+  watcher.list_and_settle()
   expect dropped_files() == ["rejected/a.bend", "rejected/a.bend.reasons.txt"]
 }
 
@@ -127,7 +128,7 @@ type Step =
   | remove_crowning
   | edit_crowning
   | add_reasons
-  | sweep
+  | list
 
 // Writes a file as `cp -p` would, from an archive whose files all have the same time.
 fn unpack(name: Path, contents: [u8]) {
@@ -148,19 +149,19 @@ fn Watcher.perform(edit self, step: Step) {
     :remove_crowning => @top.remove("a.bend.crowning.json")
     :edit_crowning => overwrite("drop/a.bend.crowning.json", "edited")
     :add_reasons => overwrite("drop/a.bend.reasons.txt", "old")
-    :sweep => @sweep_and_settle()
+    :list => @list_and_settle()
   }
 }
 
-test "whatever the watch misses, each sweep leaves the program accepted or rejected" (
+test "whatever the watch misses, each listing leaves the program accepted or rejected" (
   steps: List<Step>,
 ) {
   var watcher = new_watcher()
-  start: List<Step> = each([], [:unpack_passing, :sweep, :sweep])
-  for step in start + steps + [:sweep] {
+  start: List<Step> = each([], [:unpack_passing, :list, :list])
+  for step in start + steps + [:list] {
     passes = watcher.top.exists("a.bend") and watcher.top.read("a.bend") == bracket
     watcher.perform(step)
-    if step is not :sweep { continue }
+    if step is not :list { continue }
 
     expect watcher.top.exists("a.bend") == passes
     expect watcher.top.exists("a.bend.crowning.json") == passes

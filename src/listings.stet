@@ -4,23 +4,23 @@ import io { Folder }
 import ./names
 import ./versions { Version }
 
-pub type Sweeper {
+pub type Lister {
   seen: Map<Text, Version?> = Map(),
   unreadable: Set<Text> = Set(),
   requested: Set<Text> = Set(),  // The next listing reports these files, if they're there.
 }
 
-pub fn Sweeper.new() -> Sweeper { Sweeper {} }
+pub fn Lister.new() -> Lister { Lister {} }
 
 // Has the next listing report this program and its crowning file, even if they haven't changed.
-pub fn Sweeper.request(edit self, name: Str) {
+pub fn Lister.request(edit self, name: Str) {
   @requested.add(name)
   @requested.add(names.crowning_file(name))
 }
 
 // Returns the programs, crowning files and reasons files that have come, gone or changed, or were
 // requested. It also returns the programs that aren't settled, unless they're set aside.
-pub fn Sweeper.changes(edit self, top: Folder, is_set_aside: fn(Str) -> Bool) -> List<Text> {
+pub fn Lister.changes(edit self, top: Folder, is_set_aside: fn(Str) -> Bool) -> List<Text> {
   var unreadable = Set<Text>()
   entries = top.walk(enter: folder => not names.is_ignored(folder), on_failure: (folder, e) => {
     unreadable.add(folder)
