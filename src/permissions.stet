@@ -1,4 +1,10 @@
-// Decides who may use a folder's twin, which is a folder that the watcher makes to stand for it.
+// Decides who may use a folder that the watcher makes. Three words are used here and in twins.stet:
+//
+// - A twin is a folder that stands for another, as rejected/private/job does for private/job.
+// - Its model is the folder that it stands for, whose permissions it's meant to have.
+// - A gate is a folder above the model, whose own twin is more open than it is. Say that private is
+//   700, and an older rejected/private is 755. That twin is left alone, so private is a gate, and
+//   rejected/private/job has to keep people out in its place.
 
 pub type Id = Int where 0 <= it < 0xffff_ffff
 pub type Mode = Int where 0 <= it <= 0o7777
@@ -45,8 +51,7 @@ pub fn is_as_closed(twin: Permissions, model: Permissions, watcher: Id) -> Bool 
       and twin.mode & enters & ~model.mode == 0)
 }
 
-// `gates` are the folders above the model whose own twins are more open than they are. Those are
-// left alone, so this twin has to keep people out in their place.
+// An owner can always get in, so the twin can't be given to someone whom a gate may keep out.
 pub fn may_give_owner(model: Permissions, gates: [Permissions]) -> Bool {
   gates.all(gate => gate.user == model.user)
 }
@@ -79,14 +84,25 @@ pub fn mode_for(model: Permissions, gates: [Permissions], has_group: Bool) -> Mo
 
   mode = model.mode | owner_bits
   if has_group and gates.is_empty() { return mode }
+
+  // The group may stay if every gate lets it in.
   if has_group and gates.all(gate => admits_group_of(model, gate)) { return mode & ~others_bits }
 
+  // Without the model's list, there's no telling whom that kept out.
   private = mode & ~(set_group_bit | group_bits | others_bits)
   if not gates.is_empty() or not model.acl.is_empty() { return private }
 
   // People change places between the group and the rest, so both only get what both had.
   common = mode & (mode >> 3) & others_bits
   private | (common << 3) | common
+}
+
+// The model's owner may have less than full access, and doesn't get more by being given the twin.
+pub fn mode_once_given(mode: Mode, model: Permissions) -> Mode {
+  claim result & ~0o700 == mode & ~0o700
+  claim result & 0o700 == mode & model.mode & 0o700
+
+  mode & (model.mode | ~owner_bits)
 }
 
 fn admits_group_of(model: Permissions, gate: Permissions) -> Bool {

@@ -15,8 +15,8 @@ table Owner       | id: Int {
   colleague       | 1235
 }
 
-type Mode = Int where 0 <= it <= 0o3777
-data Settings { mode: Mode, owner: Owner, is_teams: Bool }
+type DrawnMode = Int where 0 <= it <= 0o3777
+data Settings { mode: DrawnMode, owner: Owner, is_teams: Bool }
 
 fn Settings.apply_to(self, path: Path) {
   set_folder(path, @mode, @owner.id, if @is_teams { 4321 } else { 4322 })
