@@ -28,8 +28,8 @@ claim never uses files except [
   holding.bring_back_all,
 ]
 
-// A file that another process holds can't hold up the watcher. No file in the drop folder is opened
-// by a call that would wait for it.
+// A file that another process has a lease on can't stall the watcher. No file in the drop folder is
+// opened by a call that would wait for it.
 claim never uses Folder.read
 claim never uses Folder.read_text
 claim never uses Folder.open except [leases.open]

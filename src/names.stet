@@ -4,7 +4,7 @@ import system
 pub const rejected_folder = "rejected"
 
 // A program passes through this on its way to the rejected folder. It isn't inside that one, which
-// people empty.
+// people empty. In this code, a program is only called held while it's here.
 pub const holding_folder = ".crownwatch-holding"
 
 // A folder has this name until it has its permissions.

@@ -89,7 +89,7 @@ pub fn Pending.due_at(self, now: MonotonicTime, most: Size) -> List<Text> {
   claim every name in result { @entries.get(name) is some(entry) and entry.due <= now }
   claim result.size == most or every name, entry in @entries { entry.due > now or result.has(name) }
 
-  // However many programs are held, none takes the place of one that isn't.
+  // However many programs are leased, none takes the place of one that isn't.
   claim every name in result {
     @entries.get(name) is some(chosen)
       and if chosen.was_leased {

@@ -23,7 +23,7 @@ test "postponing a program doesn't keep it fresh" {
   expect pending.is_fresh("a.bend", start + 29s) and not pending.is_fresh("a.bend", start + 30s)
 }
 
-test "held programs only get the places that the others leave" {
+test "leased programs only get the places that the others leave" {
   start = Clock.monotonic()
   var pending = Pending.new()
   for name in ["a.bend", "b.bend", "c.bend"] { pending.note_change(name, none, start) }

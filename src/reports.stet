@@ -7,7 +7,7 @@ import ./methods { Method }
 import ./programs { Program }
 import ./shop { Shop }
 import ./units { Millimetres, Tonnes, TonnesPerMetre }
-import ./verdicts { PassedBend, ViolatedBend }
+import ./verdicts { PassedBend, FailedBend }
 
 pub type Report = crowning(text: Text, is_limited: Bool) | reasons(text: Text, is_broken_json: Bool)
 
@@ -50,7 +50,7 @@ spec fn is_right_row(in_shop: Shop, program: Program, row: CrowningRow) -> Bool 
     }
 }
 
-spec fn names_each_violated_bend(in_shop: Shop, program: Program, text: [u8]) -> Bool {
+spec fn names_each_failed_bend(in_shop: Shop, program: Program, text: [u8]) -> Bool {
   every at, bend in program.bends {
     verdicts.passes(in_shop, program, bend) or text.contains("\nBend {at + 1}:\n")
   }
@@ -103,15 +103,15 @@ pub fn report_on(in_shop: Shop, contents: [u8]) -> Report {
     })
       or (any programs.parse(source) returned program {
         source == contents
-          and verdicts.judge(in_shop, program) is :rejected(violated)
-          and text.bytes == listing(program, violated)
+          and verdicts.judge(in_shop, program) is :rejected(failed_bends)
+          and text.bytes == listing(program, failed_bends)
           and not is_broken_json
       })
   }
 
-  // Whoever reads the reasons finds every violated bend in them.
+  // Whoever reads the reasons finds every bend that failed in them.
   claim if result is :reasons(text, _) {
-    every programs.parse(_) returned program { names_each_violated_bend(in_shop, program, text) }
+    every programs.parse(_) returned program { names_each_failed_bend(in_shop, program, text) }
   }
 
   program = programs.parse(contents) catch e { return :reasons(refusal(e.why), e.is_broken_json) }
@@ -125,7 +125,8 @@ pub fn report_on(in_shop: Shop, contents: [u8]) -> Report {
 
       :crowning(json.pretty(json.encode(file)) + "\n", passed.any(bend => bend.is_limited))
     }
-    :rejected(violated) => :reasons(list_violations(program, violated), is_broken_json: false)
+    :rejected(failed_bends) =>
+      :reasons(list_failed_bends(program, failed_bends), is_broken_json: false)
   }
 }
 
@@ -162,7 +163,7 @@ fn range_warning(needed: Millimetres) -> Text {
 
 // A bend's part of the reasons file: its number, and then a line for its mistake or for each
 // reason.
-spec fn section(program: Program, entry: ViolatedBend) -> [u8] {
+spec fn section(program: Program, entry: FailedBend) -> [u8] {
   "\nBend {entry.number}:\n".bytes + match entry.fault {
     :mistake(line) => "  {line}\n".bytes
     :violations(bend, violations) =>
@@ -170,20 +171,21 @@ spec fn section(program: Program, entry: ViolatedBend) -> [u8] {
   }
 }
 
-spec fn listing(program: Program, violated: [ViolatedBend]) -> [u8] {
-  summary(program, violated.size).bytes + violated.flat_map(entry => section(program, entry))
+spec fn listing(program: Program, failed_bends: [FailedBend]) -> [u8] {
+  summary(program, failed_bends.size).bytes
+    + failed_bends.flat_map(entry => section(program, entry))
 }
 
 fn summary(program: Program, failed: Int) -> Text {
   "Rejected: {failed.with_commas()} of {program.bends.size.with_noun("bend", "bends")} failed.\n"
 }
 
-fn list_violations(program: Program, violated: [ViolatedBend]) -> Text {
-  claim result.bytes == listing(program, violated)
-  claim every entry in violated { result.contains("\nBend {entry.number}:\n") }
+fn list_failed_bends(program: Program, failed_bends: [FailedBend]) -> Text {
+  claim result.bytes == listing(program, failed_bends)
+  claim every entry in failed_bends { result.contains("\nBend {entry.number}:\n") }
 
-  var text = summary(program, violated.size)
-  for entry in violated {
+  var text = summary(program, failed_bends.size)
+  for entry in failed_bends {
     text.add("\nBend {entry.number}:\n")
     match entry.fault {
       :mistake(line) => text.add("  {line}\n")

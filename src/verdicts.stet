@@ -15,11 +15,12 @@ pub data PassedBend {
   is_limited: Bool,  // What it needs is outside the machine's range.
 }
 
-pub data ViolatedBend { number: Int, fault: Fault }
+// A bend fails if it has a mistake, or violates a limit.
+pub data FailedBend { number: Int, fault: Fault }
 
 pub type Fault = mistake(line: Text) | violations(Bend, List<Violation>)
 
-pub type Verdict = accepted(List<PassedBend>) | rejected(List<ViolatedBend>)
+pub type Verdict = accepted(List<PassedBend>) | rejected(List<FailedBend>)
 
 pub spec fn passes(in_shop: Shop, program: Program, written: Entry) -> Bool {
   written is :sound(bend) and limits.is_within_limits(in_shop, program, bend)
@@ -39,7 +40,7 @@ pub spec fn has_its_own_values(in_shop: Shop, program: Program, entry: PassedBen
 
 // It has the mistake of the bend with its number, or else every reason that's true of that bend and
 // no other, in order.
-pub spec fn has_its_own_reasons(in_shop: Shop, program: Program, entry: ViolatedBend) -> Bool {
+pub spec fn has_its_own_reasons(in_shop: Shop, program: Program, entry: FailedBend) -> Bool {
   opaque
   written = program.bends.get(entry.number - 1) else return false
   match entry.fault {
@@ -65,34 +66,34 @@ pub fn judge(in_shop: Shop, program: Program) -> Verdict {
   }
 
   // A bend is listed if and only if it has a mistake or is violated, and always with a reason.
-  claim if result is :rejected(violated) {
+  claim if result is :rejected(failed_bends) {
     every at, bend in program.bends {
-      passes(in_shop, program, bend) != violated.any(entry => entry.number == at + 1)
+      passes(in_shop, program, bend) != failed_bends.any(entry => entry.number == at + 1)
     }
   }
 
-  claim if result is :rejected(violated) {
-    every entry in violated {
+  claim if result is :rejected(failed_bends) {
+    every entry in failed_bends {
       1 <= entry.number <= program.bends.size
         and if entry.fault is :violations(_, violations) { not violations.is_empty() }
     }
   }
 
   // Each is listed once, in order, and with its own reasons.
-  claim if result is :rejected(violated) {
-    every at in 1..violated.size { violated[at - 1].number < violated[at].number }
+  claim if result is :rejected(failed_bends) {
+    every at in 1..failed_bends.size { failed_bends[at - 1].number < failed_bends[at].number }
   }
 
-  claim if result is :rejected(violated) {
-    every entry in violated { has_its_own_reasons(in_shop, program, entry) }
+  claim if result is :rejected(failed_bends) {
+    every entry in failed_bends { has_its_own_reasons(in_shop, program, entry) }
   }
 
-  var passed = List<PassedBend>(), violated = List<ViolatedBend>()
+  var passed = List<PassedBend>(), failed_bends = List<FailedBend>()
   for at, written in program.bends {
     bend = match written {
       :sound(read_bend) => read_bend
       :mistaken(line) => {
-        violated.push(ViolatedBend { number: at + 1, fault: :mistake(line) })
+        failed_bends.push(FailedBend { number: at + 1, fault: :mistake(line) })
         continue
       }
     }
@@ -111,9 +112,9 @@ pub fn judge(in_shop: Shop, program: Program) -> Verdict {
         })
       }
       :violates(violations) =>
-        violated.push(ViolatedBend { number: at + 1, fault: :violations(bend, violations) })
+        failed_bends.push(FailedBend { number: at + 1, fault: :violations(bend, violations) })
     }
   }
 
-  if violated.is_empty() { :accepted(passed) } else { :rejected(violated) }
+  if failed_bends.is_empty() { :accepted(passed) } else { :rejected(failed_bends) }
 }

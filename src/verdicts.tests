@@ -6,9 +6,11 @@ test "a program that passes has a crowning value for each bend" {
 }
 
 test "every violated bend is listed, and no other" {
-  :rejected(violated) = judge(example_shop(), programs.parse(chute)) else panic("it should fail")
-  expect violated.map(entry => entry.number) == [1, 3]
-  expect violated[0].fault is :violations(_, [_, _, _]) and violated[1].fault is :violations(_, [_])
+  :rejected(failed_bends) =
+    judge(example_shop(), programs.parse(chute)) else panic("it should fail")
+  expect failed_bends.map(entry => entry.number) == [1, 3]
+  expect failed_bends[0].fault is :violations(_, [_, _, _])
+    and failed_bends[1].fault is :violations(_, [_])
 }
 
 test "a bend that needs more crowning than there is gets the most there is" {
@@ -93,7 +95,7 @@ fn expect_as_modelled(thickness: Gauge, drawn: [ModelBend], has_factors: Bool) {
   program = Program { material: "S235", thickness_mm: Millimetres(thickness), bends }
   match judge(in_shop, program) {
     :accepted(_) => expect expected.is_empty()
-    :rejected(violated) => expect expected == violated.map(
+    :rejected(failed_bends) => expect expected == failed_bends.map(
       entry => (entry.number, entry.fault is :violations(_, [.., :would_pass_as_air]))
     )
   }

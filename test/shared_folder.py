@@ -72,7 +72,7 @@ def an_idle_watcher_ends_by_the_signal_that_it_gets():
             assert log.read_text() == "watching drop\n"
 
 
-def hold(name, contents):
+def lease_on(name, contents):
     """Writes a file and takes a lease on it, which lasts until the result is closed."""
     signal.signal(signal.SIGIO, signal.SIG_IGN)  # This is how the system asks for it back.
     path = drop / name
@@ -84,19 +84,19 @@ def hold(name, contents):
 
 
 @case
-def held_programs_wait_while_the_others_carry_on():
+def leased_programs_wait_while_the_others_carry_on():
     (drop / "a.bend").write_bytes(BRACKET)
     with watcher():
         wait_for(60, lambda: is_accepted("a.bend"))
-        names = [f"held{number}.bend" for number in range(20)]
-        leases = [hold(name, BRACKET) for name in names]
+        names = [f"leased{number}.bend" for number in range(20)]
+        leases = [lease_on(name, BRACKET) for name in names]
         time.sleep(2)
         (drop / "a.bend").write_bytes(CHUTE)
         (drop / "new.bend").write_bytes(BRACKET)
         wait_for(5, lambda: is_rejected("a.bend") and is_accepted("new.bend"))
 
         wait_for(23, lambda: all(name in log.read_text() for name in names))
-        assert sorted(path.name for path in drop.rglob("held*")) == sorted(names)
+        assert sorted(path.name for path in drop.rglob("leased*")) == sorted(names)
         assert all((drop / name).exists() for name in names)
 
         for lease in leases:
@@ -106,12 +106,12 @@ def held_programs_wait_while_the_others_carry_on():
 
 
 @case
-def held_crowning_files_reasons_and_stranded_programs_hold_up_nothing():
+def leased_crowning_files_reasons_and_stranded_programs_delay_nothing():
     leases = [
-        hold("a.bend.crowning.json", b"old"),
-        hold("rejected/b.bend.reasons.txt", b"old"),
-        hold(".crownwatch-holding/1/c.bend", BRACKET),
-        hold("d.bend", CHUTE),
+        lease_on("a.bend.crowning.json", b"old"),
+        lease_on("rejected/b.bend.reasons.txt", b"old"),
+        lease_on(".crownwatch-holding/1/c.bend", BRACKET),
+        lease_on("d.bend", CHUTE),
     ]
     (drop / "a.bend").write_bytes(BRACKET)
     (drop / "b.bend").write_bytes(CHUTE)
