@@ -1,4 +1,5 @@
 // A bend program, as a programmer writes it.
+import format
 import json { Json }
 import scan
 import ./methods { Method }
@@ -22,14 +23,14 @@ pub data Bend {
 
 pub Bend is Json
 
-const bend_fields: List<Text> = ["length_mm", "offset_mm", "punch", "die", "method", "note"]
+const bend_fields = format.names_of<Bend, json.Format>()
 
 // A program that has no mistake at all.
 data Flawless { material: Name, thickness_mm: Thickness, bends: Bends, note: Text? = none }
 
 Flawless is Json
 
-const program_fields: List<Text> = ["material", "thickness_mm", "bends", "note"]
+const program_fields = format.names_of<Flawless, json.Format>()
 
 type Bends = List<Bend> where it.size > 0, "must have at least one bend"
 
@@ -127,7 +128,7 @@ fn parse_bend(written: Str) -> Entry {
 }
 
 // Says what's wrong with an object, and names the field if there is one.
-fn describe(object: Str, fields: [Text], mistake: json.Error) -> Text {
+fn describe(object: Str, fields: [Str], mistake: json.Error) -> Text {
   if mistake.cause is :missing { return "{mistake}" }
 
   // The error's own copy of a name may be cut short or spelled another way, so it's found by place.
@@ -138,6 +139,8 @@ fn describe(object: Str, fields: [Text], mistake: json.Error) -> Text {
     if fields.has(name) { return "{json.quote(name)}: {mistake.reason}" }
     if Name.of(name) is none { return "an unknown field has a name of over 200 bytes" }
 
+    // The JSON reader only gives its suggestion in its message, so this depends on that wording. If
+    // it changes, the hint is lost, and the `misspelled` cases in reports.tests fail.
     hint = "{mistake.reason}".cut_text("Did you mean").1.map(rest => ". Did you mean{rest}")
     return "unknown field {json.quote(name)}{hint else ""}"
   }

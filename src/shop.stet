@@ -55,6 +55,7 @@ const air_alone: Methods = [:air]
 
 pub data Punch { max_t_per_m: Rating, methods: Methods = air_alone }
 
+// `needs_whole_path` depends on how this message starts.
 pub data Die { opening_mm: Length? = none, max_t_per_m: Rating, methods: Methods = air_alone }
   where opening_mm is not none or methods.all(method => method is :hem),
     "opening_mm is needed, unless the die is made for hemming alone"
@@ -69,6 +70,9 @@ pub fn parse(contents: [u8]) -> Shop {
 
 // A message usually gives a line in place of a name that only the file has. That would leave an
 // unknown factor unnamed, and for a die with no opening, it's the line of whatever comes next.
+//
+// Only its wording tells that mistake from a die's others, so the message in Die's `where` has to
+// start with `opening_mm`. The tests of a missing opening in main.tests fail if it doesn't.
 fn needs_whole_path(mistake: json.Error) -> Bool {
   mistake.path.starts_with("factors.")
     or mistake.path.contains(".methods")
