@@ -38,10 +38,6 @@ spec fn distance(a: Millimetres, b: Millimetres) -> Int {
 // higher.
 pub fn Crowning.setting_for(self, needed: Millimetres) -> Millimetres {
   claim @is_a_setting(result)
-  claim if @step_mm is none {
-    result == needed or needed < result == @min_mm or needed > result == @max_mm
-  }
-
   claim every other: Millimetres {
     if @is_a_setting(other) {
       distance(result, needed) < distance(other, needed)

@@ -1,4 +1,4 @@
-// The harm that a bend which passes can never do, stated without the check's own rules or rounding.
+// What follows from the check: above all, the harm that a bend which passes can never do.
 part of limits
 
 // No tool is put to a method that it isn't made for, and no factor is ever guessed.
@@ -46,21 +46,16 @@ pub spec fn exact_tonnage(in_shop: Shop, program: Program, bend: Bend) -> Fracti
   }
 }
 
-// The die is never given more than its rating by the exact formula, whatever was rounded.
-pub proof fn no_die_is_overloaded(in_shop: Shop, program: Program, bend: Bend) {
-  require check(in_shop, program, bend) is :passes(_)
-  claim exact_tonnage(in_shop, program, bend) is some(exact)
-    and in_shop.dies.get(bend.die) is some(die)
-    and exact.numerator <= exact.denominator * die.max_t_per_m.units
-}
-
-// The same goes for the punch and the machine.
-pub proof fn no_punch_or_machine_is_overloaded(in_shop: Shop, program: Program, bend: Bend) {
+// The punch, the die and the machine are never given more than their ratings by the exact formula,
+// whatever was rounded.
+pub proof fn no_rating_is_exceeded(in_shop: Shop, program: Program, bend: Bend) {
   require check(in_shop, program, bend) is :passes(_)
   claim exact_tonnage(in_shop, program, bend) is some(exact)
     and in_shop.punches.get(bend.punch) is some(punch)
-    and exact.numerator
-      <= exact.denominator * min(punch.max_t_per_m.units, in_shop.machine.max_t_per_m.units)
+    and in_shop.dies.get(bend.die) is some(die)
+    and exact.numerator <= exact.denominator * punch.max_t_per_m.units
+    and exact.numerator <= exact.denominator * die.max_t_per_m.units
+    and exact.numerator <= exact.denominator * in_shop.machine.max_t_per_m.units
 }
 
 // Nor is either side given more than its limit, though its load is rounded three times. The exact
