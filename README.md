@@ -85,7 +85,7 @@ A **crowning file** has each bend's `crowning_mm` and loads, and the `method` th
 | Force on the right | force × (½ + offset ÷ cylinder spacing), and with − on the left |
 | Crowning | force × `mm_per_100_t` ÷ 100 |
 
-Each load is rounded up to a hundredth, and tonnes per metre only once, after the factor. Crowning is rounded to three decimal places. If that's outside the machine's range, the bend gets the nearest value in it and a `warning`.
+The shop file's `mm_per_100_t` has to be set from test bends. Each load is rounded up to a hundredth, and tonnes per metre only once, after the factor. Crowning is rounded to three decimal places. If that's outside the machine's range, the bend gets the nearest value in it and a `warning`.
 
 With a `step_mm`, that figure is then rounded to the nearest whole number of steps, counted from zero, and one that's exactly halfway goes up. So with a step of 0.05, 0.374 becomes 0.350 and 0.375 becomes 0.400. Rounding earns no warning, and never leaves the range: with a `max_mm` of 0.8 and a step of 0.3, 0.790 becomes 0.600.
 
@@ -114,24 +114,25 @@ To check by hand, run `sha256sum job/a.bend`, or on Windows `certutil -hashfile 
 ## What's proved
 The compiler proves these for every program and shop file, once they've been read:
 - **No overload passes.** Even by the exact formulas, with nothing rounded, a bend that passes is within all three ratings and both side limits.
-- **Nothing is rejected without cause.** A bend passes exactly when the shop has all that it needs, its tools suit its method, it lies on the bed and its rounded loads are within the limits. A program passes exactly when the reader finds no mistake in it and all its bends pass.
+- **Nothing is rejected without cause.** A bend passes exactly when the shop has all that it needs, its tools suit its method, it lies on the bed and its rounded loads are within the limits. Unless its file or its name is too long, a program passes exactly when the reader finds no mistake in it and all its bends pass.
 - **The crowning file is right.** It has the program's hash and each bend's loads. Each value is the closest that the machine can be set to, with a warning exactly when the need is out of range. A step never changes which bends pass, or why.
 - **The reasons are complete.** They list just the bends that fail, each with its mistake or with every reason that's true of it. A file that can't be split into bends gets one mistake instead.
 
 These are proved of each single check, going by what the system tells the watcher:
-- **A program gets the right file, and never both.** Unless it has to wait or a file call fails, it's left with its own crowning file, or in `rejected/` with its own reasons. Old reasons beside it are removed first.
+- **A program gets the right file.** Unless it isn't a regular file, it has to wait or a file call fails, it's left with its own crowning file, or in `rejected/` with its own reasons. Old reasons beside it are removed first, and one check never writes both kinds.
 - **The reasons come before the move.** They're saved to the disk before the program is moved at all, and it only enters `rejected/` if it's still the version that they're about.
 - **Nothing is destroyed.** The watcher never writes or removes a program, and only moves one to a name that's free. Checking one program never removes another's reasons.
-- **A program that's seen to be changing is left where it is.** It gets no new file if it's known to be open for writing, or has changed since it was queued.
+- **A program that's seen to be changing is left where it is.** It gets no new file if it's known to be open for writing, or has changed since an earlier look at it.
 
 It's also proved that the mode chosen for a new folder gives nobody but its owner a right that they lacked in the folder that it stands for.
 
 No proof rules out the old crowning files under [Limits](#limits), or covers what someone does between the watcher's look at a file and its next step. The watcher can't see that another machine or user has a program open, so what they write into it after the last look ends up in `rejected/`. That doesn't happen to a save by a rename, as editors make.
 
 ## What's only tested
-Everything else is only tested. That includes:
+The claims in src/ prove some finer points too, but these are only tested:
 - reading the JSON, splitting a file with mistakes into its bends, and the wording of reasons, warnings and the log
-- which names count as programs, noticing that one has changed, and the timing of waits and retries
+- which names count as programs, and which are too long
+- noticing that a program has changed, and the timing of waits and retries
 - putting back a program that was corrected or stranded in the middle of a move
 - finding locks and leases, and carrying on with no watches
 - a new folder's owner and access control list, and setting its permissions on the disk
